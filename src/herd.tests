@@ -1,0 +1,38 @@
+fn visit(cow: Cow, time: Duration) -> Visit { Visit { cow, at: Moment.epoch() + time } }
+
+fn order(cow: Cow, until: Duration) -> Order { Order { cow, until: Moment.epoch() + until } }
+
+test "a cow rests for six hours between milkings" {
+  var memory = Memory.blank(9)
+  expect memory.answer(:visit(visit(9, 0s))) == :milk(visit(9, 0s), :tank)
+  expect memory.answer(:visit(visit(9, 6h - 1us))) == :turn_away(visit(9, 6h - 1us))
+  expect memory.answer(:visit(visit(1, 1h))) == :milk(visit(1, 1h), :tank)
+  expect memory.answer(:visit(visit(9, 6h))) == :milk(visit(9, 6h), :tank)
+}
+
+test "a repeated visit is allowed again, until she's been milked at a later one" {
+  var memory = Memory.blank(1)
+  _ = memory.answer(:visit(visit(1, 1h)))
+  expect memory.answer(:visit(visit(1, 1h))) == :milk(visit(1, 1h), :tank)
+  _ = memory.answer(:visit(visit(1, 8h)))
+  expect memory.answer(:visit(visit(1, 1h))) == :turn_away(visit(1, 1h))
+}
+
+test "an order diverts her milk until it ends, and a shorter one doesn't cut it short" {
+  var memory = Memory.blank(2)
+  for each_order in [order(1, 24h), order(1, 1h), order(2, 24h)] {
+    expect memory.answer(:divert(each_order)) == :confirm(each_order)
+  }
+
+  expect memory.diversions(Moment.epoch() + 2h) == 2
+  expect memory.answer(:visit(visit(1, 24h - 1us))) == :milk(visit(1, 24h - 1us), :drain)
+  expect memory.answer(:visit(visit(2, 24h))) == :milk(visit(2, 24h), :tank)
+  expect memory.diversions(Moment.epoch() + 24h) == 0
+}
+
+test "a repeated visit obeys an order that came in the meantime" {
+  var memory = Memory.blank(1)
+  _ = memory.answer(:visit(visit(1, 1h)))
+  _ = memory.answer(:divert(order(1, 24h)))
+  expect memory.answer(:visit(visit(1, 1h))) == :milk(visit(1, 1h), :drain)
+}
