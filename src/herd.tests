@@ -1,6 +1,4 @@
-fn visit(cow: Cow, time: Duration) -> Visit { Visit { cow, at: Moment.epoch() + time } }
-
-fn order(cow: Cow, until: Duration) -> Order { Order { cow, until: Moment.epoch() + until } }
+import ./helpers { at, order, visit }
 
 test "a cow rests for six hours between milkings" {
   var memory = Memory.blank(9)
@@ -24,10 +22,10 @@ test "an order diverts her milk until it ends, and a shorter one doesn't cut it 
     expect memory.answer(:divert(each_order)) == :confirm(each_order)
   }
 
-  expect memory.diversions(Moment.epoch() + 2h) == 2
+  expect memory.diversions(at(2h)) == 2
   expect memory.answer(:visit(visit(1, 24h - 1us))) == :milk(visit(1, 24h - 1us), :drain)
   expect memory.answer(:visit(visit(2, 24h))) == :milk(visit(2, 24h), :tank)
-  expect memory.diversions(Moment.epoch() + 24h) == 0
+  expect memory.diversions(at(24h)) == 0
 }
 
 test "a repeated visit obeys an order that came in the meantime" {

@@ -1,0 +1,13 @@
+// Short ways to write the values that tests need.
+import ./herd { Cow, Order, Visit }
+import ./protocol { CheckpointId, Term, Timing }
+
+pub const timing = Timing { interval: 2s, resend: 250ms, patience: 5s }
+
+pub fn at(time: Duration) -> Moment { Moment.epoch() + time }
+
+pub fn visit(cow: Cow, time: Duration) -> Visit { Visit { cow, at: at(time) } }
+
+pub fn order(cow: Cow, until: Duration) -> Order { Order { cow, until: at(until) } }
+
+pub fn id(term: Term, number: Size) -> CheckpointId { CheckpointId { term, number } }

@@ -1,0 +1,112 @@
+// The primary runs ahead of its standby. It decides each request at once, and holds the command
+// until the next checkpoint is acknowledged. One checkpoint is on its way at a time.
+import ./herd { Command, Memory, Page, Request }
+import ./protocol { CheckpointId, Header, Machine, Message, Packet, Term, Timing }
+
+// A command waits for the first checkpoint that was taken after it was decided.
+pub data Hold { since: Moment, checkpoint: Size }
+pub data Release { command: Command, held_for: Duration }
+
+// A checkpoint keeps its own copy of its pages, since the memory goes on changing while it's sent.
+pub data Checkpoint { header: Header, pages: List<(Size, Page)>, taken_at: Moment }
+
+pub type Link =
+  | new                  // The standby needs a full checkpoint.
+  | copying(Checkpoint)  // The latest checkpoint isn't acknowledged yet.
+  | caught_up
+
+pub type Primary {
+  pub readonly me: Machine,
+  pub readonly standby: Machine,
+  pub readonly memory: Memory,
+  pub readonly latest: CheckpointId,
+  pub readonly changed_pages: Set<Size> = Set(),  // since the latest checkpoint
+  pub readonly held: Map<Command, Hold> = Map(),
+  pub readonly link: Link = :new,
+  pub readonly wake_at: Moment,
+}
+
+pub fn Primary.new(
+  me: Machine,
+  standby: Machine,
+  term: Term,
+  memory: Memory,
+  now: Moment,
+) -> Primary {
+  Primary { me, standby, memory, latest: CheckpointId { term, number: 0 }, wake_at: now }
+}
+
+pub fn Primary.decide(edit self, request: Request, now: Moment) {
+  command = @memory.answer(request)
+  if command is not :turn_away(_) { @changed_pages.add(herd.page_of(request.cow())) }
+
+  // If the barn asks again while the answer is held, one answer will do.
+  if not @held.has(command) {
+    @held[command] = Hold { since: now, checkpoint: @latest.number + 1 }
+  }
+}
+
+// Returns the commands that this acknowledgment lets go.
+pub fn Primary.acknowledge(
+  edit self,
+  id: CheckpointId,
+  now: Moment,
+  timing: Timing,
+) -> List<Release> {
+  :copying(checkpoint) = @link else return []
+  if id != @latest { return [] }
+
+  @wake_at = max(now, checkpoint.taken_at + timing.interval)
+  @link = :caught_up
+  ready = @held.filter((_, hold) => hold.checkpoint <= id.number)
+  @held.retain((_, hold) => hold.checkpoint > id.number)
+  ready.map((command, hold) => Release { command, held_for: now - hold.since })
+}
+
+// Does the one thing that's due at wake_at: it takes a checkpoint, sends it again, or gives up on
+// the standby.
+pub fn Primary.wake(edit self, now: Moment, timing: Timing) -> List<Packet> {
+  if @link is :copying(overdue) and now - overdue.taken_at >= timing.patience {
+    @standby = protocol.other_than(@me, @standby)
+    @link = :new
+    @wake_at = now
+
+    // The standby may be silent because it has taken over.
+    return [Packet { from: :controller(@me), to: :arbiter, message: :ask_view }]
+  }
+
+  checkpoint = match @link {
+    :copying(unacknowledged) => unacknowledged
+    :new => @take_checkpoint(is_full: true, now: now)
+    :caught_up => @take_checkpoint(is_full: false, now: now)
+  }
+
+  @wake_at = now + timing.resend
+  checkpoint.messages()
+    .map(message => Packet { from: :controller(@me), to: :controller(@standby), message })
+}
+
+fn Primary.take_checkpoint(edit self, is_full: Bool, now: Moment) -> Checkpoint {
+  numbers: List<Size> = if is_full {
+    List.filled_by(@memory.pages.size, number => number)
+  } else {
+    @changed_pages.keys()
+  }
+
+  @changed_pages.clear()
+  @latest.number += 1
+  checkpoint = Checkpoint {
+    pages: numbers.map(number => (number, @memory.pages[number])),
+    header: Header { id: @latest, is_full, pages: numbers },
+    taken_at: now,
+  }
+
+  @link = :copying(checkpoint)
+  checkpoint
+}
+
+fn Checkpoint.messages(self) -> List<Message> {
+  var messages: List<Message> = [:header(@header)]
+  messages.append(@pages.map(((number, page)) => Message.page(@header.id, number, page)))
+  messages
+}

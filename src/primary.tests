@@ -1,0 +1,68 @@
+import ./helpers { at, id, order, timing, visit }
+
+// A primary of three pages whose standby has acknowledged the first checkpoint.
+fn caught_up() -> Primary {
+  var primary = Primary(0, 1, 0, Memory.blank(24), at(0s))
+  _ = primary.wake(at(0s), timing)
+  _ = primary.acknowledge(id(0, 1), at(10ms), timing)
+  primary
+}
+
+fn header_in(packets: [Packet]) -> Header {
+  :header(header) = packets[0].message else panic("the header is sent first")
+  header
+}
+
+test "the first checkpoint has every page, and later ones only those that changed" {
+  var primary = Primary(0, 1, 0, Memory.blank(24), at(0s))
+  first = primary.wake(at(0s), timing)
+  expect header_in(first) == Header { id: id(0, 1), is_full: true, pages: [0, 1, 2] }
+  expect first.size == 4 and first.all(packet => packet.to == :controller(1))
+
+  _ = primary.acknowledge(id(0, 1), at(10ms), timing)
+  expect primary.wake_at == at(2s)
+  primary.decide(:visit(visit(9, 1s)), at(1s))
+  expect header_in(primary.wake(at(2s), timing))
+    == Header { id: id(0, 2), is_full: false, pages: [1] }
+
+  _ = primary.acknowledge(id(0, 2), at(2010ms), timing)
+  expect header_in(primary.wake(at(4s), timing)).pages.is_empty()
+}
+
+test "a command waits for the checkpoint that was taken after it" {
+  var primary = caught_up()
+  primary.decide(:divert(order(1, 24h)), at(1s))
+  primary.decide(:divert(order(1, 24h)), at(1500ms))
+  expect primary.acknowledge(id(0, 1), at(1600ms), timing).is_empty()
+
+  _ = primary.wake(at(2s), timing)
+  primary.decide(:visit(visit(1, 2s)), at(2s))
+  expect primary.acknowledge(each(id(0, 1), id(1, 2)), at(2100ms), timing).is_empty()
+  expect primary.acknowledge(id(0, 2), at(2100ms), timing)
+    == [Release { command: :confirm(order(1, 24h)), held_for: 1100ms }]
+
+  _ = primary.wake(at(4s), timing)
+  expect primary.acknowledge(id(0, 3), at(4100ms), timing)
+    == [Release { command: :milk(visit(1, 2s), :drain), held_for: 2100ms }]
+}
+
+test "a checkpoint is sent again as it was, though the memory has run ahead" {
+  var primary = caught_up()
+  primary.decide(:visit(visit(1, 1s)), at(1s))
+  sent = primary.wake(at(2s), timing)
+  primary.decide(:visit(visit(2, 2s)), at(2s))
+  expect primary.wake(at(2250ms), timing) == sent
+}
+
+test "a silent standby is replaced by the spare, and the commands wait for that one" {
+  var primary = caught_up()
+  primary.decide(:visit(visit(1, 1s)), at(1s))
+  _ = primary.wake(at(2s), timing)
+  expect primary.wake(at(7s), timing).map(packet => packet.message) == [Message.ask_view]
+  expect primary.acknowledge(id(0, 2), at(7s), timing).is_empty()
+
+  packets = primary.wake(at(7s), timing)
+  expect header_in(packets).is_full and packets.all(packet => packet.to == :controller(2))
+  expect primary.acknowledge(id(0, 3), at(8s), timing)
+    == [Release { command: :milk(visit(1, 1s), :tank), held_for: 7s }]
+}
