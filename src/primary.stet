@@ -94,7 +94,7 @@ fn Primary.take_checkpoint(edit self, is_full: Bool, now: Moment) -> Checkpoint 
   }
 
   @changed_pages.clear()
-  @latest.number += 1
+  @latest = @latest.next()
   checkpoint = Checkpoint {
     pages: numbers.map(number => (number, @memory.pages[number])),
     header: Header { id: @latest, is_full, pages: numbers },
