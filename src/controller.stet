@@ -1,0 +1,197 @@
+// One of the three machines. It leads as the primary, or follows as the standby or the spare. A
+// follower needn't know which of those it is: it saves what it's sent, and if it hears nothing, it
+// asks to take over and lets the arbiter decide.
+import ./herd { Command, Memory, Request }
+import ./primary { Primary, Release }
+import ./protocol { CheckpointId, Header, Machine, Message, Node, Packet, Term, Timing, View }
+import ./standby { Standby }
+
+pub type Role = off | following(wake_at: Moment) | leading(Primary)
+
+pub type Controller {
+  pub readonly me: Machine,
+
+  // The latest term that it has heard of. This is on its disk, so it never leads a term twice.
+  pub readonly term: Term = protocol.first_view.term,
+  pub readonly standby: Standby,
+  pub readonly role: Role,
+}
+
+pub type Input = request(Request) | message(from: Node, Message) | wake | crash | boot
+
+// What a controller has to tell the report.
+pub type Event =
+  | crashed
+  | booted
+  | saved(Header)
+  | enlisted(standby: Machine)
+  | took_over(Term, loaded: CheckpointId, diversions: Int)
+  | stepped_down
+  | dropped_command(Command)
+  | dropped_partial(CheckpointId, pages: Size)
+
+pub data Output {
+  packets: List<Packet> = [],
+  released: List<Release> = [],
+  events: List<Event> = [],
+}
+
+pub fn Controller.new(me: Machine, memory: Memory, now: Moment, timing: Timing) -> Controller {
+  role: Role = if me == protocol.first_view.primary {
+    :leading(lead(protocol.first_view, memory, now))
+  } else {
+    :following(now + timing.patience)
+  }
+
+  Controller { me, standby: Standby(memory), role }
+}
+
+fn lead(view: View, memory: Memory, now: Moment) -> Primary {
+  Primary(view.primary, protocol.other_than(view.primary, view.ousted), view.term, memory, now)
+}
+
+// Returns when the controller next needs a `wake`.
+pub fn Controller.wake_at(self) -> Moment? {
+  match @role {
+    :off => none
+    :following(wake_at) => wake_at
+    :leading(leader) => leader.wake_at
+  }
+}
+
+pub fn Controller.handle(edit self, input: Input, now: Moment, timing: Timing) -> Output {
+  var out = Output {}
+  if @role is :off {
+    if input is :boot {
+      @role = :following(now + timing.patience)
+      out.events.push(:booted)
+    }
+
+    return out
+  }
+
+  match input {
+    :request(request) => if edit @role is :leading(leader) { leader.decide(request, now) }
+    :message(from, message) => @receive(from, message, now, timing, edit out)
+    :wake => out.packets = @wake(now, timing)
+    :crash => {
+      out.events.push(:crashed)
+      @drop_work(edit out)
+      @role = :off
+    }
+    :boot => {}
+  }
+
+  out
+}
+
+fn Controller.wake(edit self, now: Moment, timing: Timing) -> List<Packet> {
+  if edit @role is :leading(leader) { return leader.wake(now, timing) }
+
+  @role = :following(now + timing.resend)
+  [@packet_to(:arbiter, :take_over(@term, @standby.saved_id))]
+}
+
+fn Controller.receive(
+  edit self,
+  from: Node,
+  message: Message,
+  now: Moment,
+  timing: Timing,
+  edit out: Output,
+) {
+  match message {
+    :header(Header { id, .. }) | :page(id, _, _) => if id.term >= @term {
+      @follow(id.term, now + timing.patience, edit out)
+      @receive_checkpoint(from, id, message, edit out)
+    }
+    :ack(id) => @receive_ack(id, now, timing, edit out)
+    :view(view) => @receive_view(view, now, timing, edit out)
+    :enlist(_) | :take_over(_, _) | :ask_view => {}
+  }
+}
+
+fn Controller.receive_checkpoint(
+  edit self,
+  from: Node,
+  id: CheckpointId,
+  message: Message,
+  edit out: Output,
+) {
+  if @standby.partial is some(partial) and partial.id.is_before(id) { @drop_partial(edit out) }
+
+  was_saved = id == @standby.saved_id
+  complete = match message {
+    :header(header) => @standby.receive_header(header)
+    :page(_, number, page) => @standby.receive_page(id, number, page)
+    else => none
+  }
+
+  header = complete else return
+  if not was_saved { out.events.push(:saved(header)) }
+
+  // A full checkpoint comes to a new standby. The arbiter has to know of that one before a command
+  // leaves, or it might let the old one take over. So it's the arbiter that acknowledges.
+  out.packets.push(
+    if header.is_full { @packet_to(:arbiter, :enlist(id)) } else { @packet_to(from, :ack(id)) }
+  )
+}
+
+fn Controller.receive_ack(
+  edit self,
+  id: CheckpointId,
+  now: Moment,
+  timing: Timing,
+  edit out: Output,
+) {
+  if edit @role is :leading(leader) {
+    if leader.link is :copying(sent) and sent.header.id == id and sent.header.is_full {
+      out.events.push(:enlisted(leader.standby))
+    }
+
+    out.released = leader.acknowledge(id, now, timing)
+  }
+}
+
+fn Controller.receive_view(edit self, view: View, now: Moment, timing: Timing, edit out: Output) {
+  if view.term <= @term {
+    // Its request to take over was refused, so there's no hurry to ask again.
+    if view.term == @term and @role is :following(_) { @role = :following(now + timing.patience) }
+    return
+  }
+
+  @follow(view.term, now + timing.patience, edit out)
+  if view.primary == @me {
+    @role = :leading(lead(view, @standby.saved, now))
+    out.events.push(:took_over(view.term, @standby.saved_id, @standby.saved.diversions(now)))
+  }
+}
+
+// From here on it acknowledges nothing from an earlier term, so an ousted primary can release
+// nothing that its successor doesn't have.
+fn Controller.follow(edit self, term: Term, wake_at: Moment, edit out: Output) {
+  if @role is :leading(_) { out.events.push(:stepped_down) }
+  if term > @term { @drop_work(edit out) }
+  @term = term
+  @role = :following(wake_at)
+}
+
+fn Controller.drop_work(edit self, edit out: Output) {
+  if @role is :leading(leader) {
+    out.events.append(leader.held.map((command, _) => Event.dropped_command(command)))
+  }
+
+  @drop_partial(edit out)
+}
+
+fn Controller.drop_partial(edit self, edit out: Output) {
+  if @standby.partial is some(partial) {
+    out.events.push(:dropped_partial(partial.id, partial.pages.size))
+  }
+
+  @standby.drop_partial()
+}
+
+fn Controller.packet_to(self, to: Node, message: Message) -> Packet {
+  Packet { from: :controller(@me), to, message }
+}
