@@ -1,0 +1,101 @@
+// An adversary takes the steps, with no regard for timers, and keeps old packets to deliver later.
+import random
+import ./helpers { at, order, timing, visit }
+import ./herd { Command, Record }
+import ./protocol { CheckpointId }
+
+const herd_size = 12
+
+type Trial {
+  cluster: Cluster,
+  rng: random.Rng,
+  now: Moment = Moment.epoch(),
+  snapshots: Map<CheckpointId, Memory>,  // a primary's whole memory when it took each checkpoint
+  released: List<Command> = [],
+  leaders: List<Machine> = [0],  // by term
+  partials_dropped: Int = 0,
+}
+
+fn Trial.new(seed: Int) -> Trial {
+  Trial {
+    cluster: Cluster(herd_size, at(0s), timing),
+    rng: random.new(seed),
+    snapshots: Map.of_pairs([(protocol.first_checkpoint, Memory.blank(herd_size))]),
+  }
+}
+
+fn Trial.choose_step(edit self) -> Step {
+  machine = Machine(@rng.below(3))
+  cow = Cow(@rng.between(1, herd_size))
+  roll = @rng.below(100)
+  if roll < 2 { return :crash(machine) }
+  if roll < 10 { return :boot(machine) }
+  if roll < 16 {
+    return :request(machine, :visit(visit(cow, 1h * @rng.below(100))))
+  }
+
+  if roll < 22 {
+    return :request(machine, :divert(order(cow, 1h * @rng.below(100))))
+  }
+
+  tickets = @cluster.in_flight.keys().sorted()
+  if roll < 36 or tickets.is_empty() { return :wake(machine) }
+  if roll < 42 { return :discard(tickets[@rng.below(tickets.size)]) }
+
+  // Mostly a recent packet, so that the cluster gets somewhere.
+  candidates = if roll < 55 { tickets[..] } else { tickets.last_items(5) }
+  :deliver(candidates[@rng.below(candidates.size)])
+}
+
+// Written from the rules, apart from the claims' own `backs`.
+fn remembers(memory: Memory, command: Command) -> Bool {
+  cow = command.request().cow()
+  record: Record = memory.pages[(cow - 1) / 8][(cow - 1) % 8]
+  match command {
+    :confirm(given) => record.diverted_until is some(until) and until >= given.until
+    :milk(arrival, _) => record.last_milked is some(last) and last >= arrival.at
+    :turn_away(arrival) => record.last_milked is some(last) and arrival.at < last + 6h
+  }
+}
+
+fn Trial.take_step(edit self) {
+  step = @choose_step()
+  @now += 1ms * @rng.below(600)
+  outcome = @cluster.step(step, @now)
+  @released.append(outcome.released.map(release => release.command))
+  for event in outcome.events {
+    if event is :dropped_partial(_, _) { @partials_dropped += 1 }
+    if event is :took_over(term, _, _) {
+      expect term == @leaders.size and term == @cluster.arbiter.view.term
+      @leaders.push(@cluster.arbiter.keeper)
+    }
+  }
+
+  keeper = @cluster.controllers[@cluster.arbiter.keeper]
+  expect @released.all(command => remembers(keeper.standby.saved, command))
+  for machine in @cluster.controllers {
+    expect machine.standby.saved == @snapshots[machine.standby.saved_id]
+    if machine.role is :leading(leader) {
+      _ = @snapshots.get_or_insert(leader.latest, leader.memory)
+      expect @leaders[machine.term] == machine.me
+      if machine.term == @leaders.size - 1 {
+        expect @released.all(command => remembers(leader.memory, command))
+      }
+    }
+  }
+}
+
+test "whatever the order of steps, nothing released is forgotten and no checkpoint is torn" {
+  set_time_limit(120s)
+  var released = 0, takeovers = 0, partials_dropped = 0
+  for seed in 0..200 {
+    var trial = Trial(seed)
+    for _ in 0..1000 { trial.take_step() }
+    released += trial.released.size
+    takeovers += trial.leaders.size - 1
+    partials_dropped += trial.partials_dropped
+  }
+
+  // The trials are worth something only if they get this far.
+  expect released >= 500 and takeovers >= 500 and partials_dropped >= 500
+}
