@@ -1,0 +1,212 @@
+// Plays a plan against the cluster, on a simulated clock and network, and tells what happened.
+import ./cluster { Cluster, Step, Ticket }
+import ./controller { Event }
+import ./herd { Command, Cow, Request, Order, Visit }
+import ./network { Network }
+import ./plan { Action, Plan, Target }
+import ./primary { Release }
+import ./protocol { Machine, Node, Timing, machine_count }
+
+pub data Entry { at: Moment, fact: Fact }
+
+pub type Fact =
+  | asked(Request)
+  | released(Machine, Release)
+  | answered(Command, waited: Duration)  // The barn acts on the first answer that reaches it.
+  | controller(Machine, Event)
+  | cut_off(Node, lasting: Duration)
+  | ended
+
+type Task =
+  | act(Action)
+  | ask_again(Request)
+  | bring_request(Machine, Request)
+  | bring_command(Command)
+  | bring_packet(Ticket, is_last_copy: Bool)
+  | wake(Machine)
+  | boot(Machine)
+
+// Tasks that are due at the same time run in the order in which they were scheduled.
+data Scheduled { at: Moment, order: Int, task: Task }
+
+type Simulation {
+  cluster: Cluster,
+  network: Network,
+  timing: Timing,
+  now: Moment = plan.start,
+  agenda: Heap<Scheduled> = Heap(),
+  scheduled_count: Int = 0,
+  waiting: Map<Request, Moment> = Map(),  // since when
+  waiting_cows: Set<Cow> = Set(),
+  down_until: [Moment; machine_count] = [plan.start; machine_count],
+  cut_until: Map<Node, Moment> = Map(),
+  mid_copy_crashes: Deque<Duration> = Deque(),
+  calm_from: Moment,  // when the plan and all its faults are over
+  facts: List<Fact> = [],
+}
+
+pub fn run<E>(the_plan: Plan, network: Network, timing: Timing, tell: fn(Entry) fails E) {
+  var simulation = Simulation {
+    cluster: Cluster(the_plan.herd_size, plan.start, timing),
+    network,
+    timing,
+    calm_from: the_plan.ends_at,
+  }
+
+  for incident in the_plan.incidents { simulation.schedule(incident.at, :act(incident.action)) }
+
+  while simulation.advance() is some(task) {
+    simulation.perform(task)
+    for fact in simulation.facts { tell(Entry { at: simulation.now, fact }) }
+    simulation.facts.clear()
+  }
+
+  tell(Entry { at: simulation.now, fact: :ended })
+}
+
+fn runs_before(a: Scheduled, b: Scheduled) -> Bool { (a.at, a.order) < (b.at, b.order) }
+
+fn Simulation.schedule(edit self, at: Moment, task: Task) {
+  @agenda.push(Scheduled { at, order: @scheduled_count, task }, runs_before)
+  @scheduled_count += 1
+}
+
+// Moves the clock on to the next task, or returns none if the run is over.
+fn Simulation.advance(edit self) -> Task? {
+  // The last takeover gets time to finish. Anyone who's waiting gets much longer, but not forever,
+  // since the network may lose everything.
+  stop_at = @calm_from + @timing.patience * (if @waiting.is_empty() { 2 } else { 100 })
+
+  var next_at = stop_at, sleeper: Machine? = none
+  for machine, each_controller in @cluster.controllers {
+    if each_controller.wake_at() is some(at) and at < next_at {
+      next_at = at
+      sleeper = machine
+    }
+  }
+
+  if @agenda.peek() is some(first) and first.at <= next_at and first.at < stop_at {
+    @now = first.at
+    return @agenda.pop(runs_before)?.task
+  }
+
+  @now = max(@now, next_at)
+  :wake(try sleeper)
+}
+
+fn Simulation.perform(edit self, task: Task) {
+  match task {
+    :act(action) => @act(action)
+    :ask_again(request) => if @waiting.has(request) { @ask(request) }
+    :bring_request(machine, request) => @step(:controller(machine), :request(machine, request))
+    :bring_command(command) => @obey(command)
+    :bring_packet(ticket, is_last_copy) => {
+      @bring_packet(ticket)
+      if is_last_copy { _ = @cluster.step(:discard(ticket), @now) }
+    }
+    :wake(machine) => @step(:controller(machine), :wake(machine))
+    :boot(machine) => if @now >= @down_until[machine] {
+      @step(:controller(machine), :boot(machine))
+    }
+  }
+}
+
+fn Simulation.act(edit self, action: Action) {
+  match action {
+    // A cow that's still waiting at the gate can't arrive again.
+    :visit(cow) => if @waiting_cows.add(cow) { @begin(:visit(Visit { cow, at: @now })) }
+    :divert(cow, lasting) => @begin(:divert(Order { cow, until: @now + lasting }))
+    :crash(target, lasting) => @crash(@find(target), lasting)
+    :crash_mid_copy(lasting) => @mid_copy_crashes.push_back(lasting)
+    :cut(target, lasting) => @cut(@find(target), lasting)
+  }
+}
+
+fn Simulation.begin(edit self, request: Request) {
+  if @waiting.has(request) { return }
+  @waiting[request] = @now
+  @facts.push(:asked(request))
+  @ask(request)
+}
+
+// The barn doesn't know which controller leads, so it asks them all.
+fn Simulation.ask(edit self, request: Request) {
+  for machine in 0..machine_count {
+    for delay in @network.delays() { @schedule(@now + delay, :bring_request(machine, request)) }
+  }
+
+  @schedule(@now + @timing.interval + @timing.resend * 2, :ask_again(request))
+}
+
+fn Simulation.obey(edit self, command: Command) {
+  asked_at = @waiting.swap_remove(command.request()) else return
+  if command.request() is :visit(visit) { @waiting_cows.swap_remove(visit.cow) }
+  @facts.push(:answered(command, @now - asked_at))
+}
+
+// Takes a step of the cluster, and sends on what the node sent or released.
+fn Simulation.step(edit self, node: Node, step: Step) {
+  outcome = @cluster.step(step, @now)
+  for ticket in outcome.sent {
+    delays = @network.delays()
+    if delays.is_empty() { _ = @cluster.step(:discard(ticket), @now) }
+    for index, delay in delays {
+      @schedule(@now + delay, :bring_packet(ticket, index == delays.size - 1))
+    }
+  }
+
+  :controller(machine) = node else return
+  for event in outcome.events { @facts.push(:controller(machine, event)) }
+  for release in outcome.released {
+    @facts.push(:released(machine, release))
+    for delay in @network.delays() { @schedule(@now + delay, :bring_command(release.command)) }
+  }
+}
+
+// A fault also stops the packets that are on their way, so it can tear a checkpoint.
+fn Simulation.bring_packet(edit self, ticket: Ticket) {
+  from = @cluster.in_flight[ticket].from
+  to = @cluster.in_flight[ticket].to
+  if not @is_reachable(from) or not @is_reachable(to) { return }
+
+  @step(to, :deliver(ticket))
+  if (from, to) is (:controller(_), :controller(receiver))
+      and @cluster.controllers[receiver].standby.partial is not none
+      and @mid_copy_crashes.pop_front() is some(lasting) {
+    @crash(from, lasting)
+  }
+}
+
+fn Simulation.is_reachable(self, node: Node) -> Bool {
+  if node is :controller(machine) and @now < @down_until[machine] { return false }
+  not (@cut_until.get(node) is some(until) and @now < until)
+}
+
+fn Simulation.find(self, target: Target) -> Node {
+  leader = @cluster.arbiter.view.primary
+  match target {
+    :node(node) => node
+    :primary => :controller(leader)
+    :standby => match @cluster.controllers[leader].role {
+      :leading(running) => :controller(running.standby)
+      :off | :following(_) => :controller(@cluster.arbiter.keeper)
+    }
+  }
+}
+
+fn Simulation.crash(edit self, node: Node, lasting: Duration) {
+  // All that the arbiter knows is on its disk, so its crash only makes it unreachable.
+  :controller(machine) = node else return @cut(node, lasting)
+
+  @down_until[machine] = max(@down_until[machine], @now + lasting)
+  @calm_from = max(@calm_from, @now + lasting)
+  @step(node, :crash(machine))
+  @schedule(@now + lasting, :boot(machine))
+}
+
+fn Simulation.cut(edit self, node: Node, lasting: Duration) {
+  edit until = @cut_until.get_or_insert(node, @now)
+  until = max(until, @now + lasting)
+  @calm_from = max(@calm_from, @now + lasting)
+  @facts.push(:cut_off(node, lasting))
+}

@@ -1,0 +1,87 @@
+import random
+import ./helpers { at, order, visit }
+import ./network { Conditions }
+import ./plan { Incident }
+
+const instant = Conditions { latency: 0s, loss: 0, repeats: 0 }
+
+fn play(actions: [(Duration, Action)], conditions: Conditions = instant) -> List<Entry> {
+  incidents = actions.map(((time, action)) => Incident { at: at(time), action })
+  ends_at = incidents.map(incident => incident.at).max() else at(0s)
+  var entries = List<Entry>()
+  run(
+    Plan { herd_size: 20, incidents, ends_at },
+    Network(conditions, random.new(1)),
+    conditions.timing(2s),
+    entry => entries.push(entry),
+  )
+  entries
+}
+
+fn answers(entries: [Entry]) -> List<(Command, Duration)> {
+  entries.filter_map(entry => if entry.fact is :answered(command, waited) {
+    (command, waited)
+  } else {
+    none
+  })
+}
+
+fn has_fact(entries: [Entry], fact: Fact) -> Bool { entries.any(entry => entry.fact == fact) }
+
+test "with no faults, a command waits for the next checkpoint" {
+  expect answers(play([(2500ms, :visit(1)), (5900ms, :visit(1))])) == [
+    (Command.milk(visit(1, 2500ms), :tank), 1500ms),
+    (Command.turn_away(visit(1, 5900ms)), 100ms),
+  ]
+}
+
+test "an acknowledged order outlives the primary, and a held one is asked for again" {
+  entries = play([
+    (1s, :divert(1, 1h)),
+    (2500ms, :divert(2, 1h)),
+    (3s, each(Action.crash(:primary, 1m), Action.crash_mid_copy(1m), Action.cut(:primary, 1m))),
+    (20s, :visit(1)),
+  ])
+  expect has_fact(entries, :controller(0, :dropped_command(:confirm(order(2, 1h + 2500ms)))))
+  expect has_fact(entries, :controller(1, :took_over(1, helpers.id(0, 2), 1)))
+  expect answers(entries).map(answer => answer.0) == [
+    Command.confirm(order(1, 1h + 1s)),
+    Command.confirm(order(2, 1h + 2500ms)),
+    Command.milk(visit(1, 20s), :drain),
+  ]
+}
+
+test "the spare stands in for a crashed standby" {
+  entries = play([(1s, :crash(:standby, 1h)), (1500ms, :visit(1))])
+  expect has_fact(entries, :controller(0, :enlisted(2)))
+  expect answers(entries) == [(Command.milk(visit(1, 1500ms), :tank), 5s)]
+}
+
+test "a primary with no standby releases nothing until one is back" {
+  entries = play([
+    (1s, :crash(:node(:controller(1)), 10m)),
+    (1s, :crash(:node(:controller(2)), 10m)),
+    (2s, :visit(1)),
+    (5m, :visit(1)),
+  ])
+  [(_, waited)] = answers(entries) else panic("she arrived once, and is answered once")
+  expect 10m - 1s <= waited <= 10m
+}
+
+test "nobody takes over while the arbiter is away" {
+  entries = play([(1s, :crash(:node(:arbiter), 1m)), (1s, :crash(:primary, 1h))])
+  [takeover] = entries.filter(entry => entry.fact is :controller(_, :took_over(_, _, _)))
+    else panic("there's one takeover")
+  expect at(61s) <= takeover.at <= at(62s)
+}
+
+test "an order outlives a crash of all three controllers" {
+  var actions: List<(Duration, Action)> = [(1s, :divert(1, 1h)), (4s, :visit(1))]
+  for machine in 0..3 { actions.push((3s, :crash(:node(:controller(machine)), 1m))) }
+  expect answers(play(actions)).last()?.0 == Command.milk(visit(1, 4s), :drain)
+}
+
+test "the run ends even if the network loses everything" {
+  entries = play([(1s, :visit(1))], Conditions { ..instant, loss: 100 })
+  expect entries.map(entry => entry.fact) == [Fact.asked(:visit(visit(1, 1s))), Fact.ended]
+}
