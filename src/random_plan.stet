@@ -1,0 +1,57 @@
+// Makes up a plan from a seed.
+import random
+import ./herd { Cow }
+import ./plan { Action, Incident, Plan, Target }
+
+pub data Recipe { herd_size: Cow, length: Duration, orders: Size, crashes: Size, cuts: Size }
+  where length >= 0s
+
+pub fn make(recipe: Recipe, take rng: random.Rng) -> Plan {
+  var incidents = List<Incident>()
+  for cow in 1..=recipe.herd_size {
+    var time = between(edit rng, 0s, 6h)
+    while time < recipe.length {
+      incidents.push(Incident { at: plan.start + time, action: :visit(cow) })
+      time += between(edit rng, 2h, 8h)
+    }
+  }
+
+  for _ in 0..recipe.orders {
+    action = Action.divert(Cow(rng.between(1, recipe.herd_size)), 24h * rng.between(1, 4))
+    incidents.push(Incident { at: plan.start + between(edit rng, 0s, recipe.length), action })
+  }
+
+  // A barn is idle most of the time, and a fault then would show nothing. So each one comes just
+  // after a request.
+  busy_times = incidents.map(incident => incident.at)
+  for index in 0..recipe.crashes + recipe.cuts {
+    busy_at = rng.choice(busy_times) else (plan.start + between(edit rng, 0s, recipe.length))
+    action = if index < recipe.crashes { any_crash(edit rng) } else { any_cut(edit rng) }
+    incidents.push(Incident { at: busy_at + between(edit rng, 0s, 1s), action })
+  }
+
+  Plan { herd_size: recipe.herd_size, incidents, ends_at: plan.start + recipe.length }
+}
+
+fn any_crash(edit rng: random.Rng) -> Action {
+  lasting = 1s * rng.between(30, 600)
+  match rng.below(4) {
+    0 => :crash(:standby, lasting)
+    1 => :crash_mid_copy(lasting)
+    else => :crash(:primary, lasting)
+  }
+}
+
+fn any_cut(edit rng: random.Rng) -> Action {
+  target: Target = match rng.below(4) {
+    0 => :standby
+    1 => :node(:arbiter)
+    else => :primary
+  }
+
+  :cut(target, 1s * rng.between(1, 60))
+}
+
+fn between(edit rng: random.Rng, low: Duration, high: Duration) -> Duration {
+  1ms * rng.between(low.ms(), high.ms())
+}

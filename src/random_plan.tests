@@ -1,0 +1,76 @@
+// Plays random plans, and judges each run only by what the barn asked and was told.
+import ./herd { Command, Order, Visit }
+import ./network { Conditions, Network }
+import ./simulation { Entry }
+
+fn play(recipe: Recipe, conditions: Conditions, interval: Duration, seed: Int) -> List<Entry> {
+  var entries = List<Entry>()
+  simulation.run(
+    make(recipe, random.stream(seed, 0)),
+    Network(conditions, random.stream(seed, 1)),
+    conditions.timing(interval),
+    entry => entries.push(entry),
+  )
+  entries
+}
+
+// Returns how many times a cow was milked under an order that was older than the latest takeover.
+fn audit(entries: [Entry]) -> Int {
+  var acknowledged = List<(Moment, Order)>(), milked = List<Visit>()
+  var unanswered = 0, takeover_at = plan.start, survivals = 0
+  for entry in entries {
+    match entry.fact {
+      :asked(_) => unanswered += 1
+      :answered(_, _) => unanswered -= 1
+      :controller(_, :took_over(_, _, _)) => takeover_at = entry.at
+      :released(_, release) => match release.command {
+        :confirm(order) => acknowledged.push((entry.at, order))
+        :milk(visit, destination) => {
+          for (since, order) in acknowledged {
+            if order.cow == visit.cow and since <= visit.at < order.until {
+              expect destination == :drain
+              if since < takeover_at { survivals += 1 }
+            }
+          }
+
+          expect milked.all(
+            other => other.cow != visit.cow or other == visit or (other.at - visit.at).abs() >= 6h
+          )
+          milked.push(visit)
+        }
+        :turn_away(_) => {}
+      }
+      else => {}
+    }
+  }
+
+  expect unanswered == 0
+  survivals
+}
+
+test "through many faults, no treated milk is kept, no cow is overmilked, and all are answered" {
+  set_time_limit(120s)
+  recipe = Recipe { herd_size: 30, length: 14h, orders: 20, crashes: 60, cuts: 60 }
+  var survivals = 0
+  for seed in 0..12 {
+    conditions = Conditions { latency: 40ms * (seed % 4), loss: 15 * (seed % 3), repeats: 20 }
+    survivals += audit(play(recipe, conditions, 5s, seed))
+  }
+
+  expect survivals >= 100
+}
+
+test "a short run that's crowded with faults keeps the rules too" (seed: Int, faults: u8) {
+  recipe = Recipe { herd_size: 200, length: 5m, orders: 20, crashes: faults % 8, cuts: faults / 8 }
+  _ = audit(play(recipe, Conditions { latency: 20ms, loss: 10, repeats: 10 }, 2s, seed))
+}
+
+test "a plan has what its recipe asks for, even with no time for a visit" {
+  made = make(
+    Recipe { herd_size: 1, length: 0s, orders: each(0, 3), crashes: 4, cuts: 5 },
+    random.new(1),
+  )
+  expect made.incidents.count(incident => incident.action is :crash(_, _) | :crash_mid_copy(_)) == 4
+  expect made.incidents.count(incident => incident.action is :cut(_, _)) == 5
+  expect not made.incidents.any(incident => incident.action is :visit(_))
+}
