@@ -41,6 +41,15 @@ pub data Timing {
 pub const first_view = View { term: 0, primary: 0, ousted: 2 }
 pub const first_checkpoint = CheckpointId { term: 0, number: 0 }
 
+pub fn Node.label(self) -> Str {
+  match self {
+    :controller(0) => "A"
+    :controller(1) => "B"
+    :controller(2) => "C"
+    :arbiter => "arbiter"
+  }
+}
+
 pub fn CheckpointId.next(self) -> CheckpointId { CheckpointId { term: @term, number: @number + 1 } }
 
 pub fn CheckpointId.is_before(self, other: CheckpointId) -> Bool {

@@ -6,7 +6,8 @@ import ./plan { Action, Incident, Plan, Target }
 pub data Recipe { herd_size: Cow, length: Duration, orders: Size, crashes: Size, cuts: Size }
   where length >= 0s
 
-pub fn make(recipe: Recipe, take rng: random.Rng) -> Plan {
+pub fn make(recipe: Recipe, seeded: random.Rng) -> Plan {
+  var rng = copy seeded
   var incidents = List<Incident>()
   for cow in 1..=recipe.herd_size {
     var time = between(edit rng, 0s, 6h)
@@ -26,17 +27,18 @@ pub fn make(recipe: Recipe, take rng: random.Rng) -> Plan {
   busy_times = incidents.map(incident => incident.at)
   for index in 0..recipe.crashes + recipe.cuts {
     busy_at = rng.choice(busy_times) else (plan.start + between(edit rng, 0s, recipe.length))
-    action = if index < recipe.crashes { any_crash(edit rng) } else { any_cut(edit rng) }
+    action = if index < recipe.crashes { nth_crash(index, edit rng) } else { any_cut(edit rng) }
     incidents.push(Incident { at: busy_at + between(edit rng, 0s, 1s), action })
   }
 
   Plan { herd_size: recipe.herd_size, incidents, ends_at: plan.start + recipe.length }
 }
 
-fn any_crash(edit rng: random.Rng) -> Action {
+// The kinds take turns, so that even a few crashes show them all.
+fn nth_crash(index: Int, edit rng: random.Rng) -> Action {
   lasting = 1s * rng.between(30, 600)
-  match rng.below(4) {
-    0 => :crash(:standby, lasting)
+  match index % 4 {
+    2 => :crash(:standby, lasting)
     1 => :crash_mid_copy(lasting)
     else => :crash(:primary, lasting)
   }

@@ -1,0 +1,118 @@
+// Adds up a run: the released commands, the discarded work and the added delay.
+import ./controller { Event }
+import ./herd { Command }
+import ./plan
+import ./simulation { Entry }
+import ./timeline
+
+pub type Summary {
+  ended_at: Moment = plan.start,
+  visits: Int = 0,
+  orders: Int = 0,
+  checkpoints: Int = 0,
+  full_checkpoints: Int = 0,
+  pages: Int = 0,
+  crashes: Int = 0,
+  cuts: Int = 0,
+  takeovers: Int = 0,
+  to_tank: Int = 0,
+  to_drain: Int = 0,
+  turned_away: Int = 0,
+  confirmed: Int = 0,
+  dropped_commands: Int = 0,
+  dropped_partials: Int = 0,
+  dropped_pages: Int = 0,
+  holds: List<Duration> = [],  // one for each released command
+  waits: List<Duration> = [],  // one for each answered request
+}
+
+pub fn Summary.new() -> Summary { Summary {} }
+
+pub fn Summary.add(edit self, entry: Entry) {
+  match entry.fact {
+    :asked(:visit(_)) => @visits += 1
+    :asked(:divert(_)) => @orders += 1
+    :released(_, release) => {
+      @add_command(release.command)
+      @holds.push(release.held_for)
+    }
+    :answered(_, waited) => @waits.push(waited)
+    :controller(_, event) => @add_event(event)
+    :cut_off(_, _) => @cuts += 1
+    :ended => @ended_at = entry.at
+  }
+}
+
+fn Summary.add_command(edit self, command: Command) {
+  match command {
+    :milk(_, :tank) => @to_tank += 1
+    :milk(_, :drain) => @to_drain += 1
+    :turn_away(_) => @turned_away += 1
+    :confirm(_) => @confirmed += 1
+  }
+}
+
+fn Summary.add_event(edit self, event: Event) {
+  match event {
+    :crashed => @crashes += 1
+    :took_over(_, _, _) => @takeovers += 1
+    :saved(header) => {
+      @checkpoints += 1
+      @pages += header.pages.size
+      if header.is_full { @full_checkpoints += 1 }
+    }
+    :dropped_command(_) => @dropped_commands += 1
+    :dropped_partial(_, pages) => {
+      @dropped_partials += 1
+      @dropped_pages += pages
+    }
+    :booted | :enlisted(_) | :stepped_down => {}
+  }
+}
+
+pub fn Summary.report(self) -> Text {
+  """
+    Summary at {timeline.clock(@ended_at)}
+      requests     visits {@visits}, orders {@orders}, unanswered {@visits + @orders - @waits.size}
+      checkpoints  saved {@checkpoints}, of them full {@full_checkpoints}, pages {@pages}
+      faults       crashes {@crashes}, cuts {@cuts}, takeovers {@takeovers}
+    Released commands: {@holds.size}
+      milk into the tank   {@to_tank}
+      milk into the drain  {@to_drain}
+      turn away            {@turned_away}
+      divert               {@confirmed}
+    Discarded work
+      held commands        {@dropped_commands}
+      partial checkpoints  {@dropped_partials}, with {@dropped_pages.with_noun("page", "pages")}
+    Added delay
+      command held  {spread(@holds)}
+      barn waited   {spread(@waits)}
+    """
+}
+
+fn spread(delays: [Duration]) -> Text {
+  if delays.is_empty() { return "none" }
+
+  sorted = delays.sorted()
+  var total = 0s
+  for delay in delays { total += delay }
+  figures = [
+    ("mean", total / delays.size),
+    ("median", percentile(sorted, 50)),
+    ("99%", percentile(sorted, 99)),
+    ("longest", percentile(sorted, 100)),
+  ]
+
+  figures.map(((name, delay)) => "{name} {timeline.seconds(delay)}").join(", ")
+}
+
+// The shortest of the delays that at least this share of them are within.
+fn percentile(sorted: [Duration], percent: Int) -> Duration {
+  sorted[(sorted.size * percent).ceil_div(100) - 1]
+}
+
+expect spread([]) == "none"
+expect spread([7ms]) == "mean 0.007s, median 0.007s, 99% 0.007s, longest 0.007s"
+
+expect spread(List.filled_by(200, index => 1s * (200 - index)))
+  == "mean 100.500s, median 100.000s, 99% 198.000s, longest 200.000s"
