@@ -1,10 +1,12 @@
 // Reads the command line, runs one simulation and prints its report.
 import cli
+import io
 import random
 import ./herd { Cow }
 import ./network { Conditions, Network, Percent }
 import ./plan { Plan }
 import ./random_plan { Recipe }
+import ./script
 import ./simulation
 import ./summary { Summary }
 import ./timeline
@@ -14,6 +16,7 @@ type Interval = Duration where it > 0s, "has to be more than 0s"
 
 // Simulates a milking barn whose controller holds each command until its standby has a checkpoint.
 data Options {
+  script: cli.File?,        // play this file, and ignore --for, --orders, --crashes and --cuts
   cows: Cow = 120,          // the size of the herd
   length: Length = 24h,     // how long cows keep arriving
   orders: Size = 12,        // how many orders to divert milk
@@ -27,9 +30,11 @@ data Options {
   summary: Bool,            // leave out the timeline
 }
 
-Options is cli.Cli { length as "--for" }
+Options is cli.Cli { script as "SCRIPT", length as "--for" }
 
 fn make_plan(options: Options) -> Plan {
+  if options.script is some(file) { return script.parse(io.read_text(file.path()), options.cows) }
+
   recipe = Recipe {
     herd_size: options.cows,
     length: options.length,
@@ -57,6 +62,13 @@ fn simulate_and_print(the_plan: Plan, options: Options) {
 
 fn main() -> u8 {
   options = cli.read<Options>("barn") catch e { return cli.report(e) }
-  simulate_and_print(make_plan(options), options)
+  the_plan = make_plan(options) catch e {
+    return match e {
+      script.BadLine(bad) => io.report(2, "barn: line {bad.number}: {bad.problem.message}")
+      io.Error(reason) => io.report(2, "barn: {reason}")
+    }
+  }
+
+  simulate_and_print(the_plan, options)
   0
 }

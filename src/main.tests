@@ -1,5 +1,7 @@
 // These tests run the real main on a simulated machine.
-import server/scenarios { CommandResult, run_command }
+import server/scenarios { CommandResult, run_command, write_file }
+
+const torn: [u8] = embed "../examples/torn.barn"
 
 fn with_tool(scene: fn()) { scenarios.run(main, autostart: false, scene) }
 
@@ -56,6 +58,64 @@ test "an option that's out of range is refused" with scenarios {
       expect refusal.exit_code == 2
         and refusal.stdout == ""
         and refusal.stderr.starts_with("barn: --")
+    }
+  })
+}
+
+// With no latency, each of these times can be worked out by hand.
+test "the example's whole report" with scenarios {
+  with_tool(() => {
+    write_file("torn.barn", torn)
+    expected = """
+      00:00:00.000  A has B as its standby
+      00:00:02.000  A releases: divert cow 7's milk until 96:00:01.000 (held 1.000s)
+      00:00:04.000  A crashes
+      00:00:04.000  A discards: divert cow 20's milk until 48:00:02.500
+      00:00:04.000  A discards: milk cow 41 into the tank
+      00:00:08.500  B discards partial checkpoint 0.3 (0 pages had arrived)
+      00:00:08.500  B takes over for term 1 from checkpoint 0.2, with 1 diversion in force
+      00:00:08.500  B has C as its standby
+      00:00:10.500  B releases: divert cow 20's milk until 48:00:02.500 (held 0.500s)
+      00:00:10.500  B releases: milk cow 41 into the tank (held 0.000s)
+      00:00:16.500  B releases: milk cow 7 into the drain (held 1.500s)
+      00:00:24.000  A is back
+      00:00:30.000  B is cut off for 10s
+      00:00:33.000  C takes over for term 2 from checkpoint 1.11, with 2 diversions in force
+      00:00:33.000  C has A as its standby
+      00:00:35.000  C releases: milk cow 20 into the drain (held 1.500s)
+      00:00:44.000  B finds that it was replaced, and steps down
+      00:00:44.000  B discards: milk cow 20 into the drain
+
+      Summary at 00:00:49.000
+        requests     visits 3, orders 2, unanswered 0
+        checkpoints  saved 21, of them full 3, pages 50
+        faults       crashes 1, cuts 1, takeovers 2
+      Released commands: 5
+        milk into the tank   1
+        milk into the drain  2
+        turn away            0
+        divert               2
+      Discarded work
+        held commands        3
+        partial checkpoints  1, with 0 pages
+      Added delay
+        command held  mean 0.900s, median 1.000s, 99% 1.500s, longest 1.500s
+        barn waited   mean 4.400s, median 4.000s, 99% 8.000s, longest 8.000s
+
+      """
+    expect run_command("torn.barn --latency 0s --loss 0") == CommandResult { stdout: expected }
+  })
+}
+
+test "a script that's missing or wrong is refused before anything runs" with scenarios {
+  with_tool(() => {
+    expect run_command("x")
+      == CommandResult { exit_code: 2, stderr: "barn: \"x\": no such file or folder\n" }
+
+    write_file("x", "1s visit 1\n2s visit 121\n")
+    expect run_command("x") == CommandResult {
+      exit_code: 2,
+      stderr: "barn: line 2: expected the number of a cow in the herd (see --cows)\n",
     }
   })
 }

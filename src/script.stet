@@ -1,0 +1,65 @@
+// Reads a plan that someone wrote by hand. Each line is one incident, as in "3s crash primary 1m".
+import time
+import ./herd { Cow }
+import ./plan { Action, Incident, Plan, Target }
+import ./protocol { Node }
+
+pub table Problem | message: LogLine {
+  bad_time        | "expected a time that isn't negative, such as 90s or 1h30m"
+  bad_action      | "expected visit COW, divert COW TIME, crash WHO TIME or cut WHO TIME after the time"
+  bad_cow         | "expected the number of a cow in the herd (see --cows)"
+  bad_target      | "expected primary, standby, A, B, C or arbiter, or for a crash, mid-copy"
+}
+
+pub data BadLine { number: Int, problem: Problem }
+
+pub fn parse(text: Str, herd_size: Cow) -> Plan {
+  var incidents = List<Incident>()
+  for index, line in text.lines() {
+    (code, _) = line.cut('#')
+    if code.is_blank() { continue }
+
+    incident = parse_incident(code.words().list(), herd_size) catch problem {
+      fail BadLine { number: index + 1, problem }
+    }
+
+    incidents.push(incident)
+  }
+
+  ends_at = incidents.map(incident => incident.at).max() else plan.start
+  Plan { herd_size, incidents, ends_at }
+}
+
+fn parse_incident(words: [Str], herd_size: Cow) -> Incident {
+  at = plan.start + parse_time(words[0])
+  action: Action = match words[1..] {
+    ["visit", cow] => :visit(parse_cow(cow, herd_size))
+    ["divert", cow, lasting] => :divert(parse_cow(cow, herd_size), parse_time(lasting))
+    ["crash", "mid-copy", lasting] => :crash_mid_copy(parse_time(lasting))
+    ["crash", target, lasting] => :crash(parse_target(target), parse_time(lasting))
+    ["cut", target, lasting] => :cut(parse_target(target), parse_time(lasting))
+    else => fail Problem.bad_action
+  }
+
+  Incident { at, action }
+}
+
+fn parse_time(word: Str) -> Duration {
+  length = time.parse_duration(word) else fail Problem.bad_time
+  if length < 0s { fail Problem.bad_time }
+  length
+}
+
+fn parse_cow(word: Str, herd_size: Cow) -> Cow {
+  number = word.to_int() else fail Problem.bad_cow
+  if not (1 <= number <= herd_size) { fail Problem.bad_cow }
+  number
+}
+
+fn parse_target(word: Str) -> Target {
+  if word == "primary" { return :primary }
+  if word == "standby" { return :standby }
+
+  nodes: [Node; 4] = [:controller(0), :controller(1), :controller(2), :arbiter]
+  :node(nodes.first_where(node => node.label() == word) else fail Problem.bad_target)
+}

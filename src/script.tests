@@ -1,0 +1,40 @@
+import ./helpers { at }
+
+test "each kind of line is read, in any order of time" {
+  text = """
+    # A comment, and then a blank line.
+
+    1m visit 9
+    1.5s  divert 1 4d  # mastitis
+    2s crash primary 1m
+    2s crash mid-copy 0s
+    2s crash C 1h30m
+    2s cut standby 5s
+    2s cut arbiter 250ms
+    """
+  parsed = parse(text, 9)
+  expect parsed.ends_at == at(1m)
+  expect parsed.incidents.map(incident => (incident.at, incident.action)) == [
+    (at(1m), Action.visit(9)),
+    (at(1500ms), Action.divert(1, 96h)),
+    (at(2s), Action.crash(:primary, 1m)),
+    (at(2s), Action.crash_mid_copy(0s)),
+    (at(2s), Action.crash(:node(:controller(2)), 90m)),
+    (at(2s), Action.cut(:standby, 5s)),
+    (at(2s), Action.cut(:node(:arbiter), 250ms)),
+  ]
+}
+
+expect parse("", 9) == Plan { herd_size: 9, incidents: [], ends_at: plan.start }
+expect parse("\nvisit 1", 9) fails BadLine { number: 2, problem: :bad_time }
+expect parse("-1s visit 1", 9) fails BadLine { number: 1, problem: :bad_time }
+expect parse("1s divert 1 -1h", 9) fails BadLine { number: 1, problem: :bad_time }
+expect parse("1s", 9) fails BadLine { number: 1, problem: :bad_action }
+expect parse("1s visit 1 2", 9) fails BadLine { number: 1, problem: :bad_action }
+expect parse("1s visit 0", 9) fails BadLine { number: 1, problem: :bad_cow }
+expect parse("1s visit 10", 9) fails BadLine { number: 1, problem: :bad_cow }
+expect parse("1s cut mid-copy 1s", 9) fails BadLine { number: 1, problem: :bad_target }
+
+test "no text makes the reader panic" (text: Text) {
+  _ = parse(text, 9) catch _ { return }
+}
