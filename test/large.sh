@@ -1,0 +1,19 @@
+#!/bin/sh
+# Runs the built program, $PROGRAM, on a huge herd and on a long stormy run.
+set -eu
+
+expect_text() {
+  grep -q -- "$2" "$1" || { echo "expected '$2' in $1, which ends: $(tail -n 16 "$1")"; exit 1; }
+}
+
+"$PROGRAM" --cows 50000 --summary > herd
+expect_text herd 'unanswered 0$'
+
+"$PROGRAM" --for 30d --orders 500 --crashes 500 --cuts 500 --loss 10 > month
+expect_text month 'unanswered 0$'
+
+# The summary's totals agree with the timeline above it.
+expect_text month "^Released commands: $(grep -c ' releases: ' month)\$"
+expect_text month "^  held commands  *$(grep -c ' discards: ' month)\$"
+expect_text month "^  partial checkpoints  $(grep -c ' discards partial ' month),"
+expect_text month "takeovers $(grep -c ' takes over ' month)\$"
