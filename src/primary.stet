@@ -24,7 +24,26 @@ pub type Primary {
   pub readonly held: Map<Command, Hold> = Map(),
   pub readonly link: Link = :new,
   pub readonly wake_at: Moment,
+  pub readonly checkpointed: ProofOnly<Memory>,  // the whole memory, as of the latest checkpoint
 }
+  claim @standby != @me and (@link is :new or @latest.number > 0)
+
+  // No change goes unnoticed.
+  claim @memory.includes(@checkpointed)
+  claim every number, page in @memory.pages {
+    @changed_pages.has(number) or @checkpointed.pages.get(number) == page
+  }
+
+  // Each command waits for a checkpoint that has the state that caused it.
+  claim every command, hold in @held {
+    @memory.backs(command) and (hold.checkpoint > @latest.number or @checkpointed.backs(command))
+  }
+
+  // What's being sent is the memory as it was at one moment.
+  claim if @link is :copying(checkpoint) {
+    checkpoint.header.id == @latest
+      and every (number, page) in checkpoint.pages { @checkpointed.pages.get(number) == page }
+  }
 
 pub fn Primary.new(
   me: Machine,
@@ -33,10 +52,15 @@ pub fn Primary.new(
   memory: Memory,
   now: Moment,
 ) -> Primary {
-  Primary { me, standby, memory, latest: CheckpointId { term, number: 0 }, wake_at: now }
+  require standby != me
+
+  latest = CheckpointId { term, number: 0 }
+  Primary { me, standby, memory, latest, wake_at: now, checkpointed: proof_only(memory) }
 }
 
 pub fn Primary.decide(edit self, request: Request, now: Moment) {
+  claim @has_same_checkpoint(old self) and @link == old @link
+
   command = @memory.answer(request)
   if command is not :turn_away(_) { @changed_pages.add(herd.page_of(request.cow())) }
 
@@ -53,6 +77,13 @@ pub fn Primary.acknowledge(
   now: Moment,
   timing: Timing,
 ) -> List<Release> {
+  claim @has_same_checkpoint(old self)
+  claim if id == @latest and old @link is :copying(_) {
+    @link is :caught_up and every release in result { @checkpointed.backs(release.command) }
+  } else {
+    @link == old @link and result.is_empty()
+  }
+
   :copying(checkpoint) = @link else return []
   if id != @latest { return [] }
 
@@ -66,6 +97,12 @@ pub fn Primary.acknowledge(
 // Does the one thing that's due at wake_at: it takes a checkpoint, sends it again, or gives up on
 // the standby.
 pub fn Primary.wake(edit self, now: Moment, timing: Timing) -> List<Packet> {
+  claim @me == old @me
+  claim (@link is :new and @latest == old @latest and @checkpointed == old @checkpointed)
+    or (@has_same_checkpoint(old self) and @link == old @link)
+    or @has_next_checkpoint(old self)
+  claim every packet in result { packet.message is :ask_view or @is_sending(packet) }
+
   if @link is :copying(overdue) and now - overdue.taken_at >= timing.patience {
     @standby = protocol.other_than(@me, @standby)
     @link = :new
@@ -87,6 +124,10 @@ pub fn Primary.wake(edit self, now: Moment, timing: Timing) -> List<Packet> {
 }
 
 fn Primary.take_checkpoint(edit self, is_full: Bool, now: Moment) -> Checkpoint {
+  proved require @link is not :copying(_) and is_full == (@link is :new)
+
+  claim @has_next_checkpoint(old self) and @link == :copying(result)
+
   numbers: List<Size> = if is_full {
     List.filled_by(@memory.pages.size, number => number)
   } else {
@@ -94,6 +135,7 @@ fn Primary.take_checkpoint(edit self, is_full: Bool, now: Moment) -> Checkpoint 
   }
 
   @changed_pages.clear()
+  @checkpointed = proof_only(@memory)
   @latest = @latest.next()
   checkpoint = Checkpoint {
     pages: numbers.map(number => (number, @memory.pages[number])),
@@ -109,4 +151,31 @@ fn Checkpoint.messages(self) -> List<Message> {
   var messages: List<Message> = [:header(@header)]
   messages.append(@pages.map(((number, page)) => Message.page(@header.id, number, page)))
   messages
+}
+
+pub spec fn Primary.has_same_checkpoint(self, before: Primary) -> Bool {
+  @me == before.me
+    and @standby == before.standby
+    and @latest == before.latest
+    and @checkpointed == before.checkpointed
+}
+
+pub spec fn Primary.has_next_checkpoint(self, before: Primary) -> Bool {
+  @me == before.me
+    and @standby == before.standby
+    and @latest.term == before.latest.term
+    and @latest.number == before.latest.number + 1
+    and @checkpointed.includes(before.checkpointed)
+    and @link is :copying(checkpoint)
+    and (checkpoint.header.is_full or before.link is :caught_up)
+    and checkpoint.header.lists_enough(before.checkpointed, @checkpointed)
+}
+
+// Whether the packet takes a piece of the latest checkpoint to the standby.
+pub spec fn Primary.is_sending(self, packet: Packet) -> Bool {
+  packet.to == :controller(@standby) and @link is :copying(checkpoint) and match packet.message {
+    :header(header) => header == checkpoint.header
+    :page(id, number, page) => id == @latest and @checkpointed.pages.get(number) == page
+    else => false
+  }
 }

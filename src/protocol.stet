@@ -1,6 +1,6 @@
 // What the nodes say to each other, and how long they wait. Any packet may be lost, repeated or
 // overtaken, but none is altered.
-import ./herd { Page }
+import ./herd { Memory, Page }
 
 // There are three controllers: a primary, its standby and a spare.
 pub const machine_count = 3
@@ -54,6 +54,13 @@ pub fn CheckpointId.next(self) -> CheckpointId { CheckpointId { term: @term, num
 
 pub fn CheckpointId.is_before(self, other: CheckpointId) -> Bool {
   @term < other.term or (@term == other.term and @number < other.number)
+}
+
+// Whether the header lists every page that a standby needs, to get from one memory to the other.
+pub spec fn Header.lists_enough(self, before: Memory, after: Memory) -> Bool {
+  every number in 0..after.pages.size {
+    @pages.has(number) or (not @is_full and before.pages.get(number) == after.pages[number])
+  }
 }
 
 // Returns a controller that is neither of these two.
