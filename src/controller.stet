@@ -4,6 +4,8 @@
 import ./herd { Command, Memory, Request }
 import ./primary { Primary, Release }
 import ./protocol { CheckpointId, Header, Machine, Message, Node, Packet, Term, Timing, View }
+import ./safety/fit { controller_fits, is_fair_output, is_move, is_true_input }
+import ./safety/history { History }
 import ./standby { Standby }
 
 pub type Role = off | following(wake_at: Moment) | leading(Primary)
@@ -60,6 +62,14 @@ pub fn Controller.wake_at(self) -> Moment? {
 }
 
 pub fn Controller.handle(edit self, input: Input, now: Moment, timing: Timing) -> Output {
+  claim every past: History {
+    if past.is_sound()
+        and controller_fits(past, old self)
+        and is_true_input(past, old self, input) {
+      is_move(past, old self, self) and is_fair_output(past, self, result)
+    }
+  }
+
   var out = Output {}
   if @role is :off {
     if input is :boot {

@@ -101,7 +101,9 @@ pub fn Primary.wake(edit self, now: Moment, timing: Timing) -> List<Packet> {
   claim (@link is :new and @latest == old @latest and @checkpointed == old @checkpointed)
     or (@has_same_checkpoint(old self) and @link == old @link)
     or @has_next_checkpoint(old self)
-  claim every packet in result { packet.message is :ask_view or @is_sending(packet) }
+  claim every packet in result {
+    packet.from == :controller(@me) and (packet.message is :ask_view or @is_sending(packet))
+  }
 
   if @link is :copying(overdue) and now - overdue.taken_at >= timing.patience {
     @standby = protocol.other_than(@me, @standby)
