@@ -1,6 +1,9 @@
 // The arbiter knows which controller holds every checkpoint that has been acknowledged. That one is
 // the keeper, and only the keeper may take over. All of this is on the arbiter's disk.
 import ./protocol { CheckpointId, Machine, Message, Node, Packet, View }
+import ./safety/fit { arbiter_fits, is_true_packet }
+import ./safety/history { History }
+import ./safety/steps { after_arbiter }
 
 pub type Arbiter {
   pub readonly view: View = protocol.first_view,
@@ -22,6 +25,24 @@ pub fn Arbiter.receive(edit self, from: Machine, message: Message) -> Packet? {
       and from == old @keeper
       and @view.term == term + 1
       and @view.primary == from)
+
+  claim every past: History {
+    if past.is_sound()
+        and arbiter_fits(past, old self)
+        and is_true_packet(past, Packet { from: :controller(from), to: :arbiter, message }) {
+      next = after_arbiter(past, self)
+      next.is_sound()
+        and next.follows(past, -1)
+        and arbiter_fits(next, self)
+        and if result is some(answer) { is_true_packet(next, answer) }
+    }
+  } by {
+    if @view.term == past.leaders.size {
+      history.granting_is_sound(past)
+    } else if @keeper_since != past.keeper_since {
+      history.enlisting_is_sound(past, from, @keeper_since)
+    }
+  }
 
   match message {
     :enlist(id) => {

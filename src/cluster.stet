@@ -3,9 +3,12 @@
 // and any controller may crash between any two steps.
 import ./arbiter { Arbiter }
 import ./controller { Controller, Event, Input }
-import ./herd { Cow, Memory, Request }
+import ./herd { Command, Cow, Memory, Request }
 import ./primary { Release }
 import ./protocol { Machine, Node, Packet, Timing, machine_count }
+import ./safety/fit { arbiter_fits, controller_fits, is_true_packet }
+import ./safety/history { History }
+import ./safety/steps
 
 // Names a packet that has been sent. The caller can't make up a packet or alter one.
 pub type Ticket = Int
@@ -16,7 +19,40 @@ pub type Cluster {
   pub readonly in_flight: Map<Ticket, Packet> = Map(),
   next_ticket: Ticket = 0,
   timing: Timing,
+  past: ProofOnly<History>,
+  released: ProofOnly<List<Command>> = proof_only([]),  // every command so far
 }
+  // The keeper's disk holds the state that caused each released command.
+  claim every command in @released { @controllers[@arbiter.keeper].standby.saved.backs(command) }
+
+  // So does the memory of the current term's primary, whoever released the command and when. For a
+  // confirmed order, that means that it's in force.
+  claim every node in @controllers {
+    if node.role is :leading(leader) and node.term == @arbiter.view.term {
+      every command in @released { leader.memory.backs(command) }
+    }
+  }
+
+  // Each disk holds exactly the whole memory that a primary had when it took that checkpoint.
+  claim every node in @controllers {
+    @past.taken.has(node.standby.saved_id)
+      and node.standby.saved == @past.at(node.standby.saved_id).memory
+  }
+
+  // No term has two primaries.
+  claim every first in @controllers {
+    every second in @controllers {
+      if first.role is :leading(_) and second.role is :leading(_) and first.term == second.term {
+        first.me == second.me
+      }
+    }
+  }
+
+  // The claims above follow from these.
+  claim @past.is_sound() and arbiter_fits(@past, @arbiter)
+  claim every machine, node in @controllers { node.me == machine and controller_fits(@past, node) }
+  claim every _, packet in @in_flight { is_true_packet(@past, packet) }
+  claim every command in @released { @past.safe().backs(command) }
 
 pub type Step =
   | request(Machine, Request)
@@ -29,6 +65,8 @@ pub type Step =
 // What one controller, or the arbiter, did in a step.
 pub data Outcome { sent: List<Ticket> = [], released: List<Release> = [], events: List<Event> = [] }
 
+spec fn Outcome.commands(self) -> [Command] { @released.map(release => release.command) }
+
 pub fn Cluster.new(herd_size: Cow, now: Moment, timing: Timing) -> Cluster {
   memory = Memory.blank(herd_size)
   controllers = [
@@ -37,10 +75,12 @@ pub fn Cluster.new(herd_size: Cow, now: Moment, timing: Timing) -> Cluster {
     Controller(2, memory, now, timing),
   ]
 
-  Cluster { controllers, arbiter: Arbiter(), timing }
+  Cluster { controllers, arbiter: Arbiter(), timing, past: proof_only(steps.first_history(memory)) }
 }
 
 pub fn Cluster.step(edit self, step: Step, now: Moment) -> Outcome {
+  claim @released == old @released + result.commands()
+
   match step {
     :request(machine, request) => @run(machine, :request(request), now)
     :wake(machine) => @run(machine, :wake, now)
@@ -55,21 +95,50 @@ pub fn Cluster.step(edit self, step: Step, now: Moment) -> Outcome {
 }
 
 fn Cluster.deliver(edit self, packet: Packet, now: Moment) -> Outcome {
+  proved require is_true_packet(@past, packet)
+
+  claim @released == old @released + result.commands()
+
   if packet.to is :controller(machine) {
     return @run(machine, :message(packet.from, packet.message), now)
   }
 
   :controller(from) = packet.from else panic("the arbiter sends nothing to itself")
-  answer = @arbiter.receive(from, packet.message) else return Outcome {}
-  Outcome { sent: @send([answer]) }
+  answer = @arbiter.receive(from, packet.message)
+  @past = proof_only(steps.after_arbiter(@past, @arbiter))
+  proof steps.others_still_agree(old @past, @past, -1)
+  if answer is some(reply) { Outcome { sent: @send([reply]) } } else { Outcome {} }
 }
 
 fn Cluster.run(edit self, machine: Machine, input: Input, now: Moment) -> Outcome {
+  proved require fit.is_true_input(@past, @controllers[machine], input)
+
+  claim @released == old @released + result.commands()
+
+  // A primary's own disk never counts as the standby's.
+  claim result.released.is_empty() or @arbiter.keeper != machine
+
+  // A controller begins to lead only in a term that the arbiter has just given it, and only from
+  // the checkpoint on its disk.
+  claim if @controllers[machine].role is :leading(leader)
+      and not ((old @controllers[machine]).role is :leading(_)
+        and (old @controllers[machine]).term == @controllers[machine].term) {
+    @arbiter.view.primary == machine
+      and @arbiter.view.term == @controllers[machine].term
+      and leader.memory == @controllers[machine].standby.saved
+  }
+
   output = @controllers[machine].handle(input, now, @timing)
+  proof steps.controller_keeps_sound(@past, old @controllers[machine], @controllers[machine])
+  @past = proof_only(steps.after_controller(@past, @controllers[machine]))
+  proof steps.others_still_agree(old @past, @past, machine)
+  @released = proof_only(@released + output.released.map(release => release.command))
   Outcome { sent: @send(output.packets), released: output.released, events: output.events }
 }
 
 fn Cluster.send(edit self, packets: [Packet]) -> List<Ticket> {
+  proved require every packet in packets { is_true_packet(@past, packet) }
+
   var tickets = List<Ticket>()
   for packet in packets {
     @in_flight[@next_ticket] = packet

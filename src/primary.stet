@@ -167,6 +167,7 @@ pub spec fn Primary.has_next_checkpoint(self, before: Primary) -> Bool {
     and @standby == before.standby
     and @latest.term == before.latest.term
     and @latest.number == before.latest.number + 1
+    and @checkpointed == @memory
     and @checkpointed.includes(before.checkpointed)
     and @link is :copying(checkpoint)
     and (checkpoint.header.is_full or before.link is :caught_up)

@@ -102,6 +102,7 @@ pub spec fn is_move(past: History, before: Controller, after: Controller) -> Boo
           and past.leads(after.me, after.term)
           and leader.latest.number == 0
           and leader.link is :new
+          and leader.memory == after.standby.saved
           and leader.checkpointed == after.standby.saved
       }
   }
