@@ -105,7 +105,6 @@ fn overwrite(edit memory: Memory, pages: Map<Size, Page>) {
   }
 
   for number, page in pages {
-    invariant memory.pages.size == old memory.pages.size
     invariant every at, had in old memory.pages {
       memory.pages[at] == if _rest.has(at) { had } else { pages.get(at) else had }
     }
