@@ -73,9 +73,9 @@ fn Simulation.schedule(edit self, at: Moment, task: Task) {
 
 // Moves the clock on to the next task, or returns none if the run is over.
 fn Simulation.advance(edit self) -> Task? {
-  // The last takeover gets time to finish. Anyone who's waiting gets much longer, but not forever,
-  // since the network may lose everything.
-  stop_at = @calm_from + @timing.patience * (if @waiting.is_empty() { 2 } else { 100 })
+  // The last takeover gets time to finish. Unfinished work gets much longer, but not forever, since
+  // the network may lose everything.
+  stop_at = @calm_from + @timing.patience * (if @has_unfinished_work() { 100 } else { 2 })
 
   var next_at = stop_at, sleeper: Machine? = none
   for machine, each_controller in @cluster.controllers {
@@ -92,6 +92,13 @@ fn Simulation.advance(edit self) -> Task? {
 
   @now = max(@now, next_at)
   :wake(try sleeper)
+}
+
+fn Simulation.has_unfinished_work(self) -> Bool {
+  not @waiting.is_empty()
+    or @cluster.controllers.any(
+      node => node.role is :leading(leader) and not leader.held.is_empty()
+    )
 }
 
 fn Simulation.perform(edit self, task: Task) {

@@ -85,3 +85,10 @@ test "the run ends even if the network loses everything" {
   entries = play([(1s, :visit(1))], Conditions { ..instant, loss: 100 })
   expect entries.map(entry => entry.fact) == [Fact.asked(:visit(visit(1, 1s))), Fact.ended]
 }
+
+test "the run waits for an ousted primary to find out, so that its discarded work is counted" {
+  var actions: List<(Duration, Action)> = [(3s, :cut(:node(:controller(0)), 30s))]
+  for cow in 1..=20 { actions.push((4s, :visit(cow))) }
+  entries = play(actions, Conditions { ..instant, loss: each(20..40) })
+  expect entries.any(entry => entry.fact is :controller(0, :dropped_command(_)))
+}
