@@ -23,3 +23,26 @@ SPEC.md is a short brief. These are the choices that the owner is likeliest to w
    goes into the tank.
 6. No cow is milked at two visits that are less than six hours apart.
 7. Once the faults stop, every waiting cow and order gets an answer.
+
+## Other rules that a user would notice
+- Only the keeper can take over. If it's down along with the primary, the barn waits for it, even
+  though the third controller is up.
+- The six hours are counted between a cow's arrivals, and an order covers a visit that begins before
+  the order ends. An order's length counts from when the barn first sends it.
+- The barn repeats a request until it's answered, and acts on the first answer. So a command may be
+  released twice, and each release is counted. A repeat obeys any order that came in between.
+- A cow waits for her answer however long it takes. A visit that's planned for her in the meantime
+  doesn't happen, and nor does an order that's the same as one that's still unanswered.
+- Discarded commands are all those that a crashed or ousted primary still held, even if their
+  checkpoint had reached the standby.
+- A node sends again after 250 ms or five times `--latency`, whichever is longer. It gives up on a
+  silent controller after `--interval` and ten such waits, which is 4.5 s by default.
+- A run ends two of those timeouts after its plan and its last fault. If a request is unanswered or
+  a command is held, it goes on for up to a hundred. It then reports what's unanswered.
+- A made-up cow first arrives within six hours, and then every two to eight. Made-up faults come
+  within a second after a request. A crash lasts 30 s to 10 min, and a cut up to a minute.
+- `primary` in a fault means the controller that the arbiter last named. `standby` means the one
+  that it's sending to, or the keeper if it isn't running.
+- Crashing a controller that's already down only keeps it down longer, and isn't counted. A crash of
+  the arbiter is reported as a cut, since it loses nothing. A `mid-copy` crash waits for a
+  checkpoint with a changed page, and never happens if there's none.
