@@ -44,6 +44,8 @@ pub fn page_of(cow: Cow) -> Int { (cow - 1) / cows_per_page }
 fn slot_of(cow: Cow) -> Int { (cow - 1) % cows_per_page }
 
 pub fn Memory.blank(herd_size: Cow) -> Memory {
+  claim every cow: Cow { result.record(cow) == Record {} }
+
   Memory { pages: List.filled(page_of(herd_size) + 1, [Record {}; cows_per_page]) }
 }
 
@@ -83,7 +85,7 @@ spec fn Record.backs(self, command: Command) -> Bool {
   }
 }
 
-spec fn Memory.record(self, cow: Cow) -> Record {
+pub spec fn Memory.record(self, cow: Cow) -> Record {
   if page_of(cow) < @pages.size { @pages[page_of(cow)][slot_of(cow)] } else { Record {} }
 }
 
@@ -100,9 +102,37 @@ pub spec fn Memory.includes(self, earlier: Memory) -> Bool {
   }
 }
 
+// The herd's rules, written apart from the code that follows them.
+pub spec fn Memory.decision(self, request: Request) -> Command {
+  record = @record(request.cow())
+  match request {
+    :divert(order) => :confirm(order)
+    :visit(visit)
+      if record.last_milked is some(last) and visit.at != last and visit.at - last < 6h =>
+        :turn_away(visit)
+    :visit(visit) if record.diverted_until is some(until) and until > visit.at =>
+      :milk(visit, :drain)
+    :visit(visit) => :milk(visit, :tank)
+  }
+}
+
+// Whether this memory is the earlier one with just this command written down.
+pub spec fn Memory.notes(self, earlier: Memory, command: Command) -> Bool {
+  cow = command.request().cow()
+  before = earlier.record(cow)
+  every other: Cow { other == cow or @record(other) == earlier.record(other) }
+    and @record(cow) == match command {
+      :turn_away(_) => before
+      :milk(visit, _) => Record { ..before, last_milked: visit.at }
+      :confirm(_) if before.backs(command) => before
+      :confirm(order) => Record { ..before, diverted_until: order.until }
+    }
+}
+
 pub fn Memory.answer(edit self, request: Request) -> Command {
   require page_of(request.cow()) < @pages.size
 
+  claim result == (old self).decision(request) and @notes(old self, result)
   claim result.request() == request
   claim @backs(result) and @includes(old self)
 

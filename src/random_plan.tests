@@ -1,5 +1,5 @@
 // Plays random plans, and judges each run only by what the barn asked and was told.
-import ./herd { Command, Order, Visit }
+import ./herd { Command, Order, Request, Visit }
 import ./network { Conditions, Network }
 import ./simulation { Entry }
 
@@ -14,8 +14,36 @@ fn play(recipe: Recipe, conditions: Conditions, interval: Duration, seed: Int) -
   entries
 }
 
+// Every command answers something that was asked. Milk is drained only under an order, and a cow is
+// turned away only if the barn really did milk her.
+fn audit_refusals(entries: [Entry]) {
+  var asked = Set<Request>(), last_milked = Map<Cow, Moment>()
+  for entry in entries {
+    match entry.fact {
+      :asked(request) => asked.add(request)
+      :released(_, release) => {
+        expect asked.has(release.command.request())
+        if release.command is :milk(visit, :drain) {
+          expect asked.any(
+            request => request is :divert(order)
+              and order.cow == visit.cow
+              and visit.at < order.until
+          )
+        }
+      }
+      :answered(:milk(visit, _), _) => last_milked[visit.cow] = visit.at
+      :answered(:turn_away(visit), _) => {
+        expect last_milked.get(visit.cow) is some(last) and last < visit.at < last + 6h
+      }
+      else => {}
+    }
+  }
+}
+
 // Returns how many times a cow was milked under an order that was older than the latest takeover.
 fn audit(entries: [Entry]) -> Int {
+  audit_refusals(entries)
+
   var acknowledged = List<(Moment, Order)>(), milked = List<Visit>()
   var unanswered = 0, takeover_at = plan.start, survivals = 0
   for entry in entries {
