@@ -67,6 +67,19 @@ pub data Outcome { sent: List<Ticket> = [], released: List<Release> = [], events
 
 spec fn Outcome.commands(self) -> [Command] { @released.map(release => release.command) }
 
+// How many times this says that the command was released or discarded.
+spec fn Outcome.endings(self, command: Command) -> Int {
+  @released.count(release => release.command == command)
+    + @events.count(event => event == :dropped_command(command))
+}
+
+// An ousted primary may hold the same command as its successor.
+spec fn Cluster.holders(self, command: Command) -> Int {
+  Int(@controllers[0].holds(command))
+    + Int(@controllers[1].holds(command))
+    + Int(@controllers[2].holds(command))
+}
+
 pub fn Cluster.new(herd_size: Cow, now: Moment, timing: Timing) -> Cluster {
   memory = Memory.blank(herd_size)
   controllers = [
@@ -80,6 +93,13 @@ pub fn Cluster.new(herd_size: Cow, now: Moment, timing: Timing) -> Cluster {
 
 pub fn Cluster.step(edit self, step: Step, now: Moment) -> Outcome {
   claim @released == old @released + result.commands()
+
+  // A command is held from its decision until it's released or reported as discarded, once.
+  claim every command: Command {
+    is_new = step is :request(machine, request)
+      and (old @controllers[machine]).begins_to_hold(:request(request), command)
+    @holders(command) + result.endings(command) == (old self).holders(command) + Int(is_new)
+  }
 
   match step {
     :request(machine, request) => @run(machine, :request(request), now)
@@ -98,6 +118,9 @@ fn Cluster.deliver(edit self, packet: Packet, now: Moment) -> Outcome {
   proved require is_true_packet(@past, packet)
 
   claim @released == old @released + result.commands()
+  claim every command: Command {
+    @holders(command) + result.endings(command) == (old self).holders(command)
+  }
 
   if packet.to is :controller(machine) {
     return @run(machine, :message(packet.from, packet.message), now)
@@ -114,6 +137,10 @@ fn Cluster.run(edit self, machine: Machine, input: Input, now: Moment) -> Outcom
   proved require fit.is_true_input(@past, @controllers[machine], input)
 
   claim @released == old @released + result.commands()
+  claim every command: Command {
+    is_new = (old @controllers[machine]).begins_to_hold(input, command)
+    @holders(command) + result.endings(command) == (old self).holders(command) + Int(is_new)
+  }
 
   // A primary's own disk never counts as the standby's.
   claim result.released.is_empty() or @arbiter.keeper != machine

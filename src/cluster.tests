@@ -58,10 +58,36 @@ fn remembers(memory: Memory, command: Command) -> Bool {
   }
 }
 
+fn Trial.all_held(self) -> List<Command> {
+  var held = List<Command>()
+  for node in @cluster.controllers {
+    if node.role is :leading(leader) { held.append(leader.held.keys()) }
+  }
+
+  held
+}
+
+// What was held is still held, or was released or discarded. Only a request adds to it.
+fn check_endings(before: [Command], step: Step, outcome: Outcome, after: [Command]) {
+  var rest = after + outcome.released.map(release => release.command)
+  for event in outcome.events {
+    if event is :dropped_command(command) { rest.push(command) }
+  }
+
+  for command in before {
+    rest.remove(rest.find(command) else panic("a held command vanished"))
+  }
+
+  expect rest.is_empty()
+    or (rest is [added] and step is :request(_, request) and added.request() == request)
+}
+
 fn Trial.take_step(edit self) {
   step = @choose_step()
   @now += 1ms * @rng.below(600)
+  held_before = @all_held()
   outcome = @cluster.step(step, @now)
+  check_endings(held_before, step, outcome, @all_held())
   @released.append(outcome.released.map(release => release.command))
   for event in outcome.events {
     if event is :dropped_partial(_, _) { @partials_dropped += 1 }

@@ -70,6 +70,32 @@ pub fn Controller.handle(edit self, input: Input, now: Moment, timing: Timing) -
     }
   }
 
+  // Each command that it held, or has just decided, is now held, released or reported as discarded,
+  // and just one of those. No other command is any of them.
+  claim every command: Command {
+    Int(@holds(command))
+        + result.released.count(release => release.command == command)
+        + result.events.count(event => event == :dropped_command(command))
+      == Int((old self).holds(command) or (old self).begins_to_hold(input, command))
+  }
+
+  // A primary gives up only if it crashes, or hears of a later term.
+  claim every past: History {
+    if past.is_sound()
+        and controller_fits(past, old self)
+        and is_true_input(past, old self, input) {
+      if old @role is :leading(_) { @role is :leading(_) or input is :crash or @term > old @term }
+    }
+  }
+
+  // Until then it discards nothing, and an acknowledgment releases all that was waiting for it.
+  claim if old @role is :leading(before) and @role is :leading(after) and @term == old @term {
+    has_handled(after, before, input, now, result.released)
+      and every event in result.events { event is not :dropped_command(_) }
+  } else {
+    result.released.is_empty()
+  }
+
   var out = Output {}
   if @role is :off {
     if input is :boot {
@@ -181,7 +207,7 @@ fn Controller.receive_view(edit self, view: View, now: Moment, timing: Timing, e
 // nothing that its successor doesn't have.
 fn Controller.follow(edit self, term: Term, wake_at: Moment, edit out: Output) {
   if @role is :leading(_) { out.events.push(:stepped_down) }
-  if term > @term { @drop_work(edit out) }
+  if term > @term or @role is :leading(_) { @drop_work(edit out) }
   @term = term
   @role = :following(wake_at)
 }
@@ -204,4 +230,40 @@ fn Controller.drop_partial(edit self, edit out: Output) {
 
 fn Controller.packet_to(self, to: Node, message: Message) -> Packet {
   Packet { from: :controller(@me), to, message }
+}
+
+pub spec fn Controller.holds(self, command: Command) -> Bool {
+  @role is :leading(leader) and leader.held.has(command)
+}
+
+// A primary decides every request that reaches it.
+pub spec fn Controller.decision(self, input: Input) -> Command? {
+  if (@role, input) is (:leading(leader), :request(request)) {
+    leader.memory.decision(request)
+  } else {
+    none
+  }
+}
+
+pub spec fn Controller.begins_to_hold(self, input: Input, command: Command) -> Bool {
+  @decision(input) == command and not @holds(command)
+}
+
+// Whether a primary that's still leading did just what the input asked, to its memory and commands.
+pub spec fn has_handled(
+  after: Primary,
+  before: Primary,
+  input: Input,
+  now: Moment,
+  released: [Release],
+) -> Bool {
+  match input {
+    :request(request) => released.is_empty()
+      and after.has_same_checkpoint(before)
+      and after.has_decided(before, before.memory.decision(request), now)
+    :message(_, :ack(id)) =>
+      after.has_same_checkpoint(before) and after.has_released(before, id, now, released)
+    else =>
+      released.is_empty() and after.memory == before.memory and identical(after.held, before.held)
+  }
 }

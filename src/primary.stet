@@ -39,6 +39,9 @@ pub type Primary {
     @memory.backs(command) and (hold.checkpoint > @latest.number or @checkpointed.backs(command))
   }
 
+  // No command waits for more than the next checkpoint.
+  claim every _, hold in @held { hold.checkpoint <= @latest.number + 1 }
+
   // What's being sent is the memory as it was at one moment.
   claim if @link is :copying(checkpoint) {
     checkpoint.header.id == @latest
@@ -60,6 +63,7 @@ pub fn Primary.new(
 
 pub fn Primary.decide(edit self, request: Request, now: Moment) {
   claim @has_same_checkpoint(old self) and @link == old @link
+  claim @has_decided(old self, (old @memory).decision(request), now)
 
   command = @memory.answer(request)
   if command is not :turn_away(_) { @changed_pages.add(herd.page_of(request.cow())) }
@@ -84,6 +88,8 @@ pub fn Primary.acknowledge(
     @link == old @link and result.is_empty()
   }
 
+  claim @has_released(old self, id, now, result)
+
   :copying(checkpoint) = @link else return []
   if id != @latest { return [] }
 
@@ -97,10 +103,16 @@ pub fn Primary.acknowledge(
 // Does the one thing that's due at wake_at: it takes a checkpoint, sends it again, or gives up on
 // the standby.
 pub fn Primary.wake(edit self, now: Moment, timing: Timing) -> List<Packet> {
-  claim @me == old @me
+  claim @me == old @me and @memory == old @memory and identical(@held, old @held)
   claim (@link is :new and @latest == old @latest and @checkpointed == old @checkpointed)
     or (@has_same_checkpoint(old self) and @link == old @link)
     or @has_next_checkpoint(old self)
+
+  // With no checkpoint on its way, it takes one, which all that it holds will then be waiting for.
+  claim if old @link is not :copying(_) {
+    @has_next_checkpoint(old self) and every command, _ in @held { @lets_go(@latest, command) }
+  }
+
   claim every packet in result {
     packet.from == :controller(@me) and (packet.message is :ask_view or @is_sending(packet))
   }
@@ -153,6 +165,48 @@ fn Checkpoint.messages(self) -> List<Message> {
   var messages: List<Message> = [:header(@header)]
   messages.append(@pages.map(((number, page)) => Message.page(@header.id, number, page)))
   messages
+}
+
+// Whether it has written the command down, and holds it along with all that it held before.
+pub spec fn Primary.has_decided(self, before: Primary, command: Command, now: Moment) -> Bool {
+  @memory.notes(before.memory, command)
+    and every other: Command {
+      other == command or @held.get(other) == before.held.get(other)
+    }
+    and @held.get(command) is some(hold)
+    and if before.held.get(command) is some(earlier) {
+      hold == earlier
+    } else {
+      hold.since == now and hold.checkpoint == @latest.number + 1
+    }
+}
+
+// Whether the command is waiting for just this acknowledgment.
+pub spec fn Primary.lets_go(self, id: CheckpointId, command: Command) -> Bool {
+  id == @latest
+    and @link is :copying(_)
+    and @held.get(command) is some(hold)
+    and hold.checkpoint <= id.number
+}
+
+// Whether it has released each command that was waiting for this acknowledgment, once and with its
+// true delay, and still holds the rest.
+pub spec fn Primary.has_released(
+  self,
+  before: Primary,
+  id: CheckpointId,
+  now: Moment,
+  released: [Release],
+) -> Bool {
+  @memory == before.memory
+    and every command: Command {
+      released.count(release => release.command == command) == Int(before.lets_go(id, command))
+        and @held.get(command)
+          == if before.lets_go(id, command) { none } else { before.held.get(command) }
+    }
+    and every release in released {
+      before.held.get(release.command) is some(hold) and release.held_for == now - hold.since
+    }
 }
 
 pub spec fn Primary.has_same_checkpoint(self, before: Primary) -> Bool {

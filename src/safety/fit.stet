@@ -24,8 +24,9 @@ pub spec fn is_true_packet(past: History, packet: Packet) -> Bool {
   match packet.message {
     :header(header) =>
       is_true_header(past, header) and packet.to == :controller(past.at(header.id).holder)
-    :page(id, number, page) =>
-      is_true_page(past, id, number, page) and packet.to == :controller(past.at(id).holder)
+    :page(id, number, page) => id.number > 0
+      and is_true_page(past, id, number, page)
+      and packet.to == :controller(past.at(id).holder)
     :ack(id) => past.is_acked(id)
     :enlist(id) => packet.from is :controller(machine) and past.may_enlist(machine, id)
     :take_over(term, _) => packet.from is :controller(machine) and past.may_know(machine, term)
