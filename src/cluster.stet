@@ -3,11 +3,12 @@
 // and any controller may crash between any two steps.
 import ./arbiter { Arbiter }
 import ./controller { Controller, Event, Input }
-import ./herd { Command, Cow, Memory, Request }
+import ./herd { Command, Cow, Memory, Request, overmilks }
 import ./primary { Release }
 import ./protocol { Machine, Node, Packet, Timing, machine_count }
 import ./safety/fit { arbiter_fits, controller_fits, is_true_packet }
 import ./safety/history { History }
+import ./safety/pending { may_leave }
 import ./safety/steps
 
 // Names a packet that has been sent. The caller can't make up a packet or alter one.
@@ -48,11 +49,24 @@ pub type Cluster {
     }
   }
 
+  // No cow is milked at two visits that are less than six hours apart, whoever decided them.
+  claim every first in @released {
+    every second in @released { not overmilks(first, second) }
+  }
+
   // The claims above follow from these.
   claim @past.is_sound() and arbiter_fits(@past, @arbiter)
   claim every machine, node in @controllers { node.me == machine and controller_fits(@past, node) }
   claim every _, packet in @in_flight { is_true_packet(@past, packet) }
   claim every command in @released { @past.safe().backs(command) }
+  claim every first: Command {
+    every second: Command {
+      if may_leave(@past, @controllers, @released, first)
+          and may_leave(@past, @controllers, @released, second) {
+        not overmilks(first, second)
+      }
+    }
+  }
 
 pub type Step =
   | request(Machine, Request)
@@ -130,6 +144,7 @@ fn Cluster.deliver(edit self, packet: Packet, now: Moment) -> Outcome {
   answer = @arbiter.receive(from, packet.message)
   @past = proof_only(steps.after_arbiter(@past, @arbiter))
   proof steps.others_still_agree(old @past, @past, -1)
+  proof pending.others_gain_nothing(old @past, @past, -1)
   if answer is some(reply) { Outcome { sent: @send([reply]) } } else { Outcome {} }
 }
 
@@ -159,6 +174,19 @@ fn Cluster.run(edit self, machine: Machine, input: Input, now: Moment) -> Outcom
   proof steps.controller_keeps_sound(@past, old @controllers[machine], @controllers[machine])
   @past = proof_only(steps.after_controller(@past, @controllers[machine]))
   proof steps.others_still_agree(old @past, @past, machine)
+  proof pending.others_gain_nothing(old @past, @past, machine)
+  proof pending.mover_gains_only_a_decision(
+    old @past,
+    @past,
+    old @controllers[machine],
+    @controllers[machine],
+    input,
+    now,
+    output.released,
+  )
+  proof pending.current_primary_knows(old @past, old @controllers[machine], old @controllers[0])
+  proof pending.current_primary_knows(old @past, old @controllers[machine], old @controllers[1])
+  proof pending.current_primary_knows(old @past, old @controllers[machine], old @controllers[2])
   @released = proof_only(@released + output.released.map(release => release.command))
   Outcome { sent: @send(output.packets), released: output.released, events: output.events }
 }

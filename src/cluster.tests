@@ -82,13 +82,25 @@ fn check_endings(before: [Command], step: Step, outcome: Outcome, after: [Comman
     or (rest is [added] and step is :request(_, request) and added.request() == request)
 }
 
+fn Trial.check_release(edit self, command: Command) {
+  if command is :milk(arrival, _) {
+    for earlier in @released {
+      if earlier is :milk(other, _) and other.cow == arrival.cow and other != arrival {
+        expect (arrival.at - other.at).abs() >= 6h
+      }
+    }
+  }
+
+  @released.push(command)
+}
+
 fn Trial.take_step(edit self) {
   step = @choose_step()
   @now += 1ms * @rng.below(600)
   held_before = @all_held()
   outcome = @cluster.step(step, @now)
   check_endings(held_before, step, outcome, @all_held())
-  @released.append(outcome.released.map(release => release.command))
+  for release in outcome.released { @check_release(release.command) }
   for event in outcome.events {
     if event is :dropped_partial(_, _) { @partials_dropped += 1 }
     if event is :took_over(term, _, _) {

@@ -89,11 +89,9 @@ pub fn Controller.handle(edit self, input: Input, now: Moment, timing: Timing) -
   }
 
   // Until then it discards nothing, and an acknowledgment releases all that was waiting for it.
-  claim if old @role is :leading(before) and @role is :leading(after) and @term == old @term {
-    has_handled(after, before, input, now, result.released)
-      and every event in result.events { event is not :dropped_command(_) }
-  } else {
-    result.released.is_empty()
+  claim @has_handled(old self, input, now, result.released)
+  claim if @role is :leading(_) and @term == old @term {
+    every event in result.events { event is not :dropped_command(_) }
   }
 
   var out = Output {}
@@ -249,21 +247,26 @@ pub spec fn Controller.begins_to_hold(self, input: Input, command: Command) -> B
   @decision(input) == command and not @holds(command)
 }
 
-// Whether a primary that's still leading did just what the input asked, to its memory and commands.
-pub spec fn has_handled(
-  after: Primary,
-  before: Primary,
+// Whether it did to its memory and its commands just what the input called for.
+pub spec fn Controller.has_handled(
+  self,
+  before: Controller,
   input: Input,
   now: Moment,
   released: [Release],
 ) -> Bool {
-  match input {
+  :leading(leader) = @role else return released.is_empty()
+  if @term != before.term { return released.is_empty() and leader.held.is_empty() }
+
+  before.role is :leading(earlier) and match input {
     :request(request) => released.is_empty()
-      and after.has_same_checkpoint(before)
-      and after.has_decided(before, before.memory.decision(request), now)
+      and leader.has_same_checkpoint(earlier)
+      and leader.has_decided(earlier, earlier.memory.decision(request), now)
     :message(_, :ack(id)) =>
-      after.has_same_checkpoint(before) and after.has_released(before, id, now, released)
-    else =>
-      released.is_empty() and after.memory == before.memory and identical(after.held, before.held)
+      leader.has_same_checkpoint(earlier) and leader.has_released(earlier, id, now, released)
+    else => released.is_empty()
+      and leader.memory == earlier.memory
+      and identical(leader.held, earlier.held)
+      and (leader.latest == earlier.latest or leader.has_next_checkpoint(earlier))
   }
 }

@@ -39,6 +39,14 @@ pub fn Command.request(self) -> Request {
   }
 }
 
+// Whether the two commands would milk one cow at two visits that are less than six hours apart.
+pub spec fn overmilks(first: Command, second: Command) -> Bool {
+  first is :milk(earlier, _)
+    and second is :milk(later, _)
+    and earlier.cow == later.cow
+    and 0s < later.at - earlier.at < 6h
+}
+
 pub fn page_of(cow: Cow) -> Int { (cow - 1) / cows_per_page }
 
 fn slot_of(cow: Cow) -> Int { (cow - 1) % cows_per_page }
@@ -77,11 +85,9 @@ spec fn Record.backs(self, command: Command) -> Bool {
   match command {
     :confirm(order) => @diverted_until is some(until) and until >= order.until
     :turn_away(visit) => @last_milked is some(last) and visit.at - last < 6h
-    :milk(visit, :tank) => @last_milked is some(last) and last >= visit.at
-    :milk(visit, :drain) => @last_milked is some(last)
-      and last >= visit.at
-      and @diverted_until is some(until)
-      and until > visit.at
+    :milk(visit, destination) => @last_milked is some(last)
+      and (last == visit.at or last - visit.at >= 6h)
+      and (destination is :tank or (@diverted_until is some(until) and until > visit.at))
   }
 }
 

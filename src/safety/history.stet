@@ -141,6 +141,8 @@ pub spec fn History.follows(self, earlier: History, mover: Int) -> Bool {
       (if earlier.taken.has(id) { @taken.has(id) and @at(id) == earlier.at(id) })
         and (if @taken.has(id) { earlier.taken.has(id) or @leads(mover, id.term) })
         and (if earlier.is_acked(id) { @is_acked(id) })
+        // Nothing more is acknowledged in a term once a later one has begun.
+        and (if @is_acked(id) and id.term < earlier.term() { earlier.is_acked(id) })
     }
     and every machine in 0..protocol.machine_count {
       not @disk(machine).saved.is_before(earlier.disk(machine).saved)
