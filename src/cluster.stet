@@ -9,6 +9,7 @@ import ./protocol { Machine, Node, Packet, Timing, machine_count }
 import ./safety/fit { arbiter_fits, controller_fits, is_true_packet }
 import ./safety/history { History }
 import ./safety/pending { may_leave }
+import ./safety/requests { Requests }
 import ./safety/steps
 
 // Names a packet that has been sent. The caller can't make up a packet or alter one.
@@ -22,6 +23,7 @@ pub type Cluster {
   timing: Timing,
   past: ProofOnly<History>,
   released: ProofOnly<List<Command>> = proof_only([]),  // every command so far
+  asked: ProofOnly<Requests> = proof_only(requests.no_requests()),
 }
   // The keeper's disk holds the state that caused each released command.
   claim every command in @released { @controllers[@arbiter.keeper].standby.saved.backs(command) }
@@ -49,6 +51,10 @@ pub type Cluster {
     }
   }
 
+  // Each released command answers a request. If that's a visit, and an order that covers it was
+  // confirmed before any controller heard of it, her milk doesn't go into the tank.
+  claim every command in @released { @asked.allows(command) }
+
   // No cow is milked at two visits that are less than six hours apart, whoever decided them.
   claim every first in @released {
     every second in @released { not overmilks(first, second) }
@@ -59,6 +65,10 @@ pub type Cluster {
   claim every machine, node in @controllers { node.me == machine and controller_fits(@past, node) }
   claim every _, packet in @in_flight { is_true_packet(@past, packet) }
   claim every command in @released { @past.safe().backs(command) }
+  claim @asked.is_within(@released)
+  claim every command: Command {
+    if may_leave(@past, @controllers, @released, command) { @asked.allows(command) }
+  }
   claim every first: Command {
     every second: Command {
       if may_leave(@past, @controllers, @released, first)
@@ -107,6 +117,12 @@ pub fn Cluster.new(herd_size: Cow, now: Moment, timing: Timing) -> Cluster {
 
 pub fn Cluster.step(edit self, step: Step, now: Moment) -> Outcome {
   claim @released == old @released + result.commands()
+  claim @asked
+    == if step is :request(_, request) {
+      (old @asked).with_request(request, old @released)
+    } else {
+      old @asked
+    }
 
   // A command is held from its decision until it's released or reported as discarded, once.
   claim every command: Command {
@@ -116,7 +132,10 @@ pub fn Cluster.step(edit self, step: Step, now: Moment) -> Outcome {
   }
 
   match step {
-    :request(machine, request) => @run(machine, :request(request), now)
+    :request(machine, request) => {
+      @asked = proof_only(@asked.with_request(request, @released))
+      @run(machine, :request(request), now)
+    }
     :wake(machine) => @run(machine, :wake, now)
     :crash(machine) => @run(machine, :crash, now)
     :boot(machine) => @run(machine, :boot, now)
@@ -131,7 +150,7 @@ pub fn Cluster.step(edit self, step: Step, now: Moment) -> Outcome {
 fn Cluster.deliver(edit self, packet: Packet, now: Moment) -> Outcome {
   proved require is_true_packet(@past, packet)
 
-  claim @released == old @released + result.commands()
+  claim @released == old @released + result.commands() and @asked == old @asked
   claim every command: Command {
     @holders(command) + result.endings(command) == (old self).holders(command)
   }
@@ -150,8 +169,9 @@ fn Cluster.deliver(edit self, packet: Packet, now: Moment) -> Outcome {
 
 fn Cluster.run(edit self, machine: Machine, input: Input, now: Moment) -> Outcome {
   proved require fit.is_true_input(@past, @controllers[machine], input)
+  proved require if input is :request(request) { @asked.has(request) }
 
-  claim @released == old @released + result.commands()
+  claim @released == old @released + result.commands() and @asked == old @asked
   claim every command: Command {
     is_new = (old @controllers[machine]).begins_to_hold(input, command)
     @holders(command) + result.endings(command) == (old self).holders(command) + Int(is_new)

@@ -12,7 +12,8 @@ type Trial {
   now: Moment = Moment.epoch(),
   snapshots: Map<CheckpointId, Memory>,  // a primary's whole memory when it took each checkpoint
   released: List<Command> = [],
-  leaders: List<Machine> = [0],  // by term
+  released_before: Map<Request, Size> = Map(),  // how many commands, when each was first made
+  leaders: List<Machine> = [0],                 // by term
   partials_dropped: Int = 0,
 }
 
@@ -91,12 +92,19 @@ fn Trial.check_release(edit self, command: Command) {
     }
   }
 
+  for earlier in @released[..@released_before[command.request()]] {
+    if (earlier, command) is (:confirm(given), :milk(arrival, :tank)) and given.cow == arrival.cow {
+      expect given.until <= arrival.at
+    }
+  }
+
   @released.push(command)
 }
 
 fn Trial.take_step(edit self) {
   step = @choose_step()
   @now += 1ms * @rng.below(600)
+  if step is :request(_, request) { _ = @released_before.get_or_insert(request, @released.size) }
   held_before = @all_held()
   outcome = @cluster.step(step, @now)
   check_endings(held_before, step, outcome, @all_held())

@@ -47,6 +47,14 @@ pub spec fn overmilks(first: Command, second: Command) -> Bool {
     and 0s < later.at - earlier.at < 6h
 }
 
+// Whether the second command would put milk into the tank that the first promised to divert.
+pub spec fn taints_tank(first: Command, second: Command) -> Bool {
+  first is :confirm(order)
+    and second is :milk(visit, :tank)
+    and order.cow == visit.cow
+    and visit.at < order.until
+}
+
 pub fn page_of(cow: Cow) -> Int { (cow - 1) / cows_per_page }
 
 fn slot_of(cow: Cow) -> Int { (cow - 1) % cows_per_page }
