@@ -55,6 +55,10 @@ pub type Cluster {
   // confirmed before any controller heard of it, her milk doesn't go into the tank.
   claim every command in @released { @asked.allows(command) }
 
+  // Milk is drained only under an order that the barn sent, and a cow is turned away only for
+  // another visit of hers.
+  claim every command in @released { @asked.gives_cause(command) }
+
   // No cow is milked at two visits that are less than six hours apart, whoever decided them.
   claim every first in @released {
     every second in @released { not overmilks(first, second) }
@@ -65,7 +69,8 @@ pub type Cluster {
   claim every machine, node in @controllers { node.me == machine and controller_fits(@past, node) }
   claim every _, packet in @in_flight { is_true_packet(@past, packet) }
   claim every command in @released { @past.safe().backs(command) }
-  claim @asked.is_within(@released)
+  claim @asked.is_within(@released) and @asked.explains_checkpoints(@past)
+  claim every node in @controllers { @asked.explains_primary(node) }
   claim every command: Command {
     if may_leave(@past, @controllers, @released, command) { @asked.allows(command) }
   }
@@ -207,6 +212,16 @@ fn Cluster.run(edit self, machine: Machine, input: Input, now: Moment) -> Outcom
   proof pending.current_primary_knows(old @past, old @controllers[machine], old @controllers[0])
   proof pending.current_primary_knows(old @past, old @controllers[machine], old @controllers[1])
   proof pending.current_primary_knows(old @past, old @controllers[machine], old @controllers[2])
+  proof requests.controller_invents_nothing(
+    @asked,
+    old @past,
+    old @controllers[machine],
+    @controllers[machine],
+    input,
+    now,
+    output.released,
+  )
+  proof requests.what_is_backed_has_cause(@asked, @past.safe())
   @released = proof_only(@released + output.released.map(release => release.command))
   Outcome { sent: @send(output.packets), released: output.released, events: output.events }
 }

@@ -92,7 +92,7 @@ fn Record.answer(edit self, request: Request) -> Command {
 spec fn Record.backs(self, command: Command) -> Bool {
   match command {
     :confirm(order) => @diverted_until is some(until) and until >= order.until
-    :turn_away(visit) => @last_milked is some(last) and visit.at - last < 6h
+    :turn_away(visit) => @last_milked is some(last) and last != visit.at and visit.at - last < 6h
     :milk(visit, destination) => @last_milked is some(last)
       and (last == visit.at or last - visit.at >= 6h)
       and (destination is :tank or (@diverted_until is some(until) and until > visit.at))

@@ -1,5 +1,11 @@
 // What the barn has asked, for the proof alone.
-import ../herd { Command, Request, taints_tank }
+import ../controller { Controller, Input }
+import ../herd { Command, Cow, Memory, Order, Request, Visit, taints_tank }
+import ../primary { Release }
+import ../protocol { CheckpointId }
+import ./fit { controller_fits, is_move }
+import ./history { History }
+import ./steps { after_controller }
 
 pub spec data Released { commands: List<Command> }
 
@@ -30,4 +36,60 @@ pub spec fn Requests.is_within(self, released: [Command]) -> Bool {
       every earlier in before.commands { released.has(earlier) }
     }
   }
+}
+
+// Whether a request gave cause for the milk to be drained, or for the cow to be turned away.
+pub spec fn Requests.gives_cause(self, command: Command) -> Bool {
+  match command {
+    :milk(visit, :drain) => any order: Order {
+      @has(:divert(order)) and order.cow == visit.cow and visit.at < order.until
+    }
+    :turn_away(visit) => any other: Visit {
+      @has(:visit(other)) and other != visit and other.cow == visit.cow and visit.at - other.at < 6h
+    }
+    :milk(_, :tank) | :confirm(_) => true
+  }
+}
+
+// Whether each diversion and milking in the memory is one that the barn asked for.
+pub spec fn Requests.explains(self, memory: Memory) -> Bool {
+  every cow: Cow {
+    (if memory.record(cow).diverted_until is some(until) { @has(:divert(Order { cow, until })) })
+      and if memory.record(cow).last_milked is some(at) { @has(:visit(Visit { cow, at })) }
+  }
+}
+
+pub spec fn Requests.explains_checkpoints(self, past: History) -> Bool {
+  every id: CheckpointId {
+    if past.taken.has(id) { @explains(past.at(id).memory) }
+  }
+}
+
+pub spec fn Requests.explains_primary(self, node: Controller) -> Bool {
+  if node.role is :leading(leader) { @explains(leader.memory) }
+}
+
+pub proof fn what_is_backed_has_cause(asked: Requests, memory: Memory) {
+  require asked.explains(memory)
+
+  claim every command: Command {
+    if memory.backs(command) { asked.gives_cause(command) }
+  }
+}
+
+pub proof fn controller_invents_nothing(
+  asked: Requests,
+  past: History,
+  before: Controller,
+  after: Controller,
+  input: Input,
+  now: Moment,
+  released: [Release],
+) {
+  require past.is_sound() and controller_fits(past, before) and is_move(past, before, after)
+  require after.has_handled(before, input, now, released)
+  require asked.explains_checkpoints(past) and asked.explains_primary(before)
+  require if input is :request(request) { asked.has(request) }
+
+  claim asked.explains_primary(after) and asked.explains_checkpoints(after_controller(past, after))
 }
