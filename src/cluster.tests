@@ -104,6 +104,25 @@ fn Trial.check_release(edit self, command: Command) {
 fn Trial.take_step(edit self) {
   step = @choose_step()
   @now += 1ms * @rng.below(600)
+  @take_and_check(step)
+}
+
+// A quarter of a second with no faults: every packet arrives, and every timer fires when it's due.
+fn Trial.run_calmly(edit self) {
+  @now += 250ms
+  for ticket in @cluster.in_flight.keys().sorted() {
+    @take_and_check(:deliver(ticket))
+    @take_and_check(:discard(ticket))
+  }
+
+  for machine in 0..3 {
+    if @cluster.controllers[machine].wake_at() is some(due) and due <= @now {
+      @take_and_check(:wake(machine))
+    }
+  }
+}
+
+fn Trial.take_and_check(edit self, step: Step) {
   if step is :request(_, request) { _ = @released_before.get_or_insert(request, @released.size) }
   held_before = @all_held()
   outcome = @cluster.step(step, @now)
@@ -144,4 +163,26 @@ test "whatever the order of steps, nothing released is forgotten and no checkpoi
 
   // The trials are worth something only if they get this far.
   expect released >= 500 and takeovers >= 500 and partials_dropped >= 500
+}
+
+test "from wherever the faults leave it, the cluster recovers and answers the barn" {
+  set_time_limit(120s)
+  wanted = order(1, 1000h)
+  for seed in 0..600 {
+    var trial = Trial(seed)
+    for _ in 0..seed % 200 { trial.take_step() }
+    for machine in 0..3 { trial.take_and_check(:boot(machine)) }
+
+    // The barn asks every two seconds, for half a minute at most.
+    for _ in 0..15 {
+      if not trial.released.has(:confirm(wanted)) {
+        for machine in 0..3 { trial.take_and_check(:request(machine, :divert(wanted))) }
+      }
+
+      for _ in 0..8 { trial.run_calmly() }
+    }
+
+    expect trial.released.has(:confirm(wanted)) and trial.all_held().is_empty()
+    expect trial.cluster.controllers.count(node => node.role is :leading(_)) == 1
+  }
 }
