@@ -1,6 +1,7 @@
 // Plays random plans, and judges each run only by what the barn asked and was told.
 import ./herd { Command, Order, Request, Visit }
 import ./network { Conditions, Network }
+import ./report_audit { audit_report }
 import ./simulation { Entry }
 
 fn play(recipe: Recipe, conditions: Conditions, interval: Duration, seed: Int) -> List<Entry> {
@@ -43,6 +44,7 @@ fn audit_refusals(entries: [Entry]) {
 // Returns how many times a cow was milked under an order that was older than the latest takeover.
 fn audit(entries: [Entry]) -> Int {
   audit_refusals(entries)
+  audit_report(entries)
 
   var acknowledged = List<(Moment, Order)>(), milked = List<Visit>()
   var unanswered = 0, takeover_at = plan.start, survivals = 0
@@ -91,6 +93,14 @@ test "through many faults, no treated milk is kept, no cow is overmilked, and al
 test "a short run that's crowded with faults keeps the rules too" (seed: Int, faults: u8) {
   recipe = Recipe { herd_size: 200, length: 5m, orders: 20, crashes: faults % 8, cuts: faults / 8 }
   _ = audit(play(recipe, Conditions { latency: 20ms, loss: 10, repeats: 10 }, 2s, seed))
+}
+
+test "the report is right even if the network is too bad for all to be answered" {
+  recipe = Recipe { herd_size: 200, length: 10m, orders: 10, crashes: 4, cuts: 2 }
+  conditions = Conditions { latency: 20ms, loss: each(70, 85, 95, 100), repeats: 10 }
+  entries = play(recipe, conditions, 2s, each(1, 2))
+  audit_refusals(entries)
+  audit_report(entries)
 }
 
 test "a plan has what its recipe asks for, even with no time for a visit" {
