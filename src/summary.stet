@@ -94,10 +94,8 @@ fn spread(delays: [Duration]) -> Text {
   if delays.is_empty() { return "none" }
 
   sorted = delays.sorted()
-  var total = 0s
-  for delay in delays { total += delay }
   figures = [
-    ("mean", total / delays.size),
+    ("mean", mean(delays)),
     ("median", percentile(sorted, 50)),
     ("99%", percentile(sorted, 99)),
     ("longest", percentile(sorted, 100)),
@@ -106,8 +104,31 @@ fn spread(delays: [Duration]) -> Text {
   figures.map(((name, delay)) => "{name} {timeline.seconds(delay)}").join(", ")
 }
 
+// The total isn't kept in a Duration, which would silently stop growing at 36,000 years.
+fn mean(delays: [Duration]) -> Duration {
+  require not delays.is_empty()
+
+  claim result.micros() == delays.sum(delay => delay.micros()) / delays.size
+
+  var total: i128 = 0
+  for at, delay in delays {
+    invariant total == delays[..at].sum(each => each.micros())
+    invariant -at * (1 << 60) <= total <= at * (1 << 60)
+
+    total += delay.micros()
+  }
+
+  1us * Int(total / delays.size)
+}
+
 // The shortest of the delays that at least this share of them are within.
 fn percentile(sorted: [Duration], percent: Int) -> Duration {
+  require not sorted.is_empty() and 1 <= percent <= 100
+  proved require sorted.is_sorted()
+
+  claim sorted.count(delay => delay <= result) * 100 >= sorted.size * percent
+  claim sorted.count(delay => delay < result) * 100 < sorted.size * percent
+
   sorted[(sorted.size * percent).ceil_div(100) - 1]
 }
 
@@ -116,3 +137,6 @@ expect spread([7ms]) == "mean 0.007s, median 0.007s, 99% 0.007s, longest 0.007s"
 
 expect spread(List.filled_by(200, index => 1s * (200 - index)))
   == "mean 100.500s, median 100.000s, 99% 198.000s, longest 200.000s"
+
+// 100,000 cows that each wait a year add up to more than a Duration holds.
+expect spread(List.filled(100_000, 8760h)).starts_with("mean 31536000.000s, ")
