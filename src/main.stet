@@ -2,7 +2,6 @@
 import cli
 import io
 import random
-import ./herd { Cow }
 import ./network { Conditions, Network, Percent }
 import ./plan { Plan }
 import ./random_plan { Recipe }
@@ -11,24 +10,36 @@ import ./simulation
 import ./summary { Summary }
 import ./timeline
 
-type Length = Duration where it >= 0s, "can't be negative"
-type Interval = Duration where it > 0s, "has to be more than 0s"
+// The herd and the whole plan are kept in memory, and these limits keep the plan to about 1 GB.
+const max_count = 1_000_000
+const max_cow_time = 24h * 2_000_000
+
+// A run may go on for some 5,000 of these after its plan, and that has to fit on the clock.
+const longest_wait = 24h * 365
+
+type HerdSize = Int where 1 <= it <= max_count
+type Count = Int where 0 <= it <= max_count
+type Length = Duration where 0s <= it <= plan.longest_time, "has to be from 0s to 100y"
+type Latency = Duration where 0s <= it <= longest_wait, "has to be from 0s to 1y"
+type Interval = Duration where 0s < it <= longest_wait, "has to be more than 0s, and at most 1y"
 
 // Simulates a milking barn whose controller holds each command until its standby has a checkpoint.
 data Options {
   script: cli.File?,        // play this file, and ignore --for, --orders, --crashes and --cuts
-  cows: Cow = 120,          // the size of the herd
+  cows: HerdSize = 120,     // the size of the herd
   length: Length = 24h,     // how long cows keep arriving
-  orders: Size = 12,        // how many orders to divert milk
-  crashes: Size = 8,        // how many controllers crash
-  cuts: Size = 3,           // how many times a node is cut off
+  orders: Count = 12,       // how many orders to divert milk
+  crashes: Count = 8,       // how many controllers crash
+  cuts: Count = 3,          // how many times a node is cut off
   interval: Interval = 2s,  // the time between checkpoints
-  latency: Length = 20ms,   // how long a packet takes, on average
+  latency: Latency = 20ms,  // how long a packet takes, on average
   loss: Percent = 2,        // the percentage of packets that are lost
   repeats: Percent = 1,     // the percentage of packets that arrive twice
   seed: Int = 1,            // the same seed gives the same run
   summary: Bool,            // leave out the timeline
 }
+  where script is not none or length * cows <= max_cow_time,
+    "--cows times the days of --for can be at most 2,000,000"
 
 Options is cli.Cli { script as "SCRIPT", length as "--for" }
 

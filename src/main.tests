@@ -52,7 +52,22 @@ test "an idle barn only copies checkpoints" with scenarios {
 test "an option that's out of range is refused" with scenarios {
   with_tool(() => {
     for option in [
-      "--cows 0", "--interval 0s", "--loss 101", "--for=-1s", "--latency=-1s", "--cuts=-1",
+      "--cows 0",
+      "--interval 0s",
+      "--loss 101",
+      "--for=-1s",
+      "--latency=-1s",
+      "--cuts=-1",
+      "--cows 1000001",
+      "--cows 9223372036854775807",
+      "--orders 1000001",
+      "--crashes 1000001",
+      "--cuts 1000001",
+      "--for 100y1us --cows 1",
+      "--interval 1y1us",
+      "--latency 1y1us",
+      "--cows 1000 --for 2000d1us",
+      "--cows 1000000 --for 100y",
     ] {
       refusal = run_command(option)
       expect refusal.exit_code == 2
@@ -117,5 +132,28 @@ test "a script that's missing or wrong is refused before anything runs" with sce
       exit_code: 2,
       stderr: "barn: line 2: expected the number of a cow in the herd (see --cows)\n",
     }
+  })
+}
+
+test "the longest times are played, and come out exactly" with scenarios {
+  with_tool(() => {
+    write_file("x", "100y divert 1 100y\n100y visit 1\n100y crash C 100y\n")
+    ran = run_command("x --interval 1y --latency {each("0s", "1y")} --loss 0")
+    expect ran.exit_code == 0 and ran.stdout.contains("visits 1, orders 1, unanswered 0\n")
+    expect ran.stdout.contains("\n1752000:00:00.000  C is back\n")
+    expect ran.stdout.contains(" releases: divert cow 1's milk until 1752000:00:00.000 ")
+
+    // This visit used to be left out of the run without a word.
+    write_file("x", "13000000d visit 1\n")
+    expect run_command("x --interval 1y")
+      == CommandResult { exit_code: 2, stderr: "barn: line 1: expected a time of at most 100y\n" }
+  })
+}
+
+test "a made-up run answers everything at the limits of its times" with scenarios {
+  with_tool(() => {
+    times = "--for {each("0s", "100y")} --interval 1y --latency {each("0s", "1y")}"
+    ran = run_command("{times} --cows 1 --summary")
+    expect ran.exit_code == 0 and ran.stdout.contains(", unanswered 0\n")
   })
 }

@@ -20,3 +20,6 @@ pub data Plan { herd_size: Cow, incidents: List<Incident>, ends_at: Moment }
 
 // A run's clock starts here.
 pub const start = Moment.epoch()
+
+// The most for any time in a plan. The clock stops at 18,000 years, and would drop what came later.
+pub const longest_time = 24h * 365 * 100

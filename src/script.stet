@@ -6,6 +6,7 @@ import ./protocol { Node }
 
 pub table Problem | message: LogLine {
   bad_time        | "expected a time that isn't negative, such as 90s or 1h30m"
+  long_time       | "expected a time of at most 100y"
   bad_action      | "expected visit COW, divert COW TIME, crash WHO TIME or cut WHO TIME after the time"
   bad_cow         | "expected the number of a cow in the herd (see --cows)"
   bad_target      | "expected primary, standby, A, B, C or arbiter, or for a crash, mid-copy"
@@ -47,6 +48,7 @@ fn parse_incident(words: [Str], herd_size: Cow) -> Incident {
 fn parse_time(word: Str) -> Duration {
   length = time.parse_duration(word) else fail Problem.bad_time
   if length < 0s { fail Problem.bad_time }
+  if length > plan.longest_time { fail Problem.long_time }
   length
 }
 

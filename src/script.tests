@@ -29,6 +29,9 @@ expect parse("", 9) == Plan { herd_size: 9, incidents: [], ends_at: plan.start }
 expect parse("\nvisit 1", 9) fails BadLine { number: 2, problem: :bad_time }
 expect parse("-1s visit 1", 9) fails BadLine { number: 1, problem: :bad_time }
 expect parse("1s divert 1 -1h", 9) fails BadLine { number: 1, problem: :bad_time }
+expect parse("100y1us visit 1", 9) fails BadLine { number: 1, problem: :long_time }
+expect parse("1s divert 1 100y1us", 9) fails BadLine { number: 1, problem: :long_time }
+expect parse("1s crash A 100y1us", 9) fails BadLine { number: 1, problem: :long_time }
 expect parse("1s", 9) fails BadLine { number: 1, problem: :bad_action }
 expect parse("1s visit 1 2", 9) fails BadLine { number: 1, problem: :bad_action }
 expect parse("1s visit 0", 9) fails BadLine { number: 1, problem: :bad_cow }

@@ -9,6 +9,9 @@ expect_text() {
 "$PROGRAM" --cows 50000 --summary > herd
 expect_text herd 'unanswered 0$'
 
+"$PROGRAM" --cows 1000000 --for 10m --crashes 1 --cuts 0 --summary > biggest
+expect_text biggest 'unanswered 0$'
+
 "$PROGRAM" --for 30d --orders 500 --crashes 500 --cuts 500 --loss 10 > month
 expect_text month 'unanswered 0$'
 
