@@ -1,6 +1,6 @@
 // The arbiter knows which controller holds every checkpoint that has been acknowledged. That one is
 // the keeper, and only the keeper may take over. All of this is on the arbiter's disk.
-import ./protocol { CheckpointId, Machine, Message, Node, Packet, View }
+import ./protocol { CheckpointId, Machine, Message, Node, Packet, Term, View }
 import ./safety/fit { arbiter_fits, is_true_packet }
 import ./safety/history { History }
 import ./safety/steps { after_arbiter }
@@ -55,7 +55,8 @@ pub fn Arbiter.receive(edit self, from: Machine, message: Message) -> Packet? {
       // A spare asks too. If its request is delayed until it has enlisted, that's no reason to oust
       // the primary, and `saved` shows that the request is old.
       if term == @view.term and from == @keeper and not saved.is_before(@keeper_since) {
-        @view = View { term: term + 1, primary: from, ousted: @view.primary }
+        next_term = Term.of(term + 1) else panic("no run has 2^56 terms")
+        @view = View { term: next_term, primary: from, ousted: @view.primary }
       }
 
       packet_to(from, :view(@view))

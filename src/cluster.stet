@@ -144,12 +144,16 @@ pub fn Cluster.step(edit self, step: Step, now: Moment) -> Outcome {
     :wake(machine) => @run(machine, :wake, now)
     :crash(machine) => @run(machine, :crash, now)
     :boot(machine) => @run(machine, :boot, now)
-    :deliver(ticket) => @deliver(@in_flight[ticket], now)
+    :deliver(ticket) => @deliver(@packet(ticket), now)
     :discard(ticket) => {
       @in_flight.swap_remove(ticket)
       Outcome {}
     }
   }
+}
+
+pub fn Cluster.packet(self, ticket: Ticket) -> read Packet {
+  @in_flight.get(ticket) else panic("a packet is discarded only after its last copy has arrived")
 }
 
 fn Cluster.deliver(edit self, packet: Packet, now: Moment) -> Outcome {

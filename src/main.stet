@@ -1,4 +1,6 @@
 // Reads the command line, runs one simulation and prints its report.
+must only panic explicitly
+
 import cli
 import io
 import random

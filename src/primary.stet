@@ -30,6 +30,7 @@ pub type Primary {
 
   // No change goes unnoticed.
   claim @memory.includes(@checkpointed)
+  claim every number in @changed_pages { number < @memory.pages.size }
   claim every number, page in @memory.pages {
     @changed_pages.has(number) or @checkpointed.pages.get(number) == page
   }
@@ -65,12 +66,15 @@ pub fn Primary.decide(edit self, request: Request, now: Moment) {
   claim @has_same_checkpoint(old self) and @link == old @link
   claim @has_decided(old self, (old @memory).decision(request), now)
 
+  page = herd.page_of(request.cow())
+  if page >= @memory.pages.size { panic("the barn asks only about cows in the herd") }
+
   command = @memory.answer(request)
-  if command is not :turn_away(_) { @changed_pages.add(herd.page_of(request.cow())) }
+  if command is not :turn_away(_) { @changed_pages.add(page) }
 
   // If the barn asks again while the answer is held, one answer will do.
   if not @held.has(command) {
-    @held[command] = Hold { since: now, checkpoint: @latest.number + 1 }
+    @held[command] = Hold { since: now, checkpoint: @latest.next().number }
   }
 }
 

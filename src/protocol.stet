@@ -50,7 +50,10 @@ pub fn Node.label(self) -> Str {
   }
 }
 
-pub fn CheckpointId.next(self) -> CheckpointId { CheckpointId { term: @term, number: @number + 1 } }
+pub fn CheckpointId.next(self) -> CheckpointId {
+  number = Size.of(@number + 1) else panic("no term has 2^56 checkpoints")
+  CheckpointId { term: @term, number }
+}
 
 pub fn CheckpointId.is_before(self, other: CheckpointId) -> Bool {
   @term < other.term or (@term == other.term and @number < other.number)

@@ -55,5 +55,7 @@ fn any_cut(edit rng: random.Rng) -> Action {
 }
 
 fn between(edit rng: random.Rng, low: Duration, high: Duration) -> Duration {
+  require low <= high
+
   1ms * rng.between(low.ms(), high.ms())
 }

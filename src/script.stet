@@ -15,12 +15,15 @@ pub table Problem | message: LogLine {
 pub data BadLine { number: Int, problem: Problem }
 
 pub fn parse(text: Str, herd_size: Cow) -> Plan {
+  claim never panics
+
   var incidents = List<Incident>()
   for index, line in text.lines() {
     (code, _) = line.cut('#')
-    if code.is_blank() { continue }
+    words = code.words().list()
+    if words.is_empty() { continue }
 
-    incident = parse_incident(code.words().list(), herd_size) catch problem {
+    incident = parse_incident(words, herd_size) catch problem {
       fail BadLine { number: index + 1, problem }
     }
 
@@ -32,6 +35,8 @@ pub fn parse(text: Str, herd_size: Cow) -> Plan {
 }
 
 fn parse_incident(words: [Str], herd_size: Cow) -> Incident {
+  require not words.is_empty()
+
   at = plan.start + parse_time(words[0])
   action: Action = match words[1..] {
     ["visit", cow] => :visit(parse_cow(cow, herd_size))

@@ -172,8 +172,8 @@ fn Simulation.step(edit self, node: Node, step: Step) {
 
 // A fault also stops the packets that are on their way, so it can tear a checkpoint.
 fn Simulation.bring_packet(edit self, ticket: Ticket) {
-  from = @cluster.in_flight[ticket].from
-  to = @cluster.in_flight[ticket].to
+  from = @cluster.packet(ticket).from
+  to = @cluster.packet(ticket).to
   if not @is_reachable(from) or not @is_reachable(to) { return }
 
   @step(to, :deliver(ticket))

@@ -109,6 +109,7 @@ fn overwrite(edit memory: Memory, pages: Map<Size, Page>) {
       memory.pages[at] == if _rest.has(at) { had } else { pages.get(at) else had }
     }
 
+    if number >= memory.pages.size { panic("every controller's memory has the same pages") }
     memory.pages[number] = page
   }
 }

@@ -9,9 +9,10 @@ pub type Summary {
   ended_at: Moment = plan.start,
   visits: Int = 0,
   orders: Int = 0,
+  unanswered: Int = 0,
   checkpoints: Int = 0,
   full_checkpoints: Int = 0,
-  pages: Int = 0,
+  pages: i128 = 0,
   crashes: Int = 0,
   cuts: Int = 0,
   takeovers: Int = 0,
@@ -30,13 +31,18 @@ pub fn Summary.new() -> Summary { Summary {} }
 
 pub fn Summary.add(edit self, entry: Entry) {
   match entry.fact {
-    :asked(:visit(_)) => @visits += 1
-    :asked(:divert(_)) => @orders += 1
+    :asked(request) => {
+      if request is :visit(_) { @visits += 1 } else { @orders += 1 }
+      @unanswered += 1
+    }
     :released(_, release) => {
       @add_command(release.command)
       @holds.push(release.held_for)
     }
-    :answered(_, waited) => @waits.push(waited)
+    :answered(_, waited) => {
+      @unanswered -= 1
+      @waits.push(waited)
+    }
     :controller(_, event) => @add_event(event)
     :cut_off(_, _) => @cuts += 1
     :ended => @ended_at = entry.at
@@ -64,7 +70,7 @@ fn Summary.add_event(edit self, event: Event) {
     :dropped_command(_) => @dropped_commands += 1
     :dropped_partial(_, pages) => {
       @dropped_partials += 1
-      @dropped_pages += pages
+      @dropped_pages = @dropped_pages.checked_add(pages) else panic("no run sends 2^63 pages")
     }
     :booted | :enlisted(_) | :stepped_down => {}
   }
@@ -73,7 +79,7 @@ fn Summary.add_event(edit self, event: Event) {
 pub fn Summary.report(self) -> Text {
   """
     Summary at {timeline.clock(@ended_at)}
-      requests     visits {@visits}, orders {@orders}, unanswered {@visits + @orders - @waits.size}
+      requests     visits {@visits}, orders {@orders}, unanswered {@unanswered}
       checkpoints  saved {@checkpoints}, of them full {@full_checkpoints}, pages {@pages}
       faults       crashes {@crashes}, cuts {@cuts}, takeovers {@takeovers}
     Released commands: {@holds.size}
