@@ -1,13 +1,18 @@
 // Plays random plans, and judges each run only by what the barn asked and was told.
 import ./herd { Command, Order, Request, Visit }
 import ./network { Conditions, Network }
+import ./protocol { Machine }
 import ./report_audit { audit_report }
 import ./simulation { Entry }
 
 fn play(recipe: Recipe, conditions: Conditions, interval: Duration, seed: Int) -> List<Entry> {
+  play_plan(make(recipe, random.stream(seed, 0)), conditions, interval, seed)
+}
+
+fn play_plan(the_plan: Plan, conditions: Conditions, interval: Duration, seed: Int) -> List<Entry> {
   var entries = List<Entry>()
   simulation.run(
-    make(recipe, random.stream(seed, 0)),
+    the_plan,
     Network(conditions, random.stream(seed, 1)),
     conditions.timing(interval),
     entry => entries.push(entry),
@@ -93,6 +98,41 @@ test "through many faults, no treated milk is kept, no cow is overmilked, and al
 test "a short run that's crowded with faults keeps the rules too" (seed: Int, faults: u8) {
   recipe = Recipe { herd_size: 200, length: 5m, orders: 20, crashes: faults % 8, cuts: faults / 8 }
   _ = audit(play(recipe, Conditions { latency: 20ms, loss: 10, repeats: 10 }, 2s, seed))
+}
+
+// What a script can say and a made-up plan doesn't: ties, faults that take no time or overlap, any
+// node as a target, and orders that end at once.
+fn scripted_incident(edit rng: random.Rng) -> Incident {
+  cow = Cow(1 + 4 * rng.below(3))
+  lasting = 1s * rng.below(4) * rng.below(8)
+  target: Target = match rng.below(6) {
+    0 => :primary
+    1 => :standby
+    2 => :node(:arbiter)
+    else => :node(:controller(Machine(rng.below(3))))
+  }
+
+  action: Action = match rng.below(8) {
+    0..=2 => :visit(cow)
+    3 | 4 => :divert(cow, lasting)
+    5 => :crash(target, lasting)
+    6 => :crash_mid_copy(lasting)
+    else => :cut(target, lasting)
+  }
+
+  Incident { at: plan.start + 1s * rng.below(40), action }
+}
+
+test "a script that's crowded with ties and odd faults keeps the rules too" {
+  set_time_limit(120s)
+  for seed in 0..1000 {
+    var rng = random.new(seed)
+    incidents = List.filled_by(rng.below(30), _ => scripted_incident(edit rng))
+    conditions = Conditions { latency: 500ms * (seed % 2), loss: 10 * (seed % 3), repeats: 20 }
+    _ = audit(
+      play_plan(Plan { herd_size: 9, incidents, ends_at: plan.start + 40s }, conditions, 2s, seed)
+    )
+  }
 }
 
 test "the report is right even if the network is too bad for all to be answered" {

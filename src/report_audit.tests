@@ -59,21 +59,26 @@ fn expected_report(entries: [Entry]) -> Text {
 // Returns each hold and each wait in microseconds, and how many requests got no answer.
 fn delays(entries: [Entry]) -> (List<Int>, List<Int>, Int) {
   var holds = List<Int>(), waits = List<Int>()
-  var asked_at = Map<Request, Moment>(), waiting = Set<Request>(), released = Set<Command>()
+  var first_asked = Map<Request, Moment>(), waiting = Map<Request, Moment>()
+  var released = Set<Command>()
   for entry in entries {
     match entry.fact {
       :asked(request) => {
-        _ = asked_at.get_or_insert(request, entry.at)
-        expect waiting.add(request)
+        expect not waiting.has(request)
+        waiting[request] = entry.at
+
+        // A script may give the same order again once it's been answered.
+        _ = first_asked.get_or_insert(request, entry.at)
       }
       :released(_, release) => {
-        expect 0s <= release.held_for <= entry.at - asked_at[release.command.request()]
+        expect 0s <= release.held_for <= entry.at - first_asked[release.command.request()]
         released.add(release.command)
         holds.push(release.held_for.micros())
       }
       :answered(command, _) => {
-        expect released.has(command) and waiting.swap_remove(command.request())
-        waits.push((entry.at - asked_at[command.request()]).micros())
+        expect released.has(command)
+        since = waiting.swap_remove(command.request()) else panic("nobody was waiting for this")
+        waits.push((entry.at - since).micros())
       }
       else => {}
     }
