@@ -102,6 +102,14 @@ spec fn Outcome.endings(self, command: Command) -> Int {
     + @events.count(event => event == :dropped_command(command))
 }
 
+spec fn Outcome.has_all_that_waited(self, before: Cluster, packet: Packet) -> Bool {
+  if packet.to is :controller(machine) {
+    every command: Command {
+      if before.controllers[machine].lets_go(packet.message, command) { @commands().has(command) }
+    }
+  }
+}
+
 // An ousted primary may hold the same command as its successor.
 spec fn Cluster.holders(self, command: Command) -> Int {
   Int(@controllers[0].holds(command))
@@ -136,6 +144,13 @@ pub fn Cluster.step(edit self, step: Step, now: Moment) -> Outcome {
     @holders(command) + result.endings(command) == (old self).holders(command) + Int(is_new)
   }
 
+  // Releasing nothing won't do. The next checkpoint covers all that a primary holds, and when its
+  // acknowledgment is delivered, those commands leave.
+  claim if step is :wake(machine) { @controllers[machine].has_woken(old @controllers[machine]) }
+  claim if step is :deliver(ticket) and (old @in_flight).get(ticket) is some(packet) {
+    result.has_all_that_waited(old self, packet)
+  }
+
   match step {
     :request(machine, request) => {
       @asked = proof_only(@asked.with_request(request, @released))
@@ -164,6 +179,8 @@ fn Cluster.deliver(edit self, packet: Packet, now: Moment) -> Outcome {
     @holders(command) + result.endings(command) == (old self).holders(command)
   }
 
+  claim result.has_all_that_waited(old self, packet)
+
   if packet.to is :controller(machine) {
     return @run(machine, :message(packet.from, packet.message), now)
   }
@@ -184,6 +201,11 @@ fn Cluster.run(edit self, machine: Machine, input: Input, now: Moment) -> Outcom
   claim every command: Command {
     is_new = (old @controllers[machine]).begins_to_hold(input, command)
     @holders(command) + result.endings(command) == (old self).holders(command) + Int(is_new)
+  }
+
+  claim if input is :wake { @controllers[machine].has_woken(old @controllers[machine]) }
+  claim if input is :message(from, message) {
+    result.has_all_that_waited(old self, Packet { from, to: :controller(machine), message })
   }
 
   // A primary's own disk never counts as the standby's.

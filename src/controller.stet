@@ -90,9 +90,20 @@ pub fn Controller.handle(edit self, input: Input, now: Moment, timing: Timing) -
 
   // Until then it discards nothing, and an acknowledgment releases all that was waiting for it.
   claim @has_handled(old self, input, now, result.released)
+  claim if input is :message(_, message) {
+    every command: Command {
+      if (old self).lets_go(message, command) {
+        result.released.any(release => release.command == command)
+      }
+    }
+  }
+
   claim if @role is :leading(_) and @term == old @term {
     every event in result.events { event is not :dropped_command(_) }
   }
+
+  // Its timer takes a checkpoint for all that it holds, unless one is on its way already.
+  claim if input is :wake { @has_woken(old self) }
 
   var out = Output {}
   if @role is :off {
@@ -245,6 +256,18 @@ pub spec fn Controller.decision(self, input: Input) -> Command? {
 
 pub spec fn Controller.begins_to_hold(self, input: Input, command: Command) -> Bool {
   @decision(input) == command and not @holds(command)
+}
+
+// Whether the command is waiting for just this message.
+pub spec fn Controller.lets_go(self, message: Message, command: Command) -> Bool {
+  message is :ack(id) and @role is :leading(leader) and leader.lets_go(id, command)
+}
+
+pub spec fn Controller.has_woken(self, before: Controller) -> Bool {
+  if before.role is :leading(earlier) and earlier.link is not :copying(_) {
+    @role is :leading(leader)
+      and every command, _ in earlier.held { leader.lets_go(leader.latest, command) }
+  }
 }
 
 // Whether it did to its memory and its commands just what the input called for.
