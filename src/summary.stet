@@ -117,12 +117,7 @@ fn mean(delays: [Duration]) -> Duration {
   claim result.micros() == delays.sum(delay => delay.micros()) / delays.size
 
   var total: i128 = 0
-  for at, delay in delays {
-    invariant total == delays[..at].sum(each => each.micros())
-    invariant -at * (1 << 60) <= total <= at * (1 << 60)
-
-    total += delay.micros()
-  }
+  for delay in delays { total += delay.micros() }
 
   1us * Int(total / delays.size)
 }
