@@ -13,6 +13,8 @@ SPEC.md is a short brief. These are the choices that the owner is likeliest to w
   a crash discards before then isn't in force until the barn has sent it again.
 - **How does a diversion end?** Each order names its end, as a medicine's withdrawal period does.
   Nothing lifts or shortens it.
+- **How big may a run be?** The spec gives no limits. Those in README.md were chosen to keep a plan
+  to about 1 GB, and its times well inside the clock's range. Anything beyond them is refused.
 
 ## Rules that must always hold
 1. No command leaves before the standby holds the state that caused it.
@@ -23,6 +25,9 @@ SPEC.md is a short brief. These are the choices that the owner is likeliest to w
    goes into the tank.
 6. No cow is milked at two visits that are less than six hours apart.
 7. Once the faults stop, every waiting cow and order gets an answer.
+8. No milk is drained without an order, and no cow is turned away unless she was milked.
+9. Each held command is released or reported as discarded, once, unless the run ends first.
+10. The summary's counts and delays agree with the timeline.
 
 ## Other rules that a user would notice
 - Only the keeper can take over. If it's down along with the primary, the barn waits for it, even
@@ -38,7 +43,10 @@ SPEC.md is a short brief. These are the choices that the owner is likeliest to w
 - A node sends again after 250 ms or five times `--latency`, whichever is longer. It gives up on a
   silent controller after `--interval` and ten such waits, which is 4.5 s by default.
 - A run ends two of those timeouts after its plan and its last fault. If a request is unanswered or
-  a command is held, it goes on for up to a hundred. It then reports what's unanswered.
+  a command is held, it goes on for up to a hundred. It then reports what's unanswered, and a command
+  that's still held counts as neither released nor discarded.
+- The clock stops at 18,000 years, and the run with it. Only a long chain of `mid-copy` crashes can
+  get that far.
 - A made-up cow first arrives within six hours, and then every two to eight. Made-up faults come
   within a second after a request. A crash lasts 30 s to 10 min, and a cut up to a minute.
 - `primary` in a fault means the controller that the arbiter last named. `standby` means the one

@@ -36,6 +36,14 @@ Each line of a script is a time since the start and one incident. `#` begins a c
 | `3s crash mid-copy 1m` | The primary crashes when it's next partway through sending a checkpoint. |
 | `30s cut primary 10s` | It's cut off from the other nodes, but still reaches the barn. |
 
+`--cows`, `--orders`, `--crashes` and `--cuts` go up to 1,000,000, and `--cows` times the days of
+`--for` up to 2,000,000. `--interval` and `--latency` go up to `1y`, and any other time to `100y`.
+
+A day of 100,000 cows takes about 2 seconds and 75 MB, and two days of a million about 75 seconds
+and 1.2 GB (slow/largest.sh). Every checkpoint and every resend is simulated, so a long run takes
+long even if little happens, and so does a big herd in a long outage. A year of 120 cows with 10,000
+faults takes about 15 seconds.
+
 ## How it works
 There are three controllers (a primary, its standby and a spare) and an arbiter.
 
@@ -64,18 +72,45 @@ src/cluster.stet, and the argument is in src/safety/.
 - Every order whose confirmation has been released is in force in the current term's primary, even
   if an ousted primary released it late.
 - A controller takes over only in a term that the arbiter gave it, and no term has two primaries.
+- If an order's confirmation was released before any controller heard of a visit, and the visit
+  begins before the order ends, no controller ever releases that milk into the tank.
+- No two released commands milk one cow at different visits less than six hours apart.
+- Every released command answers a request that was made. Milk is drained only under an order that
+  the barn sent, confirmed or not, and a cow is turned away only because of another visit of hers.
+- A primary holds an answer to each request that reaches it. Each held command stays held until it's
+  released or reported as discarded, and it's then one of those, once. If the barn asks again after
+  that, the new answer is held and counted again.
+- A primary's next checkpoint covers all that it holds. If the acknowledgment arrives while it's
+  still waiting for it, those commands are released.
 
-Of each single decision (src/herd.stet), it's proved that milk isn't sent to the tank under an order
-that's in the controller's memory, and that a cow isn't milked at a new visit within six hours of
-her last milking in that memory.
+Of the parts, it's proved that:
+
+- Each decision is exactly the one that the herd's rules give. It records that milking or that
+  order, or nothing for a cow that's turned away, and changes no other cow (src/herd.stet).
+- A primary discards commands only when it crashes or hears of a later term, and a release's *held*
+  time runs from its decision (src/controller.stet, src/primary.stet).
+- The mean and the percentiles are right for the delays that they're given (src/summary.stet).
+- No script can make its reader panic, and no index, sum or conversion in src/ can fail, whatever
+  the times and options. That leaves out counters that would have to pass 2^63, and the checks below.
 
 The proofs take for granted that a disk survives a crash and is written in one step, and that no
-packet is altered. They don't rule out a panic.
+packet is altered. They stop at the cluster's edge, so they say nothing of the simulator that feeds
+it or of what's printed. Nor do they cover running out of memory, or a panic inside a library other
+than those that the script's reader calls.
+
+## What's checked at run time
+The program panics if one of these is false. None of them is about the size of a time.
+
+- The barn asks only about cows in the herd, and a page that's saved fits the standby's memory.
+- The simulator delivers no packet that it has discarded.
+- There are fewer than 2^56 terms, 2^56 checkpoints in a term, and 2^63 discarded pages.
 
 ## What's only tested
-- Those last two rules as the barn sees them, across whole runs with takeovers.
-- That commands are released at all: every cow and order is answered once the faults stop.
-- The simulated network and clock, the scripts, and the report's words and figures.
-
-A day of 100,000 cows takes about 2 seconds and 75 MB. A year of 120 cows with 10,000 faults takes
-about 15 seconds.
+- That acknowledgments come at all, so that every cow and order is answered once the faults stop.
+  That's tried from wherever an adversary leaves the cluster, and in whole runs.
+- That the simulator hands requests and commands on faithfully. Random runs are audited from the
+  barn's side for the tank and six-hour rules, and to see that a cow who's turned away had really
+  been milked.
+- The report's words, its counts, and which delays go into its figures. In each of those runs, the
+  summary is worked out again from the timeline and the barn's requests and answers.
+- The simulated network and clock, what a script's lines mean, and the limits on options.
