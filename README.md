@@ -91,7 +91,7 @@ Of the parts, it's proved that:
   time runs from its decision (src/controller.stet, src/primary.stet).
 - The mean and the percentiles are right for the delays that they're given (src/summary.stet).
 - No script can make its reader panic, and no index, sum or conversion in src/ can fail, whatever
-  the times and options. That leaves out counters that would have to pass 2^63, and the checks below.
+  the times and options. That leaves out the checks below, and counters that would pass 2^63.
 
 The proofs take for granted that a disk survives a crash and is written in one step, and that no
 packet is altered. They stop at the cluster's edge, so they say nothing of the simulator that feeds
@@ -102,7 +102,7 @@ than those that the script's reader calls.
 The program panics if one of these is false. None of them is about the size of a time.
 
 - The barn asks only about cows in the herd, and a page that's saved fits the standby's memory.
-- The simulator delivers no packet that it has discarded.
+- The simulator delivers no packet that it has discarded, and the arbiter sends none to itself.
 - There are fewer than 2^56 terms, 2^56 checkpoints in a term, and 2^63 discarded pages.
 
 ## What's only tested
