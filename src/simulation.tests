@@ -92,3 +92,11 @@ test "the run waits for an ousted primary to find out, so that its discarded wor
   entries = play(actions, Conditions { ..instant, loss: each(20..40) })
   expect entries.any(entry => entry.fact is :controller(0, :dropped_command(_)))
 }
+
+test "a standby that's cut off partway through a checkpoint discards it, though nobody takes over" {
+  var actions: List<(Duration, Action)> = [(4020ms, :cut(:standby, 1m))]
+  for cow in [1, 9, 17] { actions.push((3s, :visit(cow))) }
+  entries = play(actions, Conditions { ..instant, latency: 20ms })
+  discards = entries.filter(entry => entry.fact is :controller(1, :dropped_partial(_, _)))
+  expect discards is [discard] and at(8500ms) < discard.at < at(8520ms)
+}
