@@ -184,5 +184,6 @@ test "from wherever the faults leave it, the cluster recovers and answers the ba
 
     expect trial.released.has(:confirm(wanted)) and trial.all_held().is_empty()
     expect trial.cluster.controllers.count(node => node.role is :leading(_)) == 1
+    expect trial.cluster.controllers.all(node => node.standby.partial is none)
   }
 }

@@ -105,6 +105,16 @@ pub fn Controller.handle(edit self, input: Input, now: Moment, timing: Timing) -
   // Its timer takes a checkpoint for all that it holds, unless one is on its way already.
   claim if input is :wake { @has_woken(old self) }
 
+  // A partial checkpoint outlasts neither a crash nor the follower's patience.
+  claim if old @role is :following(_) and input is :crash | :wake { @standby.partial is none }
+
+  // Unless it's still being collected or has been saved, it's reported as discarded.
+  claim if old @standby.partial is some(had) {
+    @standby.partial?.id == had.id
+      or @standby.saved_id == had.id
+      or result.events.has(:dropped_partial(had.id, had.pages.size))
+  }
+
   var out = Output {}
   if @role is :off {
     if input is :boot {
