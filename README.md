@@ -19,7 +19,7 @@ The script's report begins:
     00:00:04.011  A crashes
     00:00:04.011  A discards: divert cow 20's milk until 48:00:02.500
     00:00:04.011  A discards: milk cow 41 into the tank
-    00:00:08.548  B discards partial checkpoint 0.3 (1 page had arrived)
+    00:00:08.511  B discards partial checkpoint 0.3 (1 page had arrived)
     00:00:08.548  B takes over for term 1 from checkpoint 0.2, with 1 diversion in force
 
 In the summary, *command held* runs from a decision to its release, which is the delay that holding
@@ -52,7 +52,7 @@ There are three controllers (a primary, its standby and a spare) and an arbiter.
   acknowledgment releases what was decided before them. If the standby goes silent, it sends a full
   checkpoint to the spare.
 - **The standby** (src/standby.stet) collects pages on the side, and saves them only when it has
-  them all. If the primary goes silent, it asks to take over (src/controller.stet).
+  them all. If the primary goes silent, it discards them and asks to take over (src/controller.stet).
 - **The arbiter** (src/arbiter.stet) acknowledges a new standby's first checkpoint on its behalf. So
   it always knows the *keeper*, the controller that has everything acknowledged, and lets only that
   one take over. Each takeover begins a new *term*, and the new primary acknowledges nothing more

@@ -107,13 +107,7 @@ pub fn Controller.handle(edit self, input: Input, now: Moment, timing: Timing) -
 
   // A partial checkpoint outlasts neither a crash nor the follower's patience.
   claim if old @role is :following(_) and input is :crash | :wake { @standby.partial is none }
-
-  // Unless it's still being collected or has been saved, it's reported as discarded.
-  claim if old @standby.partial is some(had) {
-    @standby.partial?.id == had.id
-      or @standby.saved_id == had.id
-      or result.events.has(:dropped_partial(had.id, had.pages.size))
-  }
+  claim @accounts_for_partial(old self, result.events)
 
   var out = Output {}
   if @role is :off {
@@ -128,7 +122,7 @@ pub fn Controller.handle(edit self, input: Input, now: Moment, timing: Timing) -
   match input {
     :request(request) => if edit @role is :leading(leader) { leader.decide(request, now) }
     :message(from, message) => @receive(from, message, now, timing, edit out)
-    :wake => out.packets = @wake(now, timing)
+    :wake => @wake(now, timing, edit out)
     :crash => {
       out.events.push(:crashed)
       @drop_work(edit out)
@@ -140,11 +134,16 @@ pub fn Controller.handle(edit self, input: Input, now: Moment, timing: Timing) -
   out
 }
 
-fn Controller.wake(edit self, now: Moment, timing: Timing) -> List<Packet> {
-  if edit @role is :leading(leader) { return leader.wake(now, timing) }
+fn Controller.wake(edit self, now: Moment, timing: Timing, edit out: Output) {
+  if edit @role is :leading(leader) {
+    out.packets = leader.wake(now, timing)
+    return
+  }
 
+  // The rest of its checkpoint won't come: the primary has stopped, or has turned to the spare.
+  @drop_partial(edit out)
   @role = :following(now + timing.resend)
-  [@packet_to(:arbiter, :take_over(@term, @standby.saved_id))]
+  out.packets.push(@packet_to(:arbiter, :take_over(@term, @standby.saved_id)))
 }
 
 fn Controller.receive(
@@ -173,6 +172,10 @@ fn Controller.receive_checkpoint(
   message: Message,
   edit out: Output,
 ) {
+  proved require if message is :header(header) { header.id == id }
+
+  claim @accounts_for_partial(old self, out.events)
+
   if @standby.partial is some(partial) and partial.id.is_before(id) { @drop_partial(edit out) }
 
   was_saved = id == @standby.saved_id
@@ -271,6 +274,16 @@ pub spec fn Controller.begins_to_hold(self, input: Input, command: Command) -> B
 // Whether the command is waiting for just this message.
 pub spec fn Controller.lets_go(self, message: Message, command: Command) -> Bool {
   message is :ack(id) and @role is :leading(leader) and leader.lets_go(id, command)
+}
+
+// Whether the partial checkpoint that it had is still being collected, or has been saved, or is
+// reported as discarded.
+spec fn Controller.accounts_for_partial(self, before: Controller, events: [Event]) -> Bool {
+  if before.standby.partial is some(had) {
+    @standby.partial?.id == had.id
+      or @standby.saved_id == had.id
+      or events.has(:dropped_partial(had.id, had.pages.size))
+  }
 }
 
 pub spec fn Controller.has_woken(self, before: Controller) -> Bool {

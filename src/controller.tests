@@ -25,9 +25,15 @@ test "a standby resumes from its last complete checkpoint, and drops the partial
   _ = leader.give(:request(:divert(order(1, 24h))))
   _ = leader.deliver(follower.deliver(leader.give(:wake).packets))
   for cow in [2, 9] { _ = leader.give(:request(:divert(order(cow, 24h)))) }
-  expect follower.deliver(leader.give(:wake).packets[..2]).is_empty()
+  packets = leader.give(:wake).packets
+  expect follower.deliver(packets[..2]).is_empty()
+  expect follower.give(:wake) == Output {
+    packets: [follower.packet_to(:arbiter, :take_over(0, id(0, 2)))],
+    events: [:dropped_partial(id(0, 3), 1)],
+  }
 
-  expect follower.give(:wake).packets == [follower.packet_to(:arbiter, :take_over(0, id(0, 2)))]
+  // The same pieces come again while it waits for the arbiter.
+  expect follower.deliver(packets[..2]).is_empty()
   expect follower.give(:message(:arbiter, granted)).events
     == [Event.dropped_partial(id(0, 3), 1), Event.took_over(1, id(0, 2), 1)]
 }

@@ -74,7 +74,7 @@ fn Standby.save_if_complete(edit self, take partial: Partial) -> Header? {
   proved require if partial.header is some(header) { header.id == partial.id }
 
   claim @saved_id == if result is none { old @saved_id } else { old partial.id }
-  claim result is none or result == old partial.header
+  claim if result is none { @partial?.id == old partial.id } else { result == old partial.header }
   claim every past: History {
     if past.is_sound()
         and standby_fits(past, old self)
