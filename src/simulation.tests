@@ -100,3 +100,16 @@ test "a standby that's cut off partway through a checkpoint discards it, though 
   discards = entries.filter(entry => entry.fact is :controller(1, :dropped_partial(_, _)))
   expect discards is [discard] and at(8500ms) < discard.at < at(8520ms)
 }
+
+test "a mid-copy crash tears the checkpoint, however soon the primary is back" {
+  entries = play([(3s, :visit(1)), (3s, :crash_mid_copy(0s))])
+  expect has_fact(entries, :controller(1, :dropped_partial(helpers.id(0, 3), 0)))
+  expect has_fact(entries, :controller(1, :took_over(1, helpers.id(0, 2), 0)))
+}
+
+test "a second mid-copy crash waits for the next primary" {
+  entries =
+    play([(3s, :visit(1)), (3s, :visit(9)), (3s, :crash_mid_copy(0s)), (3s, :crash_mid_copy(1m))])
+  expect entries.map(entry => entry.fact).filter(fact => fact is :controller(_, :crashed))
+    == [Fact.controller(0, :crashed), Fact.controller(1, :crashed)]
+}
