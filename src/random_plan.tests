@@ -135,6 +135,51 @@ test "a script that's crowded with ties and odd faults keeps the rules too" {
   }
 }
 
+// For a run whose crashes are all mid-copy. Returns how many there were.
+fn audit_tears(entries: [Entry]) -> Int {
+  var term = 0, leader: Machine? = 0, tears = 0
+  for index, entry in entries {
+    :controller(machine, event) = entry.fact else continue
+    if event is :took_over(next_term, _, _) {
+      term = next_term
+      leader = machine
+    }
+
+    if event is not :crashed { continue }
+    expect leader == machine
+    leader = none
+    tears += 1
+
+    later = entries[index..].map(other => other.fact)
+    expect later.any(fact => fact is :controller(_, :dropped_partial(id, _)) and id.term == term)
+    expect not later.any(fact => fact is :controller(_, :saved(header)) and header.id.term == term)
+  }
+
+  tears
+}
+
+test "each mid-copy crash strikes the primary, and tears its checkpoint" {
+  set_time_limit(120s)
+  var tears = 0
+  for seed in 0..600 {
+    var rng = random.new(seed)
+    incidents = List
+      .filled_by(30, _ => scripted_incident(edit rng))
+      .filter(incident => incident.action is not :crash(_, _))
+    conditions = Conditions {
+      latency: 50ms * (seed % 4).pow(3),
+      loss: 10 * (seed % 3),
+      repeats: 20,
+    }
+
+    tears += audit_tears(
+      play_plan(Plan { herd_size: 9, incidents, ends_at: plan.start + 40s }, conditions, 2s, seed)
+    )
+  }
+
+  expect tears >= 1000
+}
+
 test "the report is right even if the network is too bad for all to be answered" {
   recipe = Recipe { herd_size: 200, length: 10m, orders: 10, crashes: 4, cuts: 2 }
   conditions = Conditions { latency: 20ms, loss: each(70, 85, 95, 100), repeats: 10 }
