@@ -51,6 +51,8 @@ SPEC.md is a short brief. These are the choices that the owner is likeliest to w
   within a second after a request. A crash lasts 30 s to 10 min, and a cut up to a minute.
 - `primary` in a fault means the controller that the arbiter last named. `standby` means the one
   that it's sending to, or the keeper if it isn't running.
+- A packet is lost if either node is down or cut off when it's due, or if the controller that sent
+  it has crashed since. So a `mid-copy` crash tears its checkpoint, however short it is.
 - Crashing a controller that's already down only keeps it down longer, and isn't counted. A crash of
   the arbiter is reported as a cut, since it loses nothing. A `mid-copy` crash waits for a
   checkpoint with a changed page, and never happens if there's none.

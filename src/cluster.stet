@@ -12,14 +12,14 @@ import ./safety/pending { may_leave }
 import ./safety/requests { Requests }
 import ./safety/steps
 
-// Names a packet that has been sent. The caller can't make up a packet or alter one.
+// Numbers the packets in the order that they're sent. The caller can't make one up or alter one.
 pub type Ticket = Int
 
 pub type Cluster {
   pub readonly controllers: [Controller; machine_count],
   pub readonly arbiter: Arbiter,
   pub readonly in_flight: Map<Ticket, Packet> = Map(),
-  next_ticket: Ticket = 0,
+  pub readonly next_ticket: Ticket = 0,
   timing: Timing,
   past: ProofOnly<History>,
   released: ProofOnly<List<Command>> = proof_only([]),  // every command so far

@@ -39,6 +39,7 @@ type Simulation {
   waiting: Map<Request, Moment> = Map(),  // since when
   waiting_cows: Set<Cow> = Set(),
   down_until: [Moment; machine_count] = [plan.start; machine_count],
+  lost_before: [Ticket; machine_count] = [0; machine_count],  // what it sent before its last crash
   cut_until: Map<Node, Moment> = Map(),
   mid_copy_crashes: Deque<Duration> = Deque(),
   calm_from: Moment,  // when the plan and all its faults are over
@@ -170,18 +171,26 @@ fn Simulation.step(edit self, node: Node, step: Step) {
   }
 }
 
-// A fault also stops the packets that are on their way, so it can tear a checkpoint.
+// A packet is lost if either end is unreachable when it's due, or if its sender has crashed since,
+// however briefly. So a fault can tear a checkpoint.
 fn Simulation.bring_packet(edit self, ticket: Ticket) {
   from = @cluster.packet(ticket).from
   to = @cluster.packet(ticket).to
   if not @is_reachable(from) or not @is_reachable(to) { return }
+  if from is :controller(sender) and ticket < @lost_before[sender] { return }
 
   @step(to, :deliver(ticket))
-  if (from, to) is (:controller(_), :controller(receiver))
-      and @cluster.controllers[receiver].standby.partial is not none
-      and @mid_copy_crashes.pop_front() is some(lasting) {
+  if @is_mid_copy(from, to) and @mid_copy_crashes.pop_front() is some(lasting) {
     @crash(from, lasting)
   }
+}
+
+// Whether the sender is the primary, and the receiver has just a part of its latest checkpoint.
+fn Simulation.is_mid_copy(self, from: Node, to: Node) -> Bool {
+  (from, to) is (:controller(sender), :controller(receiver))
+    and sender == @cluster.arbiter.view.primary
+    and @cluster.controllers[sender].role is :leading(leader)
+    and @cluster.controllers[receiver].standby.partial?.id == leader.latest
 }
 
 fn Simulation.is_reachable(self, node: Node) -> Bool {
@@ -207,6 +216,7 @@ fn Simulation.crash(edit self, node: Node, lasting: Duration) {
 
   @down_until[machine] = max(@down_until[machine], @now + lasting)
   @calm_from = max(@calm_from, @now + lasting)
+  @lost_before[machine] = @cluster.next_ticket
   @step(node, :crash(machine))
   @schedule(@now + lasting, :boot(machine))
 }
