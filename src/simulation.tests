@@ -113,3 +113,9 @@ test "a second mid-copy crash waits for the next primary" {
   expect entries.map(entry => entry.fact).filter(fact => fact is :controller(_, :crashed))
     == [Fact.controller(0, :crashed), Fact.controller(1, :crashed)]
 }
+
+test "a fault for the standby spares a primary that crashed before it had one" {
+  entries = play([(0s, :crash(:primary, 1m)), (0s, :crash(:standby, 1h))])
+  expect entries.has(Entry { at: at(0s), fact: :controller(1, :crashed) })
+  expect entries.has(Entry { at: at(1m), fact: :controller(0, :booted) })
+}
