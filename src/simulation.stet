@@ -199,6 +199,11 @@ fn Simulation.is_reachable(self, node: Node) -> Bool {
 }
 
 fn Simulation.find(self, target: Target) -> Node {
+  // A fault that's meant for the standby never strikes the primary.
+  claim if target is :standby {
+    result is :controller(machine) and machine != @cluster.arbiter.view.primary
+  }
+
   leader = @cluster.arbiter.view.primary
   match target {
     :node(node) => node
