@@ -50,7 +50,8 @@ SPEC.md is a short brief. These are the choices that the owner is likeliest to w
 - A made-up cow first arrives within six hours, and then every two to eight. Made-up faults come
   within a second after a request. A crash lasts 30 s to 10 min, and a cut up to a minute.
 - `primary` in a fault means the controller that the arbiter last named. `standby` means the one
-  that it's sending to, or the keeper if it isn't running.
+  that it's sending to. If the primary isn't running, that's the last standby to have enlisted in
+  its term, or else the first that it would try.
 - A packet is lost if either node is down or cut off when it's due, or if the controller that sent
   it has crashed since. So a `mid-copy` crash tears its checkpoint, however short it is.
 - Crashing a controller that's already down only keeps it down longer, and isn't counted. A crash of

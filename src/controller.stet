@@ -49,7 +49,7 @@ pub fn Controller.new(me: Machine, memory: Memory, now: Moment, timing: Timing) 
 }
 
 fn lead(view: View, memory: Memory, now: Moment) -> Primary {
-  Primary(view.primary, protocol.other_than(view.primary, view.ousted), view.term, memory, now)
+  Primary(view.primary, view.first_standby(), view.term, memory, now)
 }
 
 // Returns when the controller next needs a `wake`.

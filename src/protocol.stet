@@ -66,6 +66,9 @@ pub spec fn Header.lists_enough(self, before: Memory, after: Memory) -> Bool {
   }
 }
 
+// A new primary first tries the controller that it didn't oust.
+pub fn View.first_standby(self) -> Machine { other_than(@primary, @ousted) }
+
 // Returns a controller that is neither of these two.
 pub fn other_than(first: Machine, second: Machine) -> Machine {
   claim result != first and result != second

@@ -210,7 +210,8 @@ fn Simulation.find(self, target: Target) -> Node {
     :primary => :controller(leader)
     :standby => match @cluster.controllers[leader].role {
       :leading(running) => :controller(running.standby)
-      :off | :following(_) => :controller(@cluster.arbiter.keeper)
+      _ if @cluster.arbiter.keeper != leader => :controller(@cluster.arbiter.keeper)
+      else => :controller(@cluster.arbiter.view.first_standby())
     }
   }
 }
