@@ -157,3 +157,15 @@ test "a made-up run answers everything at the limits of its times" with scenario
     expect ran.exit_code == 0 and ran.stdout.contains(", unanswered 0\n")
   })
 }
+
+const out_of_time = CommandResult {
+  exit_code: 1,
+  stderr: "barn: the run isn't over when the clock stops, at 18,000 years\n",
+}
+
+test "a run that outlasts the clock says so, and gives no summary" with scenarios {
+  with_tool(() => {
+    write_file("x", "1s visit 1\n" + "0s crash mid-copy 100y\n".repeat(200))
+    expect run_command("x --interval 1y --loss 0 --summary") == out_of_time
+  })
+}
