@@ -169,3 +169,23 @@ test "a run that outlasts the clock says so, and gives no summary" with scenario
     expect run_command("x --interval 1y --loss 0 --summary") == out_of_time
   })
 }
+
+test "a run that nears the clock's end is either played in full or reported as cut short"
+    with scenarios {
+  set_time_limit(120s)
+  with_tool(() => {
+    // With --interval 1y, a takeover waits a year and 50 times the latency.
+    (lasting, latency, years_each) =
+      each(("100y", "0s", 101), ("100y", "1y", 153), ("0s", "1y", 53))
+    years = each(17_500, 18_500, 40_000)
+    count = years / years_each
+    write_file("x", "1s visit 1\n" + "0s crash mid-copy {lasting}\n".repeat(count))
+    ran = run_command("x --cows 1 --interval 1y --latency {latency} --loss 0 --summary")
+    if years < 18_000 {
+      expect ran.exit_code == 0 and ran.stdout.contains(", unanswered 0\n")
+      expect ran.stdout.contains("crashes {count}, cuts 0, takeovers {count}\n")
+    } else {
+      expect ran == out_of_time
+    }
+  })
+}
