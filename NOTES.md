@@ -45,8 +45,6 @@ SPEC.md is a short brief. These are the choices that the owner is likeliest to w
 - A run ends two of those timeouts after its plan and its last fault. If a request is unanswered or
   a command is held, it goes on for up to a hundred. It then reports what's unanswered, and a
   command that's still held counts as neither released nor discarded.
-- The clock stops at 18,000 years, and the run with it. Only a long chain of `mid-copy` crashes can
-  get that far.
 - A made-up cow first arrives within six hours, and then every two to eight. Made-up faults come
   within a second after a request. A crash lasts 30 s to 10 min, and a cut up to a minute.
 - `primary` in a fault means the controller that the arbiter last named. `standby` means the one

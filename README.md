@@ -24,7 +24,10 @@ The script's report begins:
 
 In the summary, *command held* runs from a decision to its release, which is the delay that holding
 adds. *Barn waited* runs from a request to its answer, so it includes lost packets and takeovers.
-The exit code is 0 after any run, and 2 for a wrong option or script.
+
+The exit code is 0 after a run, and 2 for a wrong option or script. It's 1, with no summary, if a
+long chain of `mid-copy` crashes outlasts the clock's 18,000 years. It's 101 if the report can't be
+written, or 141 if that's because a pipe was closed.
 
 Each line of a script is a time since the start and one incident. `#` begins a comment.
 

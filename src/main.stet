@@ -82,6 +82,9 @@ fn main() -> u8 {
     }
   }
 
-  simulate_and_print(the_plan, options)
+  simulate_and_print(the_plan, options) catch simulation.OutOfTime(_) {
+    return io.report(1, "barn: the run isn't over when the clock stops, at 18,000 years")
+  }
+
   0
 }

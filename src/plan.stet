@@ -21,5 +21,8 @@ pub data Plan { herd_size: Cow, incidents: List<Incident>, ends_at: Moment }
 // A run's clock starts here.
 pub const start = Moment.epoch()
 
-// The most for any time in a plan. The clock stops at 18,000 years, and would drop what came later.
+// The most for any time in a plan.
 pub const longest_time = 24h * 365 * 100
+
+// A Moment silently stops growing 279 years after this, which leaves room for any one wait.
+pub const clock_end = start + 24h * 365 * 18_000

@@ -17,6 +17,9 @@ pub type Fact =
   | cut_off(Node, lasting: Duration)
   | ended
 
+// The run wasn't over at plan.clock_end.
+pub data OutOfTime {}
+
 type Task =
   | act(Action)
   | ask_again(Request)
@@ -56,7 +59,11 @@ pub fn run<E>(the_plan: Plan, network: Network, timing: Timing, tell: fn(Entry) 
 
   for incident in the_plan.incidents { simulation.schedule(incident.at, :act(incident.action)) }
 
-  while simulation.advance() is some(task) {
+  loop {
+    next = simulation.advance()
+    if simulation.now >= plan.clock_end { fail OutOfTime {} }
+    task = next else break
+
     simulation.perform(task)
     for fact in simulation.facts { tell(Entry { at: simulation.now, fact }) }
     simulation.facts.clear()
