@@ -163,7 +163,9 @@ fn Simulation.obey(edit self, command: Command) {
 fn Simulation.step(edit self, node: Node, step: Step) {
   outcome = @cluster.step(step, @now)
   for ticket in outcome.sent {
-    delays = @network.delays()
+    // No fault ends early, so what's sure to be lost needn't crowd the agenda.
+    var delays = @network.delays()
+    delays.retain(delay => @can_arrive(ticket, @now + delay))
     if delays.is_empty() { _ = @cluster.step(:discard(ticket), @now) }
     for index, delay in delays {
       @schedule(@now + delay, :bring_packet(ticket, index == delays.size - 1))
@@ -180,12 +182,17 @@ fn Simulation.step(edit self, node: Node, step: Step) {
 
 // A packet is lost if either end is unreachable when it's due, or if its sender has crashed since,
 // however briefly. So a fault can tear a checkpoint.
+fn Simulation.can_arrive(self, ticket: Ticket, at: Moment) -> Bool {
+  packet = @cluster.packet(ticket)
+  if packet.from is :controller(sender) and ticket < @lost_before[sender] { return false }
+  @is_reachable(packet.from, at) and @is_reachable(packet.to, at)
+}
+
 fn Simulation.bring_packet(edit self, ticket: Ticket) {
+  if not @can_arrive(ticket, @now) { return }
+
   from = @cluster.packet(ticket).from
   to = @cluster.packet(ticket).to
-  if not @is_reachable(from) or not @is_reachable(to) { return }
-  if from is :controller(sender) and ticket < @lost_before[sender] { return }
-
   @step(to, :deliver(ticket))
   if @is_mid_copy(from, to) and @mid_copy_crashes.pop_front() is some(lasting) {
     @crash(from, lasting)
@@ -200,9 +207,9 @@ fn Simulation.is_mid_copy(self, from: Node, to: Node) -> Bool {
     and @cluster.controllers[receiver].standby.partial?.id == leader.latest
 }
 
-fn Simulation.is_reachable(self, node: Node) -> Bool {
-  if node is :controller(machine) and @now < @down_until[machine] { return false }
-  not (@cut_until.get(node) is some(until) and @now < until)
+fn Simulation.is_reachable(self, node: Node, at: Moment) -> Bool {
+  if node is :controller(machine) and at < @down_until[machine] { return false }
+  not (@cut_until.get(node) is some(until) and at < until)
 }
 
 fn Simulation.find(self, target: Target) -> Node {
