@@ -105,6 +105,9 @@ pub fn Controller.handle(edit self, input: Input, now: Moment, timing: Timing) -
   // Its timer takes a checkpoint for all that it holds, unless one is on its way already.
   claim if input is :wake { @has_woken(old self) }
 
+  // A crash stops any controller, so that it's left with just its disk.
+  claim if input is :crash { @role is :off }
+
   // A partial checkpoint outlasts neither a crash nor the follower's patience.
   claim if old @role is :following(_) and input is :crash | :wake { @standby.partial is none }
   claim @accounts_for_partial(old self, result.events)

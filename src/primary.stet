@@ -1,6 +1,6 @@
 // The primary runs ahead of its standby. It decides each request at once, and holds the command
 // until the next checkpoint is acknowledged. One checkpoint is on its way at a time.
-import ./herd { Command, Memory, Page, Request }
+import ./herd { Command, Memory, Page, Request, taints_tank }
 import ./protocol { CheckpointId, Header, Machine, Message, Packet, Term, Timing }
 
 // A command waits for the first checkpoint that was taken after it was decided.
@@ -42,6 +42,13 @@ pub type Primary {
 
   // No command waits for more than the next checkpoint.
   claim every _, hold in @held { hold.checkpoint <= @latest.number + 1 }
+
+  // Milk that's bound for the tank never waits longer than an order that covers it.
+  claim every first, first_hold in @held {
+    every second, second_hold in @held {
+      if taints_tank(first, second) { second_hold.checkpoint <= first_hold.checkpoint }
+    }
+  }
 
   // What's being sent is the memory as it was at one moment.
   claim if @link is :copying(checkpoint) {
@@ -93,6 +100,11 @@ pub fn Primary.acknowledge(
   }
 
   claim @has_released(old self, id, now, result)
+
+  // Once it has confirmed an order, it holds nothing that would put that milk into the tank.
+  claim every release in result {
+    every command, _ in @held { not taints_tank(release.command, command) }
+  }
 
   :copying(checkpoint) = @link else return []
   if id != @latest { return [] }

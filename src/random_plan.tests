@@ -62,9 +62,9 @@ fn audit(entries: [Entry]) -> Int {
         :confirm(order) => acknowledged.push((entry.at, order))
         :milk(visit, destination) => {
           for (since, order) in acknowledged {
-            if order.cow == visit.cow and since <= visit.at < order.until {
+            if order.cow == visit.cow and visit.at < order.until {
               expect destination == :drain
-              if since < takeover_at { survivals += 1 }
+              if since <= visit.at and since < takeover_at { survivals += 1 }
             }
           }
 

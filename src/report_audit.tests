@@ -26,6 +26,8 @@ fn expected_report(entries: [Entry]) -> Text {
     none
   })
 
+  expect Set.of(saved.map(header => header.id)).size == saved.size
+
   visits = entries.count(entry => entry.fact is :asked(:visit(_)))
   orders = entries.count(entry => entry.fact is :asked(:divert(_)))
   full = saved.count(header => header.is_full)

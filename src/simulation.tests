@@ -26,6 +26,10 @@ fn answers(entries: [Entry]) -> List<(Command, Duration)> {
   })
 }
 
+fn releases(entries: [Entry]) -> List<Command> {
+  entries.filter_map(entry => if entry.fact is :released(_, sent) { sent.command } else { none })
+}
+
 fn has_fact(entries: [Entry], fact: Fact) -> Bool { entries.any(entry => entry.fact == fact) }
 
 test "with no faults, a command waits for the next checkpoint" {
@@ -118,4 +122,30 @@ test "a fault for the standby spares a primary that crashed before it had one" {
   entries = play([(0s, :crash(:primary, 1m)), (0s, :crash(:standby, 1h))])
   expect entries.has(Entry { at: at(0s), fact: :controller(1, :crashed) })
   expect entries.has(Entry { at: at(1m), fact: :controller(0, :booted) })
+}
+
+// NOTES.md asks the owner about these three.
+test "an order doesn't recall an answer that's already held for her" {
+  entries = play([
+    (1s, :crash(:node(:controller(1)), 10m)),
+    (1s, :crash(:node(:controller(2)), 10m)),
+    (1m, :visit(7)),
+    (2m, :divert(7, 1h)),
+  ])
+  expect releases(entries) == [
+    Command.milk(visit(7, 1m), :tank),
+    Command.confirm(order(7, 62m)),
+    Command.milk(visit(7, 1m), :drain),
+  ]
+}
+
+test "a cow's wait at the gate counts toward her six hours" {
+  entries = play([(0s, :crash(:primary, 6h)), (2s, :visit(7)), (6h + 10s, :visit(7))])
+  expect releases(entries)
+    == [Command.milk(visit(7, 2s), :tank), Command.milk(visit(7, 6h + 10s), :tank)]
+}
+
+test "the barn waits for a primary that crashed before a standby enlisted" {
+  entries = play([(0s, :crash(:primary, 1h)), (1s, :visit(1))])
+  expect answers(entries) is [(_, waited)] and 1h < waited < 1h + 10s
 }
