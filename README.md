@@ -45,7 +45,7 @@ Each line of a script is a time since the start and one incident. `#` begins a c
 A day of 100,000 cows takes about 2 seconds and 75 MB, and two days of a million about 75 seconds
 and 1.2 GB (slow/largest.sh). Every checkpoint and every resend is simulated, so a long run takes
 long even if little happens, and so does a big herd in a long outage. A year of 120 cows with 10,000
-faults takes about 15 seconds.
+faults takes about 15 seconds, and so does a cut that lasts 30 days.
 
 ## How it works
 There are three controllers (a primary, its standby and a spare) and an arbiter.
@@ -92,12 +92,18 @@ Of the parts, it's proved that:
   order, or nothing for a cow that's turned away, and changes no other cow (src/herd.stet).
 - A primary discards commands only when it crashes or hears of a later term, and a release's *held*
   time runs from its decision (src/controller.stet, src/primary.stet).
+- When a primary releases an order's confirmation, it's left holding nothing that would put that
+  milk into the tank. Such a command can leave at the same moment, if it was decided before the
+  order came (src/primary.stet, and the first question in NOTES.md).
+- A crash stops any controller. A standby gives up its partial checkpoint when it crashes or times
+  out, and one that's given up for any reason is reported as discarded (src/controller.stet).
+- The controller that's chosen for a `standby` fault is never the primary (src/simulation.stet).
 - The mean and the percentiles are right for the delays that they're given (src/summary.stet).
 - No script can make its reader panic, and no index, sum or conversion in src/ can fail, whatever
   the times and options. That leaves out the checks below, and counters that would pass 2^63.
 
 The proofs take for granted that a disk survives a crash and is written in one step, and that no
-packet is altered. They stop at the cluster's edge, so they say nothing of the simulator that feeds
+packet is altered. They stop at the cluster's edge, so they say nothing of how the simulator feeds
 it or of what's printed. Nor do they cover running out of memory, or a panic inside a library other
 than those that the script's reader calls.
 
@@ -116,4 +122,7 @@ The program panics if one of these is false. None of them is about the size of a
   been milked.
 - The report's words, its counts, and which delays go into its figures. In each of those runs, the
   summary is worked out again from the timeline and the barn's requests and answers.
+- That milk for the tank is never released after the confirmation of an order that covers it, when
+  the cow was already waiting.
+- That a `mid-copy` crash strikes the primary and tears its checkpoint.
 - The simulated network and clock, what a script's lines mean, and the limits on options.
