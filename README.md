@@ -55,7 +55,8 @@ There are three controllers (a primary, its standby and a spare) and an arbiter.
   acknowledgment releases what was decided before them. If the standby goes silent, it sends a full
   checkpoint to the spare.
 - **The standby** (src/standby.stet) collects pages on the side, and saves them only when it has
-  them all. If the primary goes silent, it discards them and asks to take over (src/controller.stet).
+  them all. If the primary goes silent, it discards them and asks to take over
+  (src/controller.stet).
 - **The arbiter** (src/arbiter.stet) acknowledges a new standby's first checkpoint on its behalf. So
   it always knows the *keeper*, the controller that has everything acknowledged, and lets only that
   one take over. Each takeover begins a new *term*, and the new primary acknowledges nothing more
