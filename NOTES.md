@@ -1,39 +1,11 @@
 # Notes
 
 ## Open questions
-SPEC.md is a short brief. These are the choices that the owner is likeliest to want to change.
-
-- **Should an order recall an answer that's already held?** It doesn't. If a cow's visit is decided
-  just before her order, "into the tank" is still released, no later than the confirmation. The
-  network may swap the two, so treated milk can reach the tank after the barn has heard that the
-  order is in force. The window is about one `--interval`, or a whole outage: `1s crash B 10m`,
-  `1s crash C 10m`, `1m visit 7`, `2m divert 7 4d` releases "tank", "divert" and "drain" together
-  at 10 minutes, and the barn obeys whichever milking it hears first. The primary could instead
-  discard the held answer. That's safer for the tank, but it's more than holding output, and one
-  that has already left would still be obeyed.
-- **Do the six hours run from a cow's arrival, or from her milking?** From her arrival, so her wait
-  at the gate counts as rest. With `0s crash primary 6h`, `2s visit 7` and `6h10s visit 7`, she's
-  milked twice within seconds. To count from the milking, the barn would have to report it.
-- **May one crash stop the barn?** It does if the primary crashes before a standby has enlisted, at
-  the start or just after a takeover. After `0s crash primary 1h`, the barn waits an hour with two
-  controllers up. Letting another take over could lose acknowledged orders, except at the start.
-- **What happens while there's no standby?** The spec lets no command leave before a standby holds
-  its state, so a controller never runs unprotected, even just after a takeover. To keep the barn
-  going, there's a third controller as a spare. With two of the three down, the cows wait.
-- **What survives a crash?** "Safely copied" is taken to mean that a controller's last complete
-  checkpoint and its term are on a disk, and are replaced in one step. The arbiter's record is on a
-  disk too. Running memory, held commands and half-received checkpoints are lost.
-- **When is an order acknowledged?** When the command that confirms it is released. An order that
-  a crash discards before then isn't in force until the barn has sent it again.
-- **How does a diversion end?** Each order names its end, as a medicine's withdrawal period does.
-  Nothing lifts or shortens it.
-- **How big may a run be?** The spec gives no limits. Those in README.md were chosen to keep a plan
-  to about 1 GB, and its times well inside the clock's range. Anything beyond them is refused.
-  They don't limit how long a run takes: `1s cut A 100y` would take about four hours. Resending less
-  often in a long outage would shorten that, but would lengthen the delays that are reported.
+None.
 
 ## Rules that must always hold
-1. No command leaves before the standby holds the state that caused it.
+1. No command leaves before the standby holds the state that caused it. That includes the drain that
+   replaces a recalled answer.
 2. A partial checkpoint is never loaded.
 3. After a takeover, every acknowledged order to divert a cow's milk is still in force.
 4. Nobody takes over without the arbiter's leave, and no term has two primaries.
@@ -42,10 +14,28 @@ SPEC.md is a short brief. These are the choices that the owner is likeliest to w
 6. No cow is milked at two visits that are less than six hours apart.
 7. Once the faults stop, every waiting cow and order gets an answer.
 8. No milk is drained without an order, and no cow is turned away unless she was milked.
-9. Each held command is released or reported as discarded, once, unless the run ends first.
+9. Each held command is released or reported as discarded, once, unless the run ends first. A
+   primary that keeps its job discards only what an order recalls.
 10. The summary's counts and delays agree with the timeline.
+11. Once an order has reached a primary, that primary releases nothing more in its term that puts
+    milk under that order into the tank.
 
 ## Other rules that a user would notice
+- An order that reaches a primary recalls each "into the tank" that it holds for a visit that the
+  order covers, even if that command's checkpoint is on its way. Nothing else is recalled.
+- A recalled answer is reported as discarded at once. "Into the drain" is held in its place, and
+  counts as decided just after the order's confirmation. The barn's wait still runs from the cow's
+  arrival.
+- Commands that are released together, or discarded together, are in the order of their decisions.
+- The six hours run from a cow's arrival, so her wait at the gate counts as rest.
+- The barn waits when there's no standby, and when the primary crashes before one has enlisted. The
+  third controller is a spare.
+- A disk survives a crash, and is written in one step. It has a controller's last complete
+  checkpoint and its term, or the arbiter's record. Running memory, held commands and half-received
+  checkpoints are lost.
+- An order is acknowledged when its confirmation is released. One that a crash discards before then
+  may not be in force until the barn has sent it again.
+- An order names its end, and nothing lifts or shortens it.
 - Only the keeper can take over. If it's down along with the primary, the barn waits for it, even
   though the third controller is up.
 - An order covers a visit that begins before the order ends. Its length counts from when the barn
@@ -54,13 +44,14 @@ SPEC.md is a short brief. These are the choices that the owner is likeliest to w
   released twice, and each release is counted. A repeat obeys any order that came in between.
 - A cow waits for her answer however long it takes. A visit that's planned for her in the meantime
   doesn't happen, and nor does an order that's the same as one that's still unanswered.
-- Discarded commands are all those that a crashed or ousted primary still held, even if their
-  checkpoint had reached the standby.
+- Discarded commands are those that an order recalled, and all those that a crashed or ousted
+  primary still held, even if their checkpoint had reached the standby.
 - A partial checkpoint is discarded when its standby crashes, gives up on the primary, or hears of a
   later checkpoint or term. One that's still being collected when the run ends isn't counted.
 - The delays leave out requests that were never answered, and commands that were never released.
-- A node sends again after 250 ms or five times `--latency`, whichever is longer. It gives up on a
-  silent controller after `--interval` and ten such waits, which is 4.5 s by default.
+- A node sends again after 250 ms or five times `--latency`, whichever is longer, and doesn't slow
+  down in a long outage. It gives up on a silent controller after `--interval` and ten such waits,
+  which is 4.5 s by default.
 - A run ends two of those timeouts after its plan and its last fault. If a request is unanswered or
   a command is held, it goes on for up to a hundred. It then reports what's unanswered, and a
   command that's still held counts as neither released nor discarded.
