@@ -189,3 +189,200 @@ test "a run that nears the clock's end is either played in full or reported as c
     }
   })
 }
+
+fn expect_report(lines: Str, expected: Str) {
+  with_tool(() => {
+    write_file("day.barn", lines)
+    expect run_command("day.barn --latency 0s --loss 0 --repeats 0")
+      == CommandResult { stdout: expected }
+  })
+}
+
+test "an order recalls an answer that's held through an outage" with scenarios {
+  expected = """
+    00:00:00.000  A has B as its standby
+    00:00:01.000  B crashes
+    00:00:01.000  C crashes
+    00:02:00.000  A discards: milk cow 7 into the tank
+    00:10:01.000  B is back
+    00:10:01.000  C is back
+    00:10:01.000  A has C as its standby
+    00:10:01.000  A releases: divert cow 7's milk until 96:02:00.000 (held 481.000s)
+    00:10:01.000  A releases: milk cow 7 into the drain (held 481.000s)
+
+    Summary at 00:10:10.000
+      requests     visits 1, orders 1, unanswered 0
+      checkpoints  saved 6, of them full 2, pages 30
+      faults       crashes 2, cuts 0, takeovers 0
+    Released commands: 2
+      milk into the tank   0
+      milk into the drain  1
+      turn away            0
+      divert               1
+    Discarded work
+      held commands        1
+      partial checkpoints  0, with 0 pages
+    Added delay
+      command held  mean 481.000s, median 481.000s, 99% 481.000s, longest 481.000s
+      barn waited   mean 511.000s, median 481.000s, 99% 541.000s, longest 541.000s
+
+    """
+  expect_report("1s crash B 10m\n1s crash C 10m\n1m visit 7\n2m divert 7 4d\n", expected)
+}
+
+test "a recall leaves the other cows' answers in their order" with scenarios {
+  expected = """
+    00:00:00.000  A has B as its standby
+    00:00:03.000  A discards: milk cow 7 into the tank
+    00:00:04.000  A releases: milk cow 8 into the tank (held 1.300s)
+    00:00:04.000  A releases: milk cow 9 into the tank (held 1.200s)
+    00:00:04.000  A releases: divert cow 7's milk until 96:00:03.000 (held 1.000s)
+    00:00:04.000  A releases: milk cow 7 into the drain (held 1.000s)
+    00:00:04.000  A releases: milk cow 10 into the tank (held 0.500s)
+
+    Summary at 00:00:12.500
+      requests     visits 4, orders 1, unanswered 0
+      checkpoints  saved 7, of them full 1, pages 17
+      faults       crashes 0, cuts 0, takeovers 0
+    Released commands: 5
+      milk into the tank   3
+      milk into the drain  1
+      turn away            0
+      divert               1
+    Discarded work
+      held commands        1
+      partial checkpoints  0, with 0 pages
+    Added delay
+      command held  mean 1.000s, median 1.000s, 99% 1.300s, longest 1.300s
+      barn waited   mean 1.100s, median 1.200s, 99% 1.500s, longest 1.500s
+
+    """
+  expect_report(
+    "2500ms visit 7\n2700ms visit 8\n2800ms visit 9\n3s divert 7 4d\n3500ms visit 10\n",
+    expected,
+  )
+}
+
+test "an answer is recalled though its checkpoint is on its way" with scenarios {
+  expected = """
+    00:00:00.000  A has B as its standby
+    00:00:01.900  B is cut off for 1s
+    00:00:02.100  A discards: milk cow 7 into the tank
+    00:00:03.000  A releases: milk cow 20 into the tank (held 1.800s)
+    00:00:04.000  A releases: divert cow 7's milk until 96:00:02.100 (held 1.900s)
+    00:00:04.000  A releases: milk cow 7 into the drain (held 1.900s)
+
+    Summary at 00:00:11.900
+      requests     visits 2, orders 1, unanswered 0
+      checkpoints  saved 6, of them full 1, pages 18
+      faults       crashes 0, cuts 1, takeovers 0
+    Released commands: 3
+      milk into the tank   1
+      milk into the drain  1
+      turn away            0
+      divert               1
+    Discarded work
+      held commands        1
+      partial checkpoints  0, with 0 pages
+    Added delay
+      command held  mean 1.866s, median 1.900s, 99% 1.900s, longest 1.900s
+      barn waited   mean 2.233s, median 1.900s, 99% 3.000s, longest 3.000s
+
+    """
+  expect_report("1s visit 7\n1200ms visit 20\n1900ms cut B 1s\n2100ms divert 7 4d\n", expected)
+}
+
+test "an order recalls no turning away, nothing that left and no visit at its end" with scenarios {
+  expected = """
+    00:00:00.000  A has B as its standby
+    00:00:02.000  A releases: milk cow 7 into the tank (held 1.000s)
+    00:00:02.000  A releases: divert cow 7's milk until 00:00:01.000 (held 1.000s)
+    00:00:02.000  A releases: milk cow 8 into the tank (held 0.500s)
+    00:00:04.000  A releases: turn cow 8 away (held 1.500s)
+    00:00:04.000  A releases: divert cow 8's milk until 96:00:03.000 (held 1.000s)
+
+    Summary at 00:00:12.000
+      requests     visits 3, orders 2, unanswered 0
+      checkpoints  saved 6, of them full 1, pages 17
+      faults       crashes 0, cuts 0, takeovers 0
+    Released commands: 5
+      milk into the tank   2
+      milk into the drain  0
+      turn away            1
+      divert               2
+    Discarded work
+      held commands        0
+      partial checkpoints  0, with 0 pages
+    Added delay
+      command held  mean 1.000s, median 1.000s, 99% 1.500s, longest 1.500s
+      barn waited   mean 1.000s, median 1.000s, 99% 1.500s, longest 1.500s
+
+    """
+  expect_report(
+    "1s visit 7\n1s divert 7 0s\n1500ms visit 8\n2500ms visit 8\n3s divert 8 4d\n",
+    expected,
+  )
+}
+
+test "a crash discards the drain, and the next primary has its own answer to recall"
+    with scenarios {
+  expected = """
+    00:00:00.000  A has B as its standby
+    00:00:03.000  A discards: milk cow 7 into the tank
+    00:00:03.500  A crashes
+    00:00:03.500  A discards: divert cow 7's milk until 96:00:03.000
+    00:00:03.500  A discards: milk cow 7 into the drain
+    00:00:06.500  B takes over for term 1 from checkpoint 0.2, with 0 diversions in force
+    00:00:06.500  B has C as its standby
+    00:00:08.000  B discards: milk cow 7 into the tank
+    00:00:08.500  B releases: divert cow 7's milk until 96:00:03.000 (held 0.500s)
+    00:00:08.500  B releases: milk cow 7 into the drain (held 0.500s)
+    00:01:03.500  A is back
+
+    Summary at 00:01:12.500
+      requests     visits 1, orders 1, unanswered 0
+      checkpoints  saved 35, of them full 2, pages 31
+      faults       crashes 1, cuts 0, takeovers 1
+    Released commands: 2
+      milk into the tank   0
+      milk into the drain  1
+      turn away            0
+      divert               1
+    Discarded work
+      held commands        4
+      partial checkpoints  0, with 0 pages
+    Added delay
+      command held  mean 0.500s, median 0.500s, 99% 0.500s, longest 0.500s
+      barn waited   mean 5.750s, median 5.500s, 99% 6.000s, longest 6.000s
+
+    """
+  expect_report("2500ms visit 7\n3s divert 7 4d\n3500ms crash primary 1m\n", expected)
+}
+
+test "an answer is recalled once, by the first order that covers it" with scenarios {
+  expected = """
+    00:00:00.000  A has B as its standby
+    00:00:03.000  A discards: milk cow 7 into the tank
+    00:00:04.000  A releases: divert cow 7's milk until 00:00:03.000 (held 1.000s)
+    00:00:04.000  A releases: milk cow 7 into the drain (held 1.000s)
+    00:00:04.000  A releases: divert cow 7's milk until 96:00:03.200 (held 0.800s)
+
+    Summary at 00:00:12.200
+      requests     visits 1, orders 2, unanswered 0
+      checkpoints  saved 7, of them full 1, pages 16
+      faults       crashes 0, cuts 0, takeovers 0
+    Released commands: 3
+      milk into the tank   0
+      milk into the drain  1
+      turn away            0
+      divert               2
+    Discarded work
+      held commands        1
+      partial checkpoints  0, with 0 pages
+    Added delay
+      command held  mean 0.933s, median 1.000s, 99% 1.000s, longest 1.000s
+      barn waited   mean 1.100s, median 1.000s, 99% 1.500s, longest 1.500s
+
+    """
+  expect_report("2500ms visit 7\n3s divert 7 0s\n3200ms divert 7 4d\n", expected)
+}

@@ -124,19 +124,14 @@ test "a fault for the standby spares a primary that crashed before it had one" {
   expect entries.has(Entry { at: at(1m), fact: :controller(0, :booted) })
 }
 
-// NOTES.md asks the owner about these three.
-test "an order doesn't recall an answer that's already held for her" {
+test "an order recalls an answer that's already held for her" {
   entries = play([
     (1s, :crash(:node(:controller(1)), 10m)),
     (1s, :crash(:node(:controller(2)), 10m)),
     (1m, :visit(7)),
     (2m, :divert(7, 1h)),
   ])
-  expect releases(entries) == [
-    Command.milk(visit(7, 1m), :tank),
-    Command.confirm(order(7, 62m)),
-    Command.milk(visit(7, 1m), :drain),
-  ]
+  expect releases(entries) == [Command.confirm(order(7, 62m)), Command.milk(visit(7, 1m), :drain)]
 }
 
 test "a cow's wait at the gate counts toward her six hours" {
