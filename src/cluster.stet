@@ -8,6 +8,7 @@ import ./primary { Release }
 import ./protocol { Machine, Node, Packet, Timing, machine_count }
 import ./safety/fit { arbiter_fits, controller_fits, is_true_packet }
 import ./safety/history { History }
+import ./safety/orders { Arrival }
 import ./safety/pending { may_leave }
 import ./safety/requests { Requests }
 import ./safety/steps
@@ -24,6 +25,7 @@ pub type Cluster {
   past: ProofOnly<History>,
   released: ProofOnly<List<Command>> = proof_only([]),  // every command so far
   asked: ProofOnly<Requests> = proof_only(requests.no_requests()),
+  arrivals: ProofOnly<List<Arrival>> = proof_only([]),  // every order that has reached a primary
 }
   // The keeper's disk holds the state that caused each released command.
   claim every command in @released { @controllers[@arbiter.keeper].standby.saved.backs(command) }
@@ -54,6 +56,14 @@ pub type Cluster {
   // Each released command answers a request. If that's a visit, and an order that covers it was
   // confirmed before any controller heard of it, her milk doesn't go into the tank.
   claim every command in @released { @asked.allows(command) }
+
+  // Once an order has reached a primary, it holds none of that milk for the tank in that term.
+  claim every arrival in @arrivals {
+    every command: Command {
+      node = @controllers[arrival.machine]
+      not (node.holds(command) and arrival.forbids(node, command))
+    }
+  }
 
   // Milk is drained only under an order that the barn sent, and a cow is turned away only for
   // another visit of hers.
@@ -208,6 +218,12 @@ fn Cluster.run(edit self, machine: Machine, input: Input, now: Moment) -> Outcom
     result.has_all_that_waited(old self, Packet { from, to: :controller(machine), message })
   }
 
+  // Once an order has reached a primary, it releases none of that milk into the tank in that term.
+  claim @arrivals == old @arrivals + orders.arriving(old @controllers[machine], input)
+  claim every arrival in @arrivals {
+    every release in result.released { not arrival.forbids(@controllers[machine], release.command) }
+  }
+
   // A primary's own disk never counts as the standby's.
   claim result.released.is_empty() or @arbiter.keeper != machine
 
@@ -221,6 +237,7 @@ fn Cluster.run(edit self, machine: Machine, input: Input, now: Moment) -> Outcom
       and leader.memory == @controllers[machine].standby.saved
   }
 
+  @arrivals = proof_only(@arrivals + orders.arriving(@controllers[machine], input))
   output = @controllers[machine].handle(input, now, @timing)
   proof steps.controller_keeps_sound(@past, old @controllers[machine], @controllers[machine])
   @past = proof_only(steps.after_controller(@past, @controllers[machine]))

@@ -1,8 +1,8 @@
 // An adversary takes the steps, with no regard for timers, and keeps old packets to deliver later.
 import random
 import ./helpers { at, order, timing, visit }
-import ./herd { Command, Record }
-import ./protocol { CheckpointId }
+import ./herd { Command, Order, Record }
+import ./protocol { CheckpointId, Term }
 
 const herd_size = 12
 
@@ -14,6 +14,7 @@ type Trial {
   released: List<Command> = [],
   released_before: Map<Request, Size> = Map(),  // how many commands, when each was first made
   leaders: List<Machine> = [0],                 // by term
+  orders_heard: List<(Term, Order)> = [],       // by that term's primary
   partials_dropped: Int = 0,
 }
 
@@ -101,6 +102,25 @@ fn Trial.check_release(edit self, command: Command) {
   @released.push(command)
 }
 
+// An order binds the primary that it reaches from that moment, whether or not it's ever confirmed.
+fn Trial.check_orders_heard(edit self, step: Step, outcome: Outcome) {
+  if step is :request(machine, :divert(given)) {
+    node = @cluster.controllers[machine]
+    if node.role is :leading(_) { @orders_heard.push((node.term, given)) }
+  }
+
+  :deliver(ticket) = step else return
+  :controller(machine) = @cluster.packet(ticket).to else return
+  for release in outcome.released {
+    :milk(arrival, :tank) = release.command else continue
+    for (term, given) in @orders_heard {
+      if term == @cluster.controllers[machine].term and given.cow == arrival.cow {
+        expect given.until <= arrival.at
+      }
+    }
+  }
+}
+
 fn Trial.take_step(edit self) {
   step = @choose_step()
   @now += 1ms * @rng.below(600)
@@ -127,6 +147,7 @@ fn Trial.take_and_check(edit self, step: Step) {
   held_before = @all_held()
   outcome = @cluster.step(step, @now)
   check_endings(held_before, step, outcome, @all_held())
+  @check_orders_heard(step, outcome)
   for release in outcome.released { @check_release(release.command) }
   for event in outcome.events {
     if event is :dropped_partial(_, _) { @partials_dropped += 1 }
