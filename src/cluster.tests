@@ -16,6 +16,7 @@ type Trial {
   leaders: List<Machine> = [0],                 // by term
   orders_heard: List<(Term, Order)> = [],       // by that term's primary
   partials_dropped: Int = 0,
+  recalls: Int = 0,
 }
 
 fn Trial.new(seed: Int) -> Trial {
@@ -69,7 +70,8 @@ fn Trial.all_held(self) -> List<Command> {
   held
 }
 
-// What was held is still held, or was released or discarded. Only a request adds to it.
+// What was held is still held, or was released or discarded. Only a request adds to it: its
+// answer, and for an order, a drain in place of each answer that it recalls.
 fn check_endings(before: [Command], step: Step, outcome: Outcome, after: [Command]) {
   var rest = after + outcome.released.map(release => release.command)
   for event in outcome.events {
@@ -78,6 +80,15 @@ fn check_endings(before: [Command], step: Step, outcome: Outcome, after: [Comman
 
   for command in before {
     rest.remove(rest.find(command) else panic("a held command vanished"))
+  }
+
+  if step is :request(_, asked) {
+    for event in outcome.events {
+      (:divert(given), :dropped_command(:milk(arrival, :tank))) =
+        (asked, event) else panic("only an order recalls, and only milk for the tank")
+      expect given.cow == arrival.cow and arrival.at < given.until
+      rest.remove(rest.find(:milk(arrival, :drain)) else panic("no drain took its place"))
+    }
   }
 
   expect rest.is_empty()
@@ -151,6 +162,7 @@ fn Trial.take_and_check(edit self, step: Step) {
   for release in outcome.released { @check_release(release.command) }
   for event in outcome.events {
     if event is :dropped_partial(_, _) { @partials_dropped += 1 }
+    if event is :dropped_command(_) and step is :request(_, _) { @recalls += 1 }
     if event is :took_over(term, _, _) {
       expect term == @leaders.size and term == @cluster.arbiter.view.term
       @leaders.push(@cluster.arbiter.keeper)
@@ -173,17 +185,18 @@ fn Trial.take_and_check(edit self, step: Step) {
 
 test "whatever the order of steps, nothing released is forgotten and no checkpoint is torn" {
   set_time_limit(120s)
-  var released = 0, takeovers = 0, partials_dropped = 0
+  var released = 0, takeovers = 0, partials_dropped = 0, recalls = 0
   for seed in 0..200 {
     var trial = Trial(seed)
     for _ in 0..1000 { trial.take_step() }
     released += trial.released.size
     takeovers += trial.leaders.size - 1
     partials_dropped += trial.partials_dropped
+    recalls += trial.recalls
   }
 
   // The trials are worth something only if they get this far.
-  expect released >= 500 and takeovers >= 500 and partials_dropped >= 500
+  expect released >= 500 and takeovers >= 500 and partials_dropped >= 500 and recalls >= 50
 }
 
 test "from wherever the faults leave it, the cluster recovers and answers the barn" {

@@ -88,7 +88,8 @@ pub fn Controller.handle(edit self, input: Input, now: Moment, timing: Timing) -
     }
   }
 
-  // Until then it discards nothing, and an acknowledgment releases all that was waiting for it.
+  // Until then it discards just what an order recalls, and an acknowledgment releases all that was
+  // waiting for it.
   claim @has_handled(old self, input, now, result.released)
   claim if input is :message(_, message) {
     every command: Command {
@@ -99,7 +100,9 @@ pub fn Controller.handle(edit self, input: Input, now: Moment, timing: Timing) -
   }
 
   claim if @role is :leading(_) and @term == old @term {
-    every event in result.events { event is not :dropped_command(_) }
+    every command: Command {
+      result.events.has(:dropped_command(command)) == (old self).recalls(input, command)
+    }
   }
 
   // Its timer takes a checkpoint for all that it holds, unless one is on its way already.
@@ -123,7 +126,9 @@ pub fn Controller.handle(edit self, input: Input, now: Moment, timing: Timing) -
   }
 
   match input {
-    :request(request) => if edit @role is :leading(leader) { leader.decide(request, now) }
+    :request(request) => if edit @role is :leading(leader) {
+      out.events = leader.decide(request, now).map(command => Event.dropped_command(command))
+    }
     :message(from, message) => @receive(from, message, now, timing, edit out)
     :wake => @wake(now, timing, edit out)
     :crash => {
@@ -262,16 +267,16 @@ pub spec fn Controller.holds(self, command: Command) -> Bool {
 }
 
 // A primary decides every request that reaches it.
-pub spec fn Controller.decision(self, input: Input) -> Command? {
-  if (@role, input) is (:leading(leader), :request(request)) {
-    leader.memory.decision(request)
-  } else {
-    none
-  }
+pub spec fn Controller.decides(self, input: Input, command: Command) -> Bool {
+  (@role, input) is (:leading(leader), :request(request)) and leader.decides(request, command)
+}
+
+pub spec fn Controller.recalls(self, input: Input, command: Command) -> Bool {
+  (@role, input) is (:leading(leader), :request(request)) and leader.recalls(request, command)
 }
 
 pub spec fn Controller.begins_to_hold(self, input: Input, command: Command) -> Bool {
-  @decision(input) == command and not @holds(command)
+  @decides(input, command) and not @holds(command)
 }
 
 // Whether the command is waiting for just this message.
@@ -310,7 +315,7 @@ pub spec fn Controller.has_handled(
   before.role is :leading(earlier) and match input {
     :request(request) => released.is_empty()
       and leader.has_same_checkpoint(earlier)
-      and leader.has_decided(earlier, earlier.memory.decision(request), now)
+      and leader.has_decided(earlier, request, now)
     :message(_, :ack(id)) =>
       leader.has_same_checkpoint(earlier) and leader.has_released(earlier, id, now, released)
     else => released.is_empty()

@@ -1,6 +1,7 @@
 // The primary runs ahead of its standby. It decides each request at once, and holds the command
-// until the next checkpoint is acknowledged. One checkpoint is on its way at a time.
-import ./herd { Command, Memory, Page, Request, taints_tank }
+// until the next checkpoint is acknowledged. One checkpoint is on its way at a time. An order
+// recalls any held command that would put that milk into the tank.
+import ./herd { Command, Memory, Order, Page, Request, Visit, taints_tank }
 import ./protocol { CheckpointId, Header, Machine, Message, Packet, Term, Timing }
 
 // A command waits for the first checkpoint that was taken after it was decided.
@@ -43,10 +44,10 @@ pub type Primary {
   // No command waits for more than the next checkpoint.
   claim every _, hold in @held { hold.checkpoint <= @latest.number + 1 }
 
-  // Milk that's bound for the tank never waits longer than an order that covers it.
-  claim every first, first_hold in @held {
-    every second, second_hold in @held {
-      if taints_tank(first, second) { second_hold.checkpoint <= first_hold.checkpoint }
+  // It holds no milk for the tank that's under any order in its memory.
+  claim every command, _ in @held {
+    every order: Order {
+      if @memory.backs(:confirm(order)) { not taints_tank(:confirm(order), command) }
     }
   }
 
@@ -69,16 +70,42 @@ pub fn Primary.new(
   Primary { me, standby, memory, latest, wake_at: now, checkpointed: proof_only(memory) }
 }
 
-pub fn Primary.decide(edit self, request: Request, now: Moment) {
+// Returns the commands that the request recalls.
+pub fn Primary.decide(edit self, request: Request, now: Moment) -> List<Command> {
   claim @has_same_checkpoint(old self) and @link == old @link
-  claim @has_decided(old self, (old @memory).decision(request), now)
+  claim @has_decided(old self, request, now)
+  claim every command: Command {
+    result.count(other => other == command) == Int((old self).recalls(request, command))
+  }
 
   page = herd.page_of(request.cow())
   if page >= @memory.pages.size { panic("the barn asks only about cows in the herd") }
 
-  command = @memory.answer(request)
-  if command is not :turn_away(_) { @changed_pages.add(page) }
+  recalled: List<Visit> = if request is :divert(order) { @recall(order) } else { [] }
+  answer = @memory.answer(request)
+  if answer is not :turn_away(_) { @changed_pages.add(page) }
+  @hold(answer, now)
 
+  // The herd's rules aren't asked again, since they'd turn her away from all but her latest visit.
+  for visit in recalled { @hold(:milk(visit, :drain), now) }
+
+  recalled.map(visit => Command.milk(visit, :tank))
+}
+
+// Stops holding each "into the tank" that the order covers, and returns those visits.
+fn Primary.recall(edit self, order: Order) -> List<Visit> {
+  var visits = List<Visit>()
+  for command, _ in @held {
+    if command is :milk(visit, :tank) and visit.cow == order.cow and visit.at < order.until {
+      visits.push(visit)
+    }
+  }
+
+  @held.retain((command, _) => not (command is :milk(visit, :tank) and visits.has(visit)))
+  visits
+}
+
+fn Primary.hold(edit self, command: Command, now: Moment) {
   // If the barn asks again while the answer is held, one answer will do.
   if not @held.has(command) {
     @held[command] = Hold { since: now, checkpoint: @latest.next().number }
@@ -183,18 +210,31 @@ fn Checkpoint.messages(self) -> List<Message> {
   messages
 }
 
-// Whether it has written the command down, and holds it along with all that it held before.
-pub spec fn Primary.has_decided(self, before: Primary, command: Command, now: Moment) -> Bool {
-  @memory.notes(before.memory, command)
-    and every other: Command {
-      other == command or @held.get(other) == before.held.get(other)
-    }
-    and @held.get(command) is some(hold)
-    and if before.held.get(command) is some(earlier) {
-      hold == earlier
+// Whether it holds the command, and the request is an order to keep that milk out of the tank.
+pub spec fn Primary.recalls(self, request: Request, command: Command) -> Bool {
+  request is :divert(order) and @held.has(command) and taints_tank(:confirm(order), command)
+}
+
+// Whether the command is the request's answer, or the drain that replaces one that it recalls.
+pub spec fn Primary.decides(self, request: Request, command: Command) -> Bool {
+  command == @memory.decision(request)
+    or (command is :milk(visit, :drain) and @recalls(request, :milk(visit, :tank)))
+}
+
+// Whether it has written the answer down, and holds what it decided for the next checkpoint, along
+// with all that it held before and didn't recall.
+pub spec fn Primary.has_decided(self, before: Primary, request: Request, now: Moment) -> Bool {
+  @memory.notes(before.memory, before.memory.decision(request)) and every command: Command {
+    if before.recalls(request, command) {
+      not @held.has(command)
+    } else if before.decides(request, command) and not before.held.has(command) {
+      @held.get(command) is some(hold)
+        and hold.since == now
+        and hold.checkpoint == @latest.number + 1
     } else {
-      hold.since == now and hold.checkpoint == @latest.number + 1
+      @held.get(command) == before.held.get(command)
     }
+  }
 }
 
 // Whether the command is waiting for just this acknowledgment.

@@ -21,7 +21,7 @@ test "the first checkpoint has every page, and later ones only those that change
 
   _ = primary.acknowledge(id(0, 1), at(10ms), timing)
   expect primary.wake_at == at(2s)
-  primary.decide(:visit(visit(9, 1s)), at(1s))
+  _ = primary.decide(:visit(visit(9, 1s)), at(1s))
   expect header_in(primary.wake(at(2s), timing))
     == Header { id: id(0, 2), is_full: false, pages: [1] }
 
@@ -31,12 +31,12 @@ test "the first checkpoint has every page, and later ones only those that change
 
 test "a command waits for the checkpoint that was taken after it" {
   var primary = caught_up()
-  primary.decide(:divert(order(1, 24h)), at(1s))
-  primary.decide(:divert(order(1, 24h)), at(1500ms))
+  _ = primary.decide(:divert(order(1, 24h)), at(1s))
+  _ = primary.decide(:divert(order(1, 24h)), at(1500ms))
   expect primary.acknowledge(id(0, 1), at(1600ms), timing).is_empty()
 
   _ = primary.wake(at(2s), timing)
-  primary.decide(:visit(visit(1, 2s)), at(2s))
+  _ = primary.decide(:visit(visit(1, 2s)), at(2s))
   expect primary.acknowledge(each(id(0, 1), id(1, 2)), at(2100ms), timing).is_empty()
   expect primary.acknowledge(id(0, 2), at(2100ms), timing)
     == [Release { command: :confirm(order(1, 24h)), held_for: 1100ms }]
@@ -48,15 +48,15 @@ test "a command waits for the checkpoint that was taken after it" {
 
 test "a checkpoint is sent again as it was, though the memory has run ahead" {
   var primary = caught_up()
-  primary.decide(:visit(visit(1, 1s)), at(1s))
+  _ = primary.decide(:visit(visit(1, 1s)), at(1s))
   sent = primary.wake(at(2s), timing)
-  primary.decide(:visit(visit(2, 2s)), at(2s))
+  _ = primary.decide(:visit(visit(2, 2s)), at(2s))
   expect primary.wake(at(2250ms), timing) == sent
 }
 
 test "a silent standby is replaced by the spare, and the commands wait for that one" {
   var primary = caught_up()
-  primary.decide(:visit(visit(1, 1s)), at(1s))
+  _ = primary.decide(:visit(visit(1, 1s)), at(1s))
   _ = primary.wake(at(2s), timing)
   expect primary.wake(at(7s), timing).map(packet => packet.message) == [Message.ask_view]
   expect primary.acknowledge(id(0, 2), at(7s), timing).is_empty()
@@ -65,4 +65,20 @@ test "a silent standby is replaced by the spare, and the commands wait for that 
   expect header_in(packets).is_full and packets.all(packet => packet.to == :controller(2))
   expect primary.acknowledge(id(0, 3), at(8s), timing)
     == [Release { command: :milk(visit(1, 1s), :tank), held_for: 7s }]
+}
+
+test "an order recalls each of her visits that it covers, and drains the earlier ones too" {
+  var primary = caught_up()
+  for time in [1h, 7h, 13h] { _ = primary.decide(:visit(visit(1, time)), at(time)) }
+  expect primary.decide(:divert(order(1, 13h)), at(14h))
+    == [Command.milk(visit(1, 1h), :tank), Command.milk(visit(1, 7h), :tank)]
+  expect primary.decide(:divert(order(1, 13h)), at(15h)).is_empty()
+
+  _ = primary.wake(at(16h), timing)
+  expect primary.acknowledge(id(0, 2), at(16h), timing) == [
+    Release { command: :milk(visit(1, 13h), :tank), held_for: 3h },
+    Release { command: :confirm(order(1, 13h)), held_for: 2h },
+    Release { command: :milk(visit(1, 1h), :drain), held_for: 2h },
+    Release { command: :milk(visit(1, 7h), :drain), held_for: 2h },
+  ]
 }

@@ -71,7 +71,7 @@ pub proof fn mover_gains_only_a_decision(
   claim every command: Command {
     if may_release(next, after, command) {
       may_release(past, before, command)
-        or (before.term == past.term() and before.decision(input) == command)
+        or (before.term == past.term() and before.decides(input, command))
     }
   }
 }
