@@ -244,7 +244,9 @@ fn Controller.follow(edit self, term: Term, wake_at: Moment, edit out: Output) {
 
 fn Controller.drop_work(edit self, edit out: Output) {
   if @role is :leading(leader) {
-    out.events.append(leader.held.map((command, _) => Event.dropped_command(command)))
+    out.events.append(
+      primary.in_order(leader.held).map(((command, _)) => Event.dropped_command(command))
+    )
   }
 
   @drop_partial(edit out)

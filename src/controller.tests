@@ -1,4 +1,6 @@
-import ./helpers { at, id, order, timing }
+import random
+import ./helpers { at, id, order, timing, visit }
+import ./herd { Cow }
 
 const granted = Message.view(View { term: 1, primary: 1, ousted: 0 })
 
@@ -62,4 +64,77 @@ test "after a crash, an old grant doesn't let it lead the same term again" {
   _ = follower.give(:boot)
   expect follower.give(:message(:arbiter, granted)) == Output {}
   expect follower.role is :following(_) and follower.standby.saved_id == id(0, 1)
+}
+
+// A slow model of what a primary holds: one list, in the order of the decisions.
+data Waiting { command: Command, since: Moment, is_on_its_way: Bool = false }
+type Model { memory: Memory, held: List<Waiting> = [] }
+
+// Returns what's recalled.
+fn Model.decide(edit self, request: Request, now: Moment) -> List<Command> {
+  var recalled = List<Command>(), decided: List<Command> = [@memory.answer(request)]
+  for waiting in @held {
+    (:divert(given), :milk(arrival, :tank)) = (request, waiting.command) else continue
+    if given.cow == arrival.cow and arrival.at < given.until {
+      recalled.push(waiting.command)
+      decided.push(:milk(arrival, :drain))
+    }
+  }
+
+  @held.retain(waiting => not recalled.has(waiting.command))
+  for command in decided {
+    if @held.all(waiting => waiting.command != command) {
+      @held.push(Waiting { command, since: now })
+    }
+  }
+
+  recalled
+}
+
+fn Model.acknowledge(edit self, now: Moment) -> List<Release> {
+  ready = @held.filter(waiting => waiting.is_on_its_way)
+  @held.retain(waiting => not waiting.is_on_its_way)
+  ready.map(waiting => Release { command: waiting.command, held_for: now - waiting.since })
+}
+
+fn Output.discards(self) -> List<Command> {
+  @events.filter_map(event => if event is :dropped_command(command) { command } else { none })
+}
+
+test "a primary recalls, releases and discards what a plain list would, in the same order" {
+  set_time_limit(120s)
+  var double_recalls = 0
+  for seed in 0..300 {
+    var rng = random.new(seed), leader = start(0), model = Model { memory: Memory.blank(16) }
+    var checkpoints = 0
+    for step in 1..=100 {
+      now = at(1s * step)
+      cow = Cow(1 + 3 * rng.below(4))
+      time = 3h * (step / 4 + rng.below(3))
+      request: Request = if rng.below(4) == 0 {
+        :divert(order(cow, time))
+      } else {
+        :visit(visit(cow, time))
+      }
+
+      recalled = model.decide(request, now)
+      expect leader.handle(:request(request), now, timing).discards() == recalled
+      if recalled.size > 1 { double_recalls += 1 }
+      if rng.below(8) > 0 { continue }
+
+      if leader.role is :leading(running) and running.link is :copying(_) {
+        expect leader.handle(:message(:arbiter, :ack(id(0, checkpoints))), now, timing).released
+          == model.acknowledge(now)
+      } else {
+        _ = leader.handle(:wake, now, timing)
+        checkpoints += 1
+        for edit waiting in model.held { waiting.is_on_its_way = true }
+      }
+    }
+
+    ending: Input = if seed % 2 == 0 { :crash } else { :message(:arbiter, granted) }
+    expect leader.give(ending).discards() == model.held.map(waiting => waiting.command)
+  }
+
+  expect double_recalls >= 100
 }

@@ -1,11 +1,12 @@
 // The primary runs ahead of its standby. It decides each request at once, and holds the command
 // until the next checkpoint is acknowledged. One checkpoint is on its way at a time. An order
 // recalls any held command that would put that milk into the tank.
-import ./herd { Command, Memory, Order, Page, Request, Visit, taints_tank }
+import ./herd { Command, Cow, Memory, Order, Page, Request, Visit, taints_tank }
 import ./protocol { CheckpointId, Header, Machine, Message, Packet, Term, Timing }
 
-// A command waits for the first checkpoint that was taken after it was decided.
-pub data Hold { since: Moment, checkpoint: Size }
+// A command waits for the first checkpoint that was taken after it was decided. `sequence`
+// numbers the decisions, since removing a command from a Map shuffles the rest.
+pub data Hold { since: Moment, checkpoint: Size, sequence: Int }
 pub data Release { command: Command, held_for: Duration }
 
 // A checkpoint keeps its own copy of its pages, since the memory goes on changing while it's sent.
@@ -26,6 +27,11 @@ pub type Primary {
   pub readonly link: Link = :new,
   pub readonly wake_at: Moment,
   pub readonly checkpointed: ProofOnly<Memory>,  // the whole memory, as of the latest checkpoint
+  next_sequence: Int = 0,
+
+  // Each cow's visits that are held for the tank, oldest first, so that an order needn't search.
+  // One that has been released stays listed until none of hers is held.
+  tank_visits: Map<Cow, List<Visit>> = Map(),
 }
   claim @standby != @me and (@link is :new or @latest.number > 0)
 
@@ -48,6 +54,13 @@ pub type Primary {
   claim every command, _ in @held {
     every order: Order {
       if @memory.backs(:confirm(order)) { not taints_tank(:confirm(order), command) }
+    }
+  }
+
+  // So that it stays that way, an order can find all that's held for the tank.
+  claim every command, _ in @held {
+    if command is :milk(visit, :tank) {
+      @tank_visits.get(visit.cow) is some(hers) and hers.has(visit)
     }
   }
 
@@ -94,22 +107,32 @@ pub fn Primary.decide(edit self, request: Request, now: Moment) -> List<Command>
 
 // Stops holding each "into the tank" that the order covers, and returns those visits.
 fn Primary.recall(edit self, order: Order) -> List<Visit> {
-  var visits = List<Visit>()
-  for command, _ in @held {
-    if command is :milk(visit, :tank) and visit.cow == order.cow and visit.at < order.until {
-      visits.push(visit)
+  var recalled = List<Visit>()
+  edit visits = @tank_visits.get(order.cow) else return recalled
+  for visit in visits {
+    if visit.at < order.until and @held.swap_remove(:milk(visit, :tank)) is not none {
+      recalled.push(visit)
     }
   }
 
-  @held.retain((command, _) => not (command is :milk(visit, :tank) and visits.has(visit)))
-  visits
+  visits.retain(visit => visit.at >= order.until)
+  recalled
 }
 
 fn Primary.hold(edit self, command: Command, now: Moment) {
   // If the barn asks again while the answer is held, one answer will do.
-  if not @held.has(command) {
-    @held[command] = Hold { since: now, checkpoint: @latest.next().number }
-  }
+  if @held.has(command) { return }
+
+  @held[command] = Hold { since: now, checkpoint: @latest.next().number, sequence: @next_sequence }
+  @next_sequence += 1
+  if command is :milk(visit, :tank) { @tank_visits.get_or_insert(visit.cow, []).push(visit) }
+}
+
+// Lists held commands in the order in which they were decided.
+pub fn in_order(held: Map<Command, Hold>) -> List<(Command, Hold)> {
+  var entries = held.map((command, hold) => (command, hold))
+  entries.sort_by_int(((_, hold)) => hold.sequence)
+  entries
 }
 
 // Returns the commands that this acknowledgment lets go.
@@ -140,7 +163,8 @@ pub fn Primary.acknowledge(
   @link = :caught_up
   ready = @held.filter((_, hold) => hold.checkpoint <= id.number)
   @held.retain((_, hold) => hold.checkpoint > id.number)
-  ready.map((command, hold) => Release { command, held_for: now - hold.since })
+  @tank_visits.retain((_, visits) => visits.any(visit => @held.has(:milk(visit, :tank))))
+  in_order(ready).map(((command, hold)) => Release { command, held_for: now - hold.since })
 }
 
 // Does the one thing that's due at wake_at: it takes a checkpoint, sends it again, or gives up on

@@ -1,5 +1,5 @@
 #!/bin/sh
-# Runs the built program, $PROGRAM, on a huge herd and on a long stormy run.
+# Runs the built program, $PROGRAM, on a huge herd, on a flood of orders and on a long stormy run.
 set -eu
 
 expect_text() {
@@ -11,6 +11,12 @@ expect_text herd 'unanswered 0$'
 
 "$PROGRAM" --cows 1000000 --for 10m --crashes 1 --cuts 0 --summary > biggest
 expect_text biggest 'unanswered 0$'
+
+# With no faults, every discard is a recall. This would take minutes if each order searched all that
+# the primary holds.
+"$PROGRAM" --cows 500000 --for 2h --interval 2h --orders 300000 --crashes 0 --cuts 0 --summary > recalls
+expect_text recalls 'unanswered 0$'
+expect_text recalls '^  held commands  *[1-9][0-9]\{4\}$'
 
 "$PROGRAM" --for 30d --orders 500 --crashes 500 --cuts 500 --loss 10 > month
 expect_text month 'unanswered 0$'
