@@ -80,6 +80,7 @@ pub type Cluster {
   claim every _, packet in @in_flight { is_true_packet(@past, packet) }
   claim every command in @released { @past.safe().backs(command) }
   claim @asked.is_within(@released) and @asked.explains_checkpoints(@past)
+  claim every arrival in @arrivals { arrival.is_remembered(@controllers[arrival.machine]) }
   claim every node in @controllers { @asked.explains_primary(node) }
   claim every command: Command {
     if may_leave(@past, @controllers, @released, command) { @asked.allows(command) }
@@ -237,6 +238,14 @@ fn Cluster.run(edit self, machine: Machine, input: Input, now: Moment) -> Outcom
       and leader.memory == @controllers[machine].standby.saved
   }
 
+  proof pending.decisions_keep_the_rules(
+    @asked,
+    @past,
+    @controllers,
+    @released,
+    @controllers[machine],
+    input,
+  )
   @arrivals = proof_only(@arrivals + orders.arriving(@controllers[machine], input))
   output = @controllers[machine].handle(input, now, @timing)
   proof steps.controller_keeps_sound(@past, old @controllers[machine], @controllers[machine])
@@ -252,12 +261,34 @@ fn Cluster.run(edit self, machine: Machine, input: Input, now: Moment) -> Outcom
     now,
     output.released,
   )
-  proof pending.current_primary_knows(old @past, old @controllers[machine], old @controllers[0])
-  proof pending.current_primary_knows(old @past, old @controllers[machine], old @controllers[1])
-  proof pending.current_primary_knows(old @past, old @controllers[machine], old @controllers[2])
+  prove every command: Command {
+    if may_leave(
+      @past,
+      @controllers,
+      @released + output.released.map(release => release.command),
+      command,
+    ) {
+      pending.may_leave_after(
+        old @past,
+        old @controllers,
+        @released,
+        old @controllers[machine],
+        input,
+        command,
+      )
+    }
+  }
+
   proof requests.controller_invents_nothing(
     @asked,
     old @past,
+    old @controllers[machine],
+    @controllers[machine],
+    input,
+    now,
+    output.released,
+  )
+  proof orders.primary_forgets_no_order(
     old @controllers[machine],
     @controllers[machine],
     input,

@@ -109,6 +109,13 @@ pub spec fn Memory.backs(self, command: Command) -> Bool {
   @record(command.request().cow()).backs(command)
 }
 
+// Whether the command keeps all milk that's under this memory's orders out of the tank.
+pub spec fn Memory.spares_tank(self, command: Command) -> Bool {
+  every order: Order {
+    if @backs(:confirm(order)) { not taints_tank(:confirm(order), command) }
+  }
+}
+
 // Whether this memory has forgotten nothing that the earlier one stood for.
 pub spec fn Memory.includes(self, earlier: Memory) -> Bool {
   @pages.size == earlier.pages.size and every command: Command {

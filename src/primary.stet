@@ -51,17 +51,17 @@ pub type Primary {
   claim every _, hold in @held { hold.checkpoint <= @latest.number + 1 }
 
   // It holds no milk for the tank that's under any order in its memory.
-  claim every command, _ in @held {
-    every order: Order {
-      if @memory.backs(:confirm(order)) { not taints_tank(:confirm(order), command) }
-    }
-  }
+  claim every command, _ in @held { @memory.spares_tank(command) }
 
   // So that it stays that way, an order can find all that's held for the tank.
   claim every command, _ in @held {
     if command is :milk(visit, :tank) {
       @tank_visits.get(visit.cow) is some(hers) and hers.has(visit)
     }
+  }
+
+  claim every cow, visits in @tank_visits {
+    every visit in visits { visit.cow == cow }
   }
 
   // What's being sent is the memory as it was at one moment.
@@ -98,18 +98,43 @@ pub fn Primary.decide(edit self, request: Request, now: Moment) -> List<Command>
   answer = @memory.answer(request)
   if answer is not :turn_away(_) { @changed_pages.add(page) }
   @hold(answer, now)
-
-  // The herd's rules aren't asked again, since they'd turn her away from all but her latest visit.
-  for visit in recalled { @hold(:milk(visit, :drain), now) }
-
+  @hold_drains(recalled, now)
   recalled.map(visit => Command.milk(visit, :tank))
 }
 
 // Stops holding each "into the tank" that the order covers, and returns those visits.
 fn Primary.recall(edit self, order: Order) -> List<Visit> {
+  claim @has_same_checkpoint(old self) and @link == old @link and @memory == old @memory
+  claim every command: Command {
+    @held.get(command)
+      == if (old self).recalls(:divert(order), command) { none } else { (old @held).get(command) }
+  }
+
+  claim every visit: Visit {
+    result.count(other => other == visit)
+      == Int((old self).recalls(:divert(order), :milk(visit, :tank)))
+  }
+
   var recalled = List<Visit>()
   edit visits = @tank_visits.get(order.cow) else return recalled
-  for visit in visits {
+  for index, visit in visits {
+    invariant every command: Command {
+      @held.get(command)
+        == if command is :milk(other, :tank) and recalled.has(other) {
+          none
+        } else {
+          (old @held).get(command)
+        }
+    }
+
+    invariant every other: Visit {
+      recalled.count(each_visit => each_visit == other) == Int(
+        visits[..index].has(other)
+          and other.at < order.until
+          and (old @held).has(:milk(other, :tank))
+      )
+    }
+
     if visit.at < order.until and @held.swap_remove(:milk(visit, :tank)) is not none {
       recalled.push(visit)
     }
@@ -119,7 +144,33 @@ fn Primary.recall(edit self, order: Order) -> List<Visit> {
   recalled
 }
 
+// The herd's rules aren't asked again, since they'd turn her away from all but her latest visit.
+fn Primary.hold_drains(edit self, visits: [Visit], now: Moment) {
+  proved require every visit in visits { @memory.backs(:milk(visit, :drain)) }
+
+  claim @has_same_checkpoint(old self) and @link == old @link and @memory == old @memory
+  claim every command: Command {
+    @has_held_if(command is :milk(visit, :drain) and visits.has(visit), old self, command, now)
+  }
+
+  for index, visit in visits {
+    invariant @has_same_checkpoint(old self) and @link == old @link and @memory == old @memory
+    invariant every command: Command {
+      @has_held_if(
+        command is :milk(other, :drain) and visits[..index].has(other),
+        old self,
+        command,
+        now,
+      )
+    }
+
+    @hold(:milk(visit, :drain), now)
+  }
+}
+
 fn Primary.hold(edit self, command: Command, now: Moment) {
+  proved require @memory.backs(command) and @memory.spares_tank(command)
+
   // If the barn asks again while the answer is held, one answer will do.
   if @held.has(command) { return }
 
@@ -128,8 +179,25 @@ fn Primary.hold(edit self, command: Command, now: Moment) {
   if command is :milk(visit, :tank) { @tank_visits.get_or_insert(visit.cow, []).push(visit) }
 }
 
+fn forget_released(edit tank_visits: Map<Cow, List<Visit>>, held: Map<Command, Hold>) {
+  claim every cow, visits in tank_visits { (old tank_visits).get(cow) == visits }
+  claim every cow, visits in old tank_visits {
+    every visit in visits {
+      if held.has(:milk(visit, :tank)) { tank_visits.get(cow) == visits }
+    }
+  }
+
+  tank_visits.retain((_, visits) => visits.any(visit => held.has(:milk(visit, :tank))))
+}
+
 // Lists held commands in the order in which they were decided.
 pub fn in_order(held: Map<Command, Hold>) -> List<(Command, Hold)> {
+  claim result.size == held.size
+  claim every (command, hold) in result { held.get(command) == hold }
+  claim every command: Command {
+    result.count(entry => entry.0 == command) == Int(held.has(command))
+  }
+
   var entries = held.map((command, hold) => (command, hold))
   entries.sort_by_int(((_, hold)) => hold.sequence)
   entries
@@ -163,7 +231,7 @@ pub fn Primary.acknowledge(
   @link = :caught_up
   ready = @held.filter((_, hold) => hold.checkpoint <= id.number)
   @held.retain((_, hold) => hold.checkpoint > id.number)
-  @tank_visits.retain((_, visits) => visits.any(visit => @held.has(:milk(visit, :tank))))
+  forget_released(edit @tank_visits, @held)
   in_order(ready).map(((command, hold)) => Release { command, held_for: now - hold.since })
 }
 
@@ -251,13 +319,24 @@ pub spec fn Primary.has_decided(self, before: Primary, request: Request, now: Mo
   @memory.notes(before.memory, before.memory.decision(request)) and every command: Command {
     if before.recalls(request, command) {
       not @held.has(command)
-    } else if before.decides(request, command) and not before.held.has(command) {
-      @held.get(command) is some(hold)
-        and hold.since == now
-        and hold.checkpoint == @latest.number + 1
     } else {
-      @held.get(command) == before.held.get(command)
+      @has_held_if(before.decides(request, command), before, command, now)
     }
+  }
+}
+
+// A command that's decided waits from now for the next checkpoint, unless it was held already.
+pub spec fn Primary.has_held_if(
+  self,
+  is_decided: Bool,
+  before: Primary,
+  command: Command,
+  now: Moment,
+) -> Bool {
+  if is_decided and not before.held.has(command) {
+    @held.get(command) is some(hold) and hold.since == now and hold.checkpoint == @latest.number + 1
+  } else {
+    @held.get(command) == before.held.get(command)
   }
 }
 

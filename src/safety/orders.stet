@@ -1,6 +1,7 @@
 // Which orders have reached which primaries, for the proof alone.
 import ../controller { Controller, Input }
 import ../herd { Command, Order, taints_tank }
+import ../primary { Release }
 import ../protocol { Machine, Term }
 
 // The order reached this controller while it led this term.
@@ -14,4 +15,29 @@ pub spec fn arriving(node: Controller, input: Input) -> [Arrival] {
 // Whether it's that controller in that term, and the command would put that milk into the tank.
 pub spec fn Arrival.forbids(self, node: Controller, command: Command) -> Bool {
   node.me == @machine and node.term == @term and taints_tank(:confirm(@order), command)
+}
+
+// Whether the controller has the order in its memory, if it still leads that term.
+pub spec fn Arrival.is_remembered(self, node: Controller) -> Bool {
+  node.term >= @term
+    and if node.term == @term and node.role is :leading(leader) {
+      leader.memory.backs(:confirm(@order))
+    }
+}
+
+pub proof fn primary_forgets_no_order(
+  before: Controller,
+  after: Controller,
+  input: Input,
+  now: Moment,
+  released: [Release],
+) {
+  require after.term >= before.term and after.has_handled(before, input, now, released)
+
+  claim every arrival: Arrival {
+    if arrival.is_remembered(before) or arriving(before, input).has(arrival) {
+      arrival.is_remembered(after)
+        and every release in released { not arrival.forbids(after, release.command) }
+    }
+  }
 }

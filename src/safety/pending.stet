@@ -1,10 +1,11 @@
 // Which commands may yet reach the barn. An ousted primary goes on deciding from a stale memory, so
 // the barn's rules hold only because none of those decisions can ever be released.
 import ../controller { Controller, Input }
-import ../herd { Command }
+import ../herd { Command, overmilks }
 import ../primary { Release }
 import ./fit { controller_fits, is_move, is_true_input }
 import ./history { History }
+import ./requests { Requests }
 import ./steps { after_controller }
 
 // Whether the controller holds the command, and an acknowledgment could still let it go.
@@ -72,6 +73,88 @@ pub proof fn mover_gains_only_a_decision(
     if may_release(next, after, command) {
       may_release(past, before, command)
         or (before.term == past.term() and before.decides(input, command))
+    }
+  }
+}
+
+// Whether the command might leave already, or the current term's primary is about to decide it.
+pub spec fn may_leave_after(
+  past: History,
+  nodes: [Controller; 3],
+  released: [Command],
+  mover: Controller,
+  input: Input,
+  command: Command,
+) -> Bool {
+  opaque
+  may_leave(past, nodes, released, command)
+    or (mover.term == past.term() and mover.decides(input, command))
+}
+
+// An answer keeps the barn's rules because the primary knows of all that may leave. A drain keeps
+// them because it's for the same visit as the answer that it replaces.
+pub proof fn decisions_keep_the_rules(
+  asked: Requests,
+  past: History,
+  nodes: [Controller; 3],
+  released: [Command],
+  mover: Controller,
+  input: Input,
+) {
+  require past.is_sound() and nodes[mover.me] == mover
+  require every machine, node in nodes { node.me == machine and controller_fits(past, node) }
+  require controller_fits(past, mover)
+  require every command in released { past.safe().backs(command) }
+  require asked.is_within(released) and if input is :request(request) { asked.has(request) }
+  require every command: Command {
+    if may_leave(past, nodes, released, command) { asked.allows(command) }
+  }
+
+  require every first: Command {
+    every second: Command {
+      if may_leave(past, nodes, released, first) and may_leave(past, nodes, released, second) {
+        not overmilks(first, second)
+      }
+    }
+  }
+
+  claim every command: Command {
+    if may_leave_after(past, nodes, released, mover, input, command) { asked.allows(command) }
+  }
+
+  claim every first: Command {
+    every second: Command {
+      if may_leave_after(past, nodes, released, mover, input, first)
+          and may_leave_after(past, nodes, released, mover, input, second) {
+        not overmilks(first, second)
+      }
+    }
+  }
+
+  if mover.term == past.term() and mover.role is :leading(leader) and input is :request(request) {
+    current_primary_knows(past, mover, nodes[0])
+    current_primary_knows(past, mover, nodes[1])
+    current_primary_knows(past, mover, nodes[2])
+    prove every command in released { leader.memory.backs(command) }
+    prove every command: Command {
+      if may_leave(past, nodes, released, command) { leader.memory.backs(command) }
+    }
+
+    spec answer = leader.memory.decision(request)
+    prove asked.allows(answer)
+    prove every other: Command {
+      if leader.memory.backs(other) {
+        not overmilks(answer, other) and not overmilks(other, answer)
+      }
+    }
+
+    prove every command: Command {
+      if mover.decides(input, command) {
+        command == answer
+          or (answer is :confirm(_)
+            and command is :milk(visit, :drain)
+            and may_leave(past, nodes, released, :milk(visit, :tank)))
+      }
     }
   }
 }
