@@ -153,19 +153,7 @@ fn Primary.hold_drains(edit self, visits: [Visit], now: Moment) {
     @has_held_if(command is :milk(visit, :drain) and visits.has(visit), old self, command, now)
   }
 
-  for index, visit in visits {
-    invariant @has_same_checkpoint(old self) and @link == old @link and @memory == old @memory
-    invariant every command: Command {
-      @has_held_if(
-        command is :milk(other, :drain) and visits[..index].has(other),
-        old self,
-        command,
-        now,
-      )
-    }
-
-    @hold(:milk(visit, :drain), now)
-  }
+  for visit in visits { @hold(:milk(visit, :drain), now) }
 }
 
 fn Primary.hold(edit self, command: Command, now: Moment) {
