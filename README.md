@@ -25,6 +25,12 @@ The script's report begins:
 In the summary, *command held* runs from a decision to its release, which is the delay that holding
 adds. *Barn waited* runs from a request to its answer, so it includes lost packets and takeovers.
 
+When an order reaches a primary, it recalls each "into the tank" that the primary holds for a visit
+of that cow's that began before the order ends. The timeline says `A discards: milk cow 7 into the
+tank`, and "into the drain" is held in its place. An answer that left before the order reached the
+primary can't be recalled, so that milk can still go into the tank. The same goes for a new primary,
+if the order was lost with the old one and the barn hasn't yet sent it again.
+
 The exit code is 0 after a run, and 2 for a wrong option or script. It's 1, with no summary, if a
 long chain of `mid-copy` crashes outlasts the clock's 18,000 years. It's 101 if the report can't be
 written, or 141 if that's because a pipe was closed.
@@ -78,6 +84,8 @@ src/cluster.stet, and the argument is in src/safety/.
 - A controller takes over only in a term that the arbiter gave it, and no term has two primaries.
 - If an order's confirmation was released before any controller heard of a visit, and the visit
   begins before the order ends, no controller ever releases that milk into the tank.
+- Once an order has reached a primary, that primary releases nothing more in its term that puts milk
+  under that order into the tank.
 - No two released commands milk one cow at different visits less than six hours apart.
 - Every released command answers a request that was made. Milk is drained only under an order that
   the barn sent, confirmed or not, and a cow is turned away only because of another visit of hers.
@@ -89,13 +97,13 @@ src/cluster.stet, and the argument is in src/safety/.
 
 Of the parts, it's proved that:
 
-- Each decision is exactly the one that the herd's rules give. It records that milking or that
+- Each request gets exactly the answer that the herd's rules give. That records the milking or the
   order, or nothing for a cow that's turned away, and changes no other cow (src/herd.stet).
-- A primary discards commands only when it crashes or hears of a later term, and a release's *held*
+- An order recalls just the held "into the tank" answers that it covers. For each one, a drain for
+  the same visit is held from then, and waits for a checkpoint that has the order
+  (src/primary.stet).
+- A primary discards nothing else unless it crashes or hears of a later term, and a release's *held*
   time runs from its decision (src/controller.stet, src/primary.stet).
-- When a primary releases an order's confirmation, it's left holding nothing that would put that
-  milk into the tank. Such a command can leave at the same moment, if it was decided before the
-  order came (src/primary.stet, and the first question in NOTES.md).
 - A crash stops any controller. A standby gives up its partial checkpoint when it crashes or times
   out, and one that's given up for any reason is reported as discarded (src/controller.stet).
 - The controller that's chosen for a `standby` fault is never the primary (src/simulation.stet).
@@ -124,6 +132,8 @@ The program panics if one of these is false. None of them is about the size of a
 - The report's words, its counts, and which delays go into its figures. In each of those runs, the
   summary is worked out again from the timeline and the barn's requests and answers.
 - That milk for the tank is never released after the confirmation of an order that covers it, when
-  the cow was already waiting.
+  the cow was already waiting and the two come from different primaries.
+- That commands which are released or discarded together are in the order of their decisions, with
+  a recall's drain just after the confirmation. A primary is compared with a plain list.
 - That a `mid-copy` crash strikes the primary and tears its checkpoint.
 - The simulated network and clock, what a script's lines mean, and the limits on options.
