@@ -14,7 +14,8 @@ expect_text biggest 'unanswered 0$'
 
 # With no faults, every discard is a recall. This would take minutes if each order searched all that
 # the primary holds.
-"$PROGRAM" --cows 500000 --for 2h --interval 2h --orders 300000 --crashes 0 --cuts 0 --summary > recalls
+"$PROGRAM" --cows 500000 --for 2h --interval 2h --orders 300000 --crashes 0 --cuts 0 --summary \
+  > recalls
 expect_text recalls 'unanswered 0$'
 expect_text recalls '^  held commands  *[1-9][0-9]\{4\}$'
 
