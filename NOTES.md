@@ -5,9 +5,9 @@ None.
 
 ## Rules that must always hold
 1. No command leaves before the standby holds the state that caused it. That includes the drain that
-   replaces a recalled answer.
+   replaces a recalled answer, and milk that goes into the tank because of a lift.
 2. A partial checkpoint is never loaded.
-3. After a takeover, every acknowledged order to divert a cow's milk is still in force.
+3. After a takeover, every acknowledged order to divert a cow's milk is still in force until it ends.
 4. Nobody takes over without the arbiter's leave, and no term has two primaries.
 5. If a cow arrives after an order for her was acknowledged, and before it ends, her milk never
    goes into the tank.
@@ -19,6 +19,10 @@ None.
 10. The summary's counts and delays agree with the timeline.
 11. Once an order has reached a primary, that primary releases nothing more in its term that puts
     milk under that order into the tank.
+12. A lift ends only that cow's orders that were sent before it, and only for visits that begin once
+    it's sent. For all other milk, rules 3, 5 and 11 hold as if there were no lift.
+13. An acknowledged lift survives every takeover. A cow that arrives after it's acknowledged is
+    never drained under an order that it ended.
 
 ## Other rules that a user would notice
 - An order that reaches a primary recalls each "into the tank" that it holds for a visit that the
@@ -33,15 +37,27 @@ None.
 - A disk survives a crash, and is written in one step. It has a controller's last complete
   checkpoint and its term, or the arbiter's record. Running memory, held commands and half-received
   checkpoints are lost.
-- An order is acknowledged when its confirmation is released. One that a crash discards before then
-  may not be in force until the barn has sent it again.
-- An order names its end, and nothing lifts or shortens it.
+- An order or a lift is acknowledged when its confirmation is released. One that a crash discards
+  before then may not be in force until the barn has sent it again.
+- An order ends at the time that it names, if any, or when the first lift after it is sent for that
+  cow, whichever is sooner. "Sent" means first sent by the barn, and a lift at the same moment as an
+  order isn't after it. The sequence in which they reach a primary makes no difference.
+- A primary obeys a lift as soon as it has it, and confirms it even if she has no order. An order
+  that arrives after its lift is confirmed in its usual words, but covers and recalls only visits
+  that began before the lift.
+- A lift recalls nothing, and doesn't change the six hours. While a primary holds a drain for a
+  visit, a repeat of that visit adds no "into the tank".
+- Two lifts for one cow at the same moment are one lift. Two orders for one cow are the same order
+  if they name the same end, or are both until lifted, and no lift ends just the first.
+- A takeover's diversions in force are the cows that have an order which hasn't ended, going by the
+  orders and lifts in its checkpoint.
 - Only the keeper can take over. If it's down along with the primary, the barn waits for it, even
   though the third controller is up.
 - An order covers a visit that begins before the order ends. Its length counts from when the barn
   first sends it.
 - The barn repeats a request until it's answered, and acts on the first answer. So a command may be
-  released twice, and each release is counted. A repeat obeys any order that came in between.
+  released twice, and each release is counted. A repeat obeys any order or lift that came in
+  between.
 - A cow waits for her answer however long it takes. A visit that's planned for her in the meantime
   doesn't happen, and nor does an order that's the same as one that's still unanswered.
 - Discarded commands are those that an order recalled, and all those that a crashed or ousted
