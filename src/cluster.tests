@@ -1,6 +1,6 @@
 // An adversary takes the steps, with no regard for timers, and keeps old packets to deliver later.
 import random
-import ./helpers { at, order, timing, visit }
+import ./helpers { at, order, runs_past, timing, visit }
 import ./herd { Command, Order, Record }
 import ./protocol { CheckpointId, Term }
 
@@ -55,7 +55,7 @@ fn remembers(memory: Memory, command: Command) -> Bool {
   cow = command.request().cow()
   record: Record = memory.pages[(cow - 1) / 8][(cow - 1) % 8]
   match command {
-    :confirm(given) => record.diverted_until is some(until) and until >= given.until
+    :confirm(given) => record.diverted_until is some(until) and not until.is_before(given.until)
     :milk(arrival, _) => record.last_milked is some(last) and last >= arrival.at
     :turn_away(arrival) => record.last_milked is some(last) and arrival.at < last + 6h
   }
@@ -86,7 +86,7 @@ fn check_endings(before: [Command], step: Step, outcome: Outcome, after: [Comman
     for event in outcome.events {
       (:divert(given), :dropped_command(:milk(arrival, :tank))) =
         (asked, event) else panic("only an order recalls, and only milk for the tank")
-      expect given.cow == arrival.cow and arrival.at < given.until
+      expect given.cow == arrival.cow and runs_past(given, arrival.at)
       rest.remove(rest.find(:milk(arrival, :drain)) else panic("no drain took its place"))
     }
   }
@@ -106,7 +106,7 @@ fn Trial.check_release(edit self, command: Command) {
 
   for earlier in @released[..@released_before[command.request()]] {
     if (earlier, command) is (:confirm(given), :milk(arrival, :tank)) and given.cow == arrival.cow {
-      expect given.until <= arrival.at
+      expect not runs_past(given, arrival.at)
     }
   }
 
@@ -126,7 +126,7 @@ fn Trial.check_orders_heard(edit self, step: Step, outcome: Outcome) {
     :milk(arrival, :tank) = release.command else continue
     for (term, given) in @orders_heard {
       if term == @cluster.controllers[machine].term and given.cow == arrival.cow {
-        expect given.until <= arrival.at
+        expect not runs_past(given, arrival.at)
       }
     }
   }

@@ -1,5 +1,5 @@
 import random
-import ./helpers { at, id, order, timing, visit }
+import ./helpers { at, id, order, runs_past, timing, visit }
 import ./herd { Cow }
 
 const granted = Message.view(View { term: 1, primary: 1, ousted: 0 })
@@ -75,7 +75,7 @@ fn Model.decide(edit self, request: Request, now: Moment) -> List<Command> {
   var recalled = List<Command>(), decided: List<Command> = [@memory.answer(request)]
   for waiting in @held {
     (:divert(given), :milk(arrival, :tank)) = (request, waiting.command) else continue
-    if given.cow == arrival.cow and arrival.at < given.until {
+    if given.cow == arrival.cow and runs_past(given, arrival.at) {
       recalled.push(waiting.command)
       decided.push(:milk(arrival, :drain))
     }

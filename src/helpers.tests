@@ -8,6 +8,11 @@ pub fn at(time: Duration) -> Moment { Moment.epoch() + time }
 
 pub fn visit(cow: Cow, time: Duration) -> Visit { Visit { cow, at: at(time) } }
 
-pub fn order(cow: Cow, until: Duration) -> Order { Order { cow, until: at(until) } }
+pub fn order(cow: Cow, until: Duration) -> Order { Order { cow, until: :at(at(until)) } }
+
+// Whether the order's own end is after this time. It's written apart from the herd's rules.
+pub fn runs_past(given: Order, time: Moment) -> Bool {
+  not (given.until is :at(end) and end <= time)
+}
 
 pub fn id(term: Term, number: Size) -> CheckpointId { CheckpointId { term, number } }

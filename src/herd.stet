@@ -9,8 +9,10 @@ pub type Cow = Int where it >= 1
 // A visit is known by its cow and the time at which she arrived.
 pub data Visit { cow: Cow, at: Moment }
 
+pub type End = at(Moment) | lifted
+
 // An order to keep a cow's milk out of the tank, as when she's been given an antibiotic.
-pub data Order { cow: Cow, until: Moment }
+pub data Order { cow: Cow, until: End }
 
 // What the barn asks. It repeats a request until it hears the answer.
 pub type Request = visit(Visit) | divert(Order)
@@ -20,9 +22,18 @@ pub type Destination = tank | drain
 // What the controller tells the barn.
 pub type Command = milk(Visit, Destination) | turn_away(Visit) | confirm(Order)
 
-pub data Record { last_milked: Moment? = none, diverted_until: Moment? = none }
+pub data Record { last_milked: Moment? = none, diverted_until: End? = none }
 pub type Page = [Record; cows_per_page]
 pub data Memory { pages: List<Page> }
+
+pub fn End.is_after(self, time: Moment) -> Bool {
+  match self {
+    :at(end) => time < end
+    :lifted => true
+  }
+}
+
+pub fn End.is_before(self, other: End) -> Bool { self is :at(end) and other.is_after(end) }
 
 pub fn Request.cow(self) -> Cow {
   match self {
@@ -52,7 +63,7 @@ pub spec fn taints_tank(first: Command, second: Command) -> Bool {
   first is :confirm(order)
     and second is :milk(visit, :tank)
     and order.cow == visit.cow
-    and visit.at < order.until
+    and order.until.is_after(visit.at)
 }
 
 pub fn page_of(cow: Cow) -> Int { (cow - 1) / cows_per_page }
@@ -65,12 +76,17 @@ pub fn Memory.blank(herd_size: Cow) -> Memory {
   Memory { pages: List.filled(page_of(herd_size) + 1, [Record {}; cows_per_page]) }
 }
 
-fn Record.is_diverted(self, at: Moment) -> Bool { @diverted_until is some(until) and at < until }
+fn Record.is_diverted(self, at: Moment) -> Bool {
+  @diverted_until is some(until) and until.is_after(at)
+}
 
 fn Record.answer(edit self, request: Request) -> Command {
   match request {
     :divert(order) => {
-      @diverted_until = max(@diverted_until else order.until, order.until)
+      if not order.until.is_before(@diverted_until else order.until) {
+        @diverted_until = order.until
+      }
+
       :confirm(order)
     }
     :visit(visit) => {
@@ -91,11 +107,11 @@ fn Record.answer(edit self, request: Request) -> Command {
 // Whether the record has what the command was decided from, or something later.
 spec fn Record.backs(self, command: Command) -> Bool {
   match command {
-    :confirm(order) => @diverted_until is some(until) and until >= order.until
+    :confirm(order) => @diverted_until is some(until) and not until.is_before(order.until)
     :turn_away(visit) => @last_milked is some(last) and last != visit.at and visit.at - last < 6h
     :milk(visit, destination) => @last_milked is some(last)
       and (last == visit.at or last - visit.at >= 6h)
-      and (destination is :tank or (@diverted_until is some(until) and until > visit.at))
+      and (destination is :tank or (@diverted_until is some(until) and until.is_after(visit.at)))
   }
 }
 
@@ -131,7 +147,7 @@ pub spec fn Memory.decision(self, request: Request) -> Command {
     :visit(visit)
       if record.last_milked is some(last) and visit.at != last and visit.at - last < 6h =>
         :turn_away(visit)
-    :visit(visit) if record.diverted_until is some(until) and until > visit.at =>
+    :visit(visit) if record.diverted_until is some(until) and until.is_after(visit.at) =>
       :milk(visit, :drain)
     :visit(visit) => :milk(visit, :tank)
   }
@@ -165,7 +181,9 @@ pub fn Memory.answer(edit self, request: Request) -> Command {
   // Milk that's under an order never goes into the tank.
   claim if result is :milk(visit, :tank) {
     every order: Order {
-      if order.cow == visit.cow and (old self).backs(:confirm(order)) { order.until <= visit.at }
+      if order.cow == visit.cow and (old self).backs(:confirm(order)) {
+        not order.until.is_after(visit.at)
+      }
     }
   }
 

@@ -34,3 +34,14 @@ test "a repeated visit obeys an order that came in the meantime" {
   _ = memory.answer(:divert(order(1, 24h)))
   expect memory.answer(:visit(visit(1, 1h))) == :milk(visit(1, 1h), :drain)
 }
+
+test "an order until lifted has no end of its own, whatever other orders she has" {
+  var memory = Memory.blank(1)
+  for each_order in [order(1, 1h), Order { cow: 1, until: :lifted }, order(1, 2h)] {
+    expect memory.answer(:divert(each_order)) == :confirm(each_order)
+  }
+
+  far = 24h * 365 * 18_000
+  expect memory.diversions(at(far)) == 1
+  expect memory.answer(:visit(visit(1, far))) == :milk(visit(1, far), :drain)
+}

@@ -130,17 +130,17 @@ fn Primary.recall(edit self, order: Order) -> List<Visit> {
     invariant every other: Visit {
       recalled.count(each_visit => each_visit == other) == Int(
         visits[..index].has(other)
-          and other.at < order.until
+          and order.until.is_after(other.at)
           and (old @held).has(:milk(other, :tank))
       )
     }
 
-    if visit.at < order.until and @held.swap_remove(:milk(visit, :tank)) is not none {
+    if order.until.is_after(visit.at) and @held.swap_remove(:milk(visit, :tank)) is not none {
       recalled.push(visit)
     }
   }
 
-  visits.retain(visit => visit.at >= order.until)
+  visits.retain(visit => not order.until.is_after(visit.at))
   recalled
 }
 

@@ -1,4 +1,5 @@
 // Plays random plans, and judges each run only by what the barn asked and was told.
+import ./helpers { runs_past }
 import ./herd { Command, Order, Request, Visit }
 import ./network { Conditions, Network }
 import ./protocol { Machine }
@@ -33,7 +34,7 @@ fn audit_refusals(entries: [Entry]) {
           expect asked.any(
             request => request is :divert(order)
               and order.cow == visit.cow
-              and visit.at < order.until
+              and runs_past(order, visit.at)
           )
         }
       }
@@ -62,7 +63,7 @@ fn audit(entries: [Entry]) -> Int {
         :confirm(order) => acknowledged.push((entry.at, order))
         :milk(visit, destination) => {
           for (since, order) in acknowledged {
-            if order.cow == visit.cow and visit.at < order.until {
+            if order.cow == visit.cow and runs_past(order, visit.at) {
               expect destination == :drain
               if since <= visit.at and since < takeover_at { survivals += 1 }
             }

@@ -1,5 +1,6 @@
 // Checks a run's report against its timeline, with none of the summary's own arithmetic or words.
-import ./herd { Command, Cow, Request }
+import ./helpers { runs_past }
+import ./herd { Command, Order, Request }
 import ./plan
 import ./simulation { Entry }
 import ./summary { Summary }
@@ -91,13 +92,11 @@ fn delays(entries: [Entry]) -> (List<Int>, List<Int>, Int) {
 
 // A takeover has at least the diversions that were confirmed, and at most those that were ordered.
 fn audit_diversions(entries: [Entry]) {
-  var ordered = List<(Cow, Moment)>(), confirmed = List<(Cow, Moment)>()
+  var ordered = List<Order>(), confirmed = List<Order>()
   for entry in entries {
     match entry.fact {
-      :asked(:divert(order)) => ordered.push((order.cow, order.until))
-      :released(_, release) => if release.command is :confirm(order) {
-        confirmed.push((order.cow, order.until))
-      }
+      :asked(:divert(order)) => ordered.push(order)
+      :released(_, release) => if release.command is :confirm(order) { confirmed.push(order) }
       :controller(_, :took_over(_, _, diversions)) => {
         expect cows_under(confirmed, entry.at) <= diversions <= cows_under(ordered, entry.at)
       }
@@ -106,8 +105,8 @@ fn audit_diversions(entries: [Entry]) {
   }
 }
 
-fn cows_under(orders: [(Cow, Moment)], now: Moment) -> Int {
-  Set.of(orders.filter(order => now < order.1).map(order => order.0)).size
+fn cows_under(orders: [Order], now: Moment) -> Int {
+  Set.of(orders.filter(order => runs_past(order, now)).map(order => order.cow)).size
 }
 
 fn figures(micros: [Int]) -> Text {

@@ -40,6 +40,7 @@ fn parse_incident(words: [Str], herd_size: Cow) -> Incident {
   at = plan.start + parse_time(words[0])
   action: Action = match words[1..] {
     ["visit", cow] => :visit(parse_cow(cow, herd_size))
+    ["divert", cow, "until-lifted"] => :divert_until_lifted(parse_cow(cow, herd_size))
     ["divert", cow, lasting] => :divert(parse_cow(cow, herd_size), parse_time(lasting))
     ["crash", "mid-copy", lasting] => :crash_mid_copy(parse_time(lasting))
     ["crash", target, lasting] => :crash(parse_target(target), parse_time(lasting))

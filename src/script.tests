@@ -6,6 +6,7 @@ test "each kind of line is read, in any order of time" {
 
     1m visit 9
     1.5s  divert 1 4d  # mastitis
+    2s divert 2 until-lifted
     2s crash primary 1m
     2s crash mid-copy 0s
     2s crash C 1h30m
@@ -17,6 +18,7 @@ test "each kind of line is read, in any order of time" {
   expect parsed.incidents.map(incident => (incident.at, incident.action)) == [
     (at(1m), Action.visit(9)),
     (at(1500ms), Action.divert(1, 96h)),
+    (at(2s), Action.divert_until_lifted(2)),
     (at(2s), Action.crash(:primary, 1m)),
     (at(2s), Action.crash_mid_copy(0s)),
     (at(2s), Action.crash(:node(:controller(2)), 90m)),
@@ -29,6 +31,7 @@ expect parse("", 9) == Plan { herd_size: 9, incidents: [], ends_at: plan.start }
 expect parse("\nvisit 1", 9) fails BadLine { number: 2, problem: :bad_time }
 expect parse("-1s visit 1", 9) fails BadLine { number: 1, problem: :bad_time }
 expect parse("1s divert 1 -1h", 9) fails BadLine { number: 1, problem: :bad_time }
+expect parse("1s crash A until-lifted", 9) fails BadLine { number: 1, problem: :bad_time }
 expect parse("100y1us visit 1", 9) fails BadLine { number: 1, problem: :long_time }
 expect parse("1s divert 1 100y1us", 9) fails BadLine { number: 1, problem: :long_time }
 expect parse("1s crash A 100y1us", 9) fails BadLine { number: 1, problem: :long_time }

@@ -42,7 +42,10 @@ fn describe(command: Command) -> Text {
     :milk(visit, :tank) => "milk cow {visit.cow} into the tank"
     :milk(visit, :drain) => "milk cow {visit.cow} into the drain"
     :turn_away(visit) => "turn cow {visit.cow} away"
-    :confirm(order) => "divert cow {order.cow}'s milk until {clock(order.until)}"
+    :confirm(order) => match order.until {
+      :at(end) => "divert cow {order.cow}'s milk until {clock(end)}"
+      :lifted => "divert cow {order.cow}'s milk until lifted"
+    }
   }
 }
 

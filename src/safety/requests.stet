@@ -42,7 +42,7 @@ pub spec fn Requests.is_within(self, released: [Command]) -> Bool {
 pub spec fn Requests.gives_cause(self, command: Command) -> Bool {
   match command {
     :milk(visit, :drain) => any order: Order {
-      @has(:divert(order)) and order.cow == visit.cow and visit.at < order.until
+      @has(:divert(order)) and order.cow == visit.cow and order.until.is_after(visit.at)
     }
     :turn_away(visit) => any other: Visit {
       @has(:visit(other)) and other != visit and other.cow == visit.cow and visit.at - other.at < 6h
