@@ -8,7 +8,9 @@ pub fn at(time: Duration) -> Moment { Moment.epoch() + time }
 
 pub fn visit(cow: Cow, time: Duration) -> Visit { Visit { cow, at: at(time) } }
 
-pub fn order(cow: Cow, until: Duration) -> Order { Order { cow, until: :at(at(until)) } }
+pub fn order(cow: Cow, until: Duration, dated: Duration = 0s) -> Order {
+  Order { cow, dated: at(dated), until: :at(at(until)) }
+}
 
 // Whether the order's own end is after this time. It's written apart from the herd's rules.
 pub fn runs_past(given: Order, time: Moment) -> Bool {

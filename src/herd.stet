@@ -11,8 +11,9 @@ pub data Visit { cow: Cow, at: Moment }
 
 pub type End = at(Moment) | lifted
 
-// An order to keep a cow's milk out of the tank, as when she's been given an antibiotic.
-pub data Order { cow: Cow, until: End }
+// An order to keep a cow's milk out of the tank, as when she's been given an antibiotic. The barn
+// dates it so that a lift is sent after the order just if it's sent after that date.
+pub data Order { cow: Cow, dated: Moment, until: End }
 
 // What the barn asks. It repeats a request until it hears the answer.
 pub type Request = visit(Visit) | divert(Order)

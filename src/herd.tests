@@ -37,7 +37,7 @@ test "a repeated visit obeys an order that came in the meantime" {
 
 test "an order until lifted has no end of its own, whatever other orders she has" {
   var memory = Memory.blank(1)
-  for each_order in [order(1, 1h), Order { cow: 1, until: :lifted }, order(1, 2h)] {
+  for each_order in [order(1, 1h), Order { cow: 1, dated: at(0s), until: :lifted }, order(1, 2h)] {
     expect memory.answer(:divert(each_order)) == :confirm(each_order)
   }
 

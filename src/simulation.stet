@@ -130,8 +130,9 @@ fn Simulation.act(edit self, action: Action) {
   match action {
     // A cow that's still waiting at the gate can't arrive again.
     :visit(cow) => if @waiting_cows.add(cow) { @begin(:visit(Visit { cow, at: @now })) }
-    :divert(cow, lasting) => @begin(:divert(Order { cow, until: :at(@now + lasting) }))
-    :divert_until_lifted(cow) => @begin(:divert(Order { cow, until: :lifted }))
+    :divert(cow, lasting) =>
+      @begin(:divert(Order { cow, dated: plan.start, until: :at(@now + lasting) }))
+    :divert_until_lifted(cow) => @begin(:divert(Order { cow, dated: plan.start, until: :lifted }))
     :crash(target, lasting) => @crash(@find(target), lasting)
     :crash_mid_copy(lasting) => @mid_copy_crashes.push_back(lasting)
     :cut(target, lasting) => @cut(@find(target), lasting)

@@ -54,8 +54,9 @@ pub spec fn Requests.gives_cause(self, command: Command) -> Bool {
 // Whether each diversion and milking in the memory is one that the barn asked for.
 pub spec fn Requests.explains(self, memory: Memory) -> Bool {
   every cow: Cow {
-    (if memory.record(cow).diverted_until is some(until) { @has(:divert(Order { cow, until })) })
-      and if memory.record(cow).last_milked is some(at) { @has(:visit(Visit { cow, at })) }
+    (if memory.record(cow).diverted_until is some(until) {
+      any dated: Moment { @has(:divert(Order { cow, dated, until })) }
+    }) and if memory.record(cow).last_milked is some(at) { @has(:visit(Visit { cow, at })) }
   }
 }
 
