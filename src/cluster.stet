@@ -31,7 +31,7 @@ pub type Cluster {
   claim every command in @released { @controllers[@arbiter.keeper].standby.saved.backs(command) }
 
   // So does the memory of the current term's primary, whoever released the command and when. For a
-  // confirmed order, that means that it's in force.
+  // confirmed order, that means that it's in force until it ends, and for a lift, that it's kept.
   claim every node in @controllers {
     if node.role is :leading(leader) and node.term == @arbiter.view.term {
       every command in @released { leader.memory.backs(command) }
@@ -54,14 +54,16 @@ pub type Cluster {
   }
 
   // Each released command answers a request. If that's a visit, and an order that covers it was
-  // confirmed before any controller heard of it, her milk doesn't go into the tank.
+  // confirmed before any controller heard of it, her milk doesn't go into the tank unless a lift
+  // frees it. If a lift was confirmed by then, she isn't drained under an order that it ended.
   claim every command in @released { @asked.allows(command) }
 
-  // Once an order has reached a primary, it holds none of that milk for the tank in that term.
+  // Once an order has reached a primary, it holds none of that milk for the tank in that term,
+  // unless a lift frees it.
   claim every arrival in @arrivals {
     every command: Command {
       node = @controllers[arrival.machine]
-      not (node.holds(command) and arrival.forbids(node, command))
+      not (node.holds(command) and arrival.forbids(@asked, node, command))
     }
   }
 
@@ -219,10 +221,13 @@ fn Cluster.run(edit self, machine: Machine, input: Input, now: Moment) -> Outcom
     result.has_all_that_waited(old self, Packet { from, to: :controller(machine), message })
   }
 
-  // Once an order has reached a primary, it releases none of that milk into the tank in that term.
+  // Once an order has reached a primary, it releases none of that milk into the tank in that term,
+  // unless a lift frees it.
   claim @arrivals == old @arrivals + orders.arriving(old @controllers[machine], input)
   claim every arrival in @arrivals {
-    every release in result.released { not arrival.forbids(@controllers[machine], release.command) }
+    every release in result.released {
+      not arrival.forbids(@asked, @controllers[machine], release.command)
+    }
   }
 
   // A primary's own disk never counts as the standby's.
@@ -289,13 +294,13 @@ fn Cluster.run(edit self, machine: Machine, input: Input, now: Moment) -> Outcom
     output.released,
   )
   proof orders.primary_forgets_no_order(
+    @asked,
     old @controllers[machine],
     @controllers[machine],
     input,
     now,
     output.released,
   )
-  proof requests.what_is_backed_has_cause(@asked, @past.safe())
   @released = proof_only(@released + output.released.map(release => release.command))
   Outcome { sent: @send(output.packets), released: output.released, events: output.events }
 }

@@ -1,7 +1,7 @@
 // An adversary takes the steps, with no regard for timers, and keeps old packets to deliver later.
 import random
-import ./helpers { at, order, runs_past, timing, visit }
-import ./herd { Command, Order, Record }
+import ./helpers { at, is_under, lift, order, timing, visit }
+import ./herd { Command, Lift, Order, Record, Visit }
 import ./protocol { CheckpointId, Term }
 
 const herd_size = 12
@@ -15,6 +15,7 @@ type Trial {
   released_before: Map<Request, Size> = Map(),  // how many commands, when each was first made
   leaders: List<Machine> = [0],                 // by term
   orders_heard: List<(Term, Order)> = [],       // by that term's primary
+  lifts: List<Lift> = [],                       // that have reached any primary
   partials_dropped: Int = 0,
   recalls: Int = 0,
 }
@@ -38,7 +39,11 @@ fn Trial.choose_step(edit self) -> Step {
   }
 
   if roll < 22 {
-    return :request(machine, :divert(order(cow, 1h * @rng.below(100))))
+    return :request(machine, :divert(order(cow, 1h * @rng.below(100), dated: 10h * @rng.below(6))))
+  }
+
+  if roll >= 96 {
+    return :request(machine, :lift(lift(cow, 10h * @rng.below(6))))
   }
 
   tickets = @cluster.in_flight.keys().sorted()
@@ -51,11 +56,17 @@ fn Trial.choose_step(edit self) -> Step {
 }
 
 // Written from the rules, apart from the claims' own `backs`.
-fn remembers(memory: Memory, command: Command) -> Bool {
+fn remembers(memory: Memory, command: Command, lifts: [Lift]) -> Bool {
   cow = command.request().cow()
   record: Record = memory.pages[(cow - 1) / 8][(cow - 1) % 8]
   match command {
-    :confirm(given) => record.diverted_until is some(until) and not until.is_before(given.until)
+    :confirm(given) => {
+      :at(own_end) = given.until else panic("the adversary's orders name their ends")
+      ends = lifts.filter(sent => sent.cow == cow and sent.at > given.dated).map(sent => sent.at)
+      record.diversion.covers(min(own_end, ends.min() else own_end) - 1us)
+    }
+    :confirm_lift(sent) =>
+      record.diversion.end_of(Order { cow, dated: sent.at - 1us, until: :lifted }) == :at(sent.at)
     :milk(arrival, _) => record.last_milked is some(last) and last >= arrival.at
     :turn_away(arrival) => record.last_milked is some(last) and arrival.at < last + 6h
   }
@@ -86,7 +97,7 @@ fn check_endings(before: [Command], step: Step, outcome: Outcome, after: [Comman
     for event in outcome.events {
       (:divert(given), :dropped_command(:milk(arrival, :tank))) =
         (asked, event) else panic("only an order recalls, and only milk for the tank")
-      expect given.cow == arrival.cow and runs_past(given, arrival.at)
+      expect is_under(arrival, given, [])
       rest.remove(rest.find(:milk(arrival, :drain)) else panic("no drain took its place"))
     }
   }
@@ -104,9 +115,16 @@ fn Trial.check_release(edit self, command: Command) {
     }
   }
 
+  // Only a lift that the keeper has saved can free milk from a confirmed order.
+  saved = @cluster.controllers[@cluster.arbiter.keeper].standby.saved
+  saved_lifts = @lifts.filter(sent => remembers(saved, :confirm_lift(sent), []))
   for earlier in @released[..@released_before[command.request()]] {
     if (earlier, command) is (:confirm(given), :milk(arrival, :tank)) and given.cow == arrival.cow {
-      expect not runs_past(given, arrival.at)
+      expect not is_under(arrival, given, saved_lifts)
+    }
+
+    if (earlier, command) is (:confirm_lift(sent), :milk(arrival, :drain)) {
+      expect @orders_heard.any(((_, given)) => is_under(arrival, given, [sent]))
     }
   }
 
@@ -120,13 +138,17 @@ fn Trial.check_orders_heard(edit self, step: Step, outcome: Outcome) {
     if node.role is :leading(_) { @orders_heard.push((node.term, given)) }
   }
 
+  if step is :request(machine, :lift(sent)) and @cluster.controllers[machine].role is :leading(_) {
+    @lifts.push(sent)
+  }
+
   :deliver(ticket) = step else return
   :controller(machine) = @cluster.packet(ticket).to else return
   for release in outcome.released {
     :milk(arrival, :tank) = release.command else continue
     for (term, given) in @orders_heard {
       if term == @cluster.controllers[machine].term and given.cow == arrival.cow {
-        expect not runs_past(given, arrival.at)
+        expect not is_under(arrival, given, @lifts)
       }
     }
   }
@@ -170,14 +192,14 @@ fn Trial.take_and_check(edit self, step: Step) {
   }
 
   keeper = @cluster.controllers[@cluster.arbiter.keeper]
-  expect @released.all(command => remembers(keeper.standby.saved, command))
+  expect @released.all(command => remembers(keeper.standby.saved, command, @lifts))
   for machine in @cluster.controllers {
     expect machine.standby.saved == @snapshots[machine.standby.saved_id]
     if machine.role is :leading(leader) {
       _ = @snapshots.get_or_insert(leader.latest, leader.memory)
       expect @leaders[machine.term] == machine.me
       if machine.term == @leaders.size - 1 {
-        expect @released.all(command => remembers(leader.memory, command))
+        expect @released.all(command => remembers(leader.memory, command, @lifts))
       }
     }
   }

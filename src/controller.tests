@@ -1,6 +1,6 @@
 import random
-import ./helpers { at, id, order, runs_past, timing, visit }
-import ./herd { Cow }
+import ./helpers { at, id, is_under, lift, order, timing, visit }
+import ./herd { Cow, Lift }
 
 const granted = Message.view(View { term: 1, primary: 1, ousted: 0 })
 
@@ -68,14 +68,20 @@ test "after a crash, an old grant doesn't let it lead the same term again" {
 
 // A slow model of what a primary holds: one list, in the order of the decisions.
 data Waiting { command: Command, since: Moment, is_on_its_way: Bool = false }
-type Model { memory: Memory, held: List<Waiting> = [] }
+type Model { memory: Memory, held: List<Waiting> = [], lifts: List<Lift> = [] }
 
 // Returns what's recalled.
 fn Model.decide(edit self, request: Request, now: Moment) -> List<Command> {
   var recalled = List<Command>(), decided: List<Command> = [@memory.answer(request)]
+  if request is :lift(sent) { @lifts.push(sent) }
+  if decided is [:milk(arrival, :tank)]
+      and @held.any(waiting => waiting.command == :milk(arrival, :drain)) {
+    return []
+  }
+
   for waiting in @held {
     (:divert(given), :milk(arrival, :tank)) = (request, waiting.command) else continue
-    if given.cow == arrival.cow and runs_past(given, arrival.at) {
+    if is_under(arrival, given, @lifts) {
       recalled.push(waiting.command)
       decided.push(:milk(arrival, :drain))
     }
@@ -104,7 +110,7 @@ fn Output.discards(self) -> List<Command> {
 test "a primary recalls, releases and discards what a plain list would, in the same order" {
   set_time_limit(120s)
   var double_recalls = 0
-  for seed in 0..300 {
+  for seed in 0..600 {
     var rng = random.new(seed), leader = start(0), model = Model { memory: Memory.blank(16) }
     var checkpoints = 0
     for step in 1..=100 {
@@ -112,7 +118,9 @@ test "a primary recalls, releases and discards what a plain list would, in the s
       cow = Cow(1 + 3 * rng.below(4))
       time = 3h * (step / 4 + rng.below(3))
       request: Request = if rng.below(4) == 0 {
-        :divert(order(cow, time))
+        :divert(order(cow, time, dated: time - 3h * rng.below(8)))
+      } else if seed >= 300 and rng.below(4) == 0 {
+        :lift(lift(cow, time - 3h * rng.below(8)))
       } else {
         :visit(visit(cow, time))
       }

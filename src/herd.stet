@@ -1,5 +1,6 @@
 // The herd controller's own job: who may be milked, and where her milk goes. Its whole state is a
 // Memory, which is split into pages so that it can be copied a piece at a time.
+import ./diversion { Diversion }
 
 pub const cows_per_page = 8
 pub const rest_between_milkings = 6h
@@ -15,15 +16,19 @@ pub type End = at(Moment) | lifted
 // dates it so that a lift is sent after the order just if it's sent after that date.
 pub data Order { cow: Cow, dated: Moment, until: End }
 
+// Ends the cow's orders that were sent before this time, which is when the barn first sent the
+// lift.
+pub data Lift { cow: Cow, at: Moment }
+
 // What the barn asks. It repeats a request until it hears the answer.
-pub type Request = visit(Visit) | divert(Order)
+pub type Request = visit(Visit) | divert(Order) | lift(Lift)
 
 pub type Destination = tank | drain
 
 // What the controller tells the barn.
-pub type Command = milk(Visit, Destination) | turn_away(Visit) | confirm(Order)
+pub type Command = milk(Visit, Destination) | turn_away(Visit) | confirm(Order) | confirm_lift(Lift)
 
-pub data Record { last_milked: Moment? = none, diverted_until: End? = none }
+pub data Record { last_milked: Moment? = none, diversion: Diversion = Diversion() }
 pub type Page = [Record; cows_per_page]
 pub data Memory { pages: List<Page> }
 
@@ -40,6 +45,7 @@ pub fn Request.cow(self) -> Cow {
   match self {
     :visit(visit) => visit.cow
     :divert(order) => order.cow
+    :lift(lift) => lift.cow
   }
 }
 
@@ -48,6 +54,7 @@ pub fn Command.request(self) -> Request {
   match self {
     :milk(visit, _) | :turn_away(visit) => :visit(visit)
     :confirm(order) => :divert(order)
+    :confirm_lift(lift) => :lift(lift)
   }
 }
 
@@ -59,12 +66,14 @@ pub spec fn overmilks(first: Command, second: Command) -> Bool {
     and 0s < later.at - earlier.at < 6h
 }
 
-// Whether the second command would put milk into the tank that the first promised to divert.
-pub spec fn taints_tank(first: Command, second: Command) -> Bool {
-  first is :confirm(order)
-    and second is :milk(visit, :tank)
-    and order.cow == visit.cow
-    and order.until.is_after(visit.at)
+// Whether the visit is hers, and begins before the order's own end.
+pub spec fn Order.covers(self, visit: Visit) -> Bool {
+  @cow == visit.cow and @until.is_after(visit.at)
+}
+
+// Whether this lift takes the visit out from under the order.
+pub spec fn Lift.frees(self, order: Order, visit: Visit) -> Bool {
+  @cow == order.cow and order.dated < @at <= visit.at
 }
 
 pub fn page_of(cow: Cow) -> Int { (cow - 1) / cows_per_page }
@@ -77,18 +86,15 @@ pub fn Memory.blank(herd_size: Cow) -> Memory {
   Memory { pages: List.filled(page_of(herd_size) + 1, [Record {}; cows_per_page]) }
 }
 
-fn Record.is_diverted(self, at: Moment) -> Bool {
-  @diverted_until is some(until) and until.is_after(at)
-}
-
 fn Record.answer(edit self, request: Request) -> Command {
   match request {
     :divert(order) => {
-      if not order.until.is_before(@diverted_until else order.until) {
-        @diverted_until = order.until
-      }
-
+      @diversion.add_order(order)
       :confirm(order)
+    }
+    :lift(lift) => {
+      @diversion.add_lift(lift.at)
+      :confirm_lift(lift)
     }
     :visit(visit) => {
       // A repeat of the visit that she was milked at is allowed again, since the first answer may
@@ -100,7 +106,7 @@ fn Record.answer(edit self, request: Request) -> Command {
       }
 
       @last_milked = visit.at
-      :milk(visit, if @is_diverted(visit.at) { :drain } else { :tank })
+      :milk(visit, if @diversion.covers(visit.at) { :drain } else { :tank })
     }
   }
 }
@@ -108,11 +114,14 @@ fn Record.answer(edit self, request: Request) -> Command {
 // Whether the record has what the command was decided from, or something later.
 spec fn Record.backs(self, command: Command) -> Bool {
   match command {
-    :confirm(order) => @diverted_until is some(until) and not until.is_before(order.until)
+    :confirm(order) => @diversion.has_order(order)
+    :confirm_lift(lift) => @diversion.has_lift(lift.at)
     :turn_away(visit) => @last_milked is some(last) and last != visit.at and visit.at - last < 6h
     :milk(visit, destination) => @last_milked is some(last)
       and (last == visit.at or last - visit.at >= 6h)
-      and (destination is :tank or (@diverted_until is some(until) and until.is_after(visit.at)))
+      and (destination is :tank
+        or @diversion.covers(visit.at)
+        or any lift: Moment { @diversion.has_lift(lift) and lift <= visit.at })
   }
 }
 
@@ -121,16 +130,21 @@ pub spec fn Memory.record(self, cow: Cow) -> Record {
 }
 
 // Whether this memory holds the state that caused the command. For a confirmation, that means that
-// the order is in force.
+// it has the lift, or that the order is in force until it ends.
 pub spec fn Memory.backs(self, command: Command) -> Bool {
   @record(command.request().cow()).backs(command)
 }
 
+// Whether the command puts milk into the tank that's under the order, despite this memory's lifts.
+pub spec fn Memory.forbids(self, order: Order, command: Command) -> Bool {
+  command is :milk(visit, :tank)
+    and visit.cow == order.cow
+    and @record(order.cow).diversion.applies(order, visit.at)
+}
+
 // Whether the command keeps all milk that's under this memory's orders out of the tank.
 pub spec fn Memory.spares_tank(self, command: Command) -> Bool {
-  every order: Order {
-    if @backs(:confirm(order)) { not taints_tank(:confirm(order), command) }
-  }
+  if command is :milk(visit, :tank) { not @record(visit.cow).diversion.covers(visit.at) }
 }
 
 // Whether this memory has forgotten nothing that the earlier one stood for.
@@ -145,11 +159,11 @@ pub spec fn Memory.decision(self, request: Request) -> Command {
   record = @record(request.cow())
   match request {
     :divert(order) => :confirm(order)
+    :lift(lift) => :confirm_lift(lift)
     :visit(visit)
       if record.last_milked is some(last) and visit.at != last and visit.at - last < 6h =>
         :turn_away(visit)
-    :visit(visit) if record.diverted_until is some(until) and until.is_after(visit.at) =>
-      :milk(visit, :drain)
+    :visit(visit) if record.diversion.covers(visit.at) => :milk(visit, :drain)
     :visit(visit) => :milk(visit, :tank)
   }
 }
@@ -158,13 +172,15 @@ pub spec fn Memory.decision(self, request: Request) -> Command {
 pub spec fn Memory.notes(self, earlier: Memory, command: Command) -> Bool {
   cow = command.request().cow()
   before = earlier.record(cow)
-  every other: Cow { other == cow or @record(other) == earlier.record(other) }
-    and @record(cow) == match command {
-      :turn_away(_) => before
-      :milk(visit, _) => Record { ..before, last_milked: visit.at }
-      :confirm(_) if before.backs(command) => before
-      :confirm(order) => Record { ..before, diverted_until: order.until }
-    }
+  after = @record(cow)
+  every other: Cow { other == cow or @record(other) == earlier.record(other) } and match command {
+    :turn_away(_) => after == before
+    :milk(visit, _) => after == Record { ..before, last_milked: visit.at }
+    :confirm(order) => after.last_milked == before.last_milked
+      and after.diversion.adds_order(before.diversion, order)
+    :confirm_lift(lift) => after.last_milked == before.last_milked
+      and after.diversion.adds_lift(before.diversion, lift.at)
+  }
 }
 
 pub fn Memory.answer(edit self, request: Request) -> Command {
@@ -180,12 +196,8 @@ pub fn Memory.answer(edit self, request: Request) -> Command {
   }
 
   // Milk that's under an order never goes into the tank.
-  claim if result is :milk(visit, :tank) {
-    every order: Order {
-      if order.cow == visit.cow and (old self).backs(:confirm(order)) {
-        not order.until.is_after(visit.at)
-      }
-    }
+  claim every order: Order {
+    if (old self).backs(:confirm(order)) { not (old self).forbids(order, result) }
   }
 
   // A cow is milked only at the visit that she was last milked at, or six hours or more after it.
@@ -197,7 +209,14 @@ pub fn Memory.answer(edit self, request: Request) -> Command {
   @pages[page_of(cow)][slot_of(cow)].answer(request)
 }
 
+// Returns when the order ends, given this memory's lifts.
+pub fn Memory.end_of(self, order: Order) -> End {
+  require page_of(order.cow) < @pages.size
+
+  @pages[page_of(order.cow)][slot_of(order.cow)].diversion.end_of(order)
+}
+
 // Counts the cows whose milk would be diverted if they arrived at this time.
 pub fn Memory.diversions(self, at: Moment) -> Int {
-  @pages.sum(page => page.count(record => record.is_diverted(at)))
+  @pages.sum(page => page.count(record => record.diversion.covers(at)))
 }

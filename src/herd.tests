@@ -1,4 +1,4 @@
-import ./helpers { at, order, visit }
+import ./helpers { at, lift, order, visit }
 
 test "a cow rests for six hours between milkings" {
   var memory = Memory.blank(9)
@@ -44,4 +44,18 @@ test "an order until lifted has no end of its own, whatever other orders she has
   far = 24h * 365 * 18_000
   expect memory.diversions(at(far)) == 1
   expect memory.answer(:visit(visit(1, far))) == :milk(visit(1, far), :drain)
+}
+
+test "a lift frees just its own cow, and doesn't shorten her rest" {
+  var memory = Memory.blank(3)
+  for cow in [1, 2] { _ = memory.answer(:divert(order(cow, 96h))) }
+  _ = memory.answer(:visit(visit(1, 1h)))
+  for cow in [1, 3] {
+    expect memory.answer(:lift(lift(cow, 2h))) == :confirm_lift(lift(cow, 2h))
+  }
+
+  expect memory.diversions(at(2h)) == 1
+  expect memory.answer(:visit(visit(1, 3h))) == :turn_away(visit(1, 3h))
+  expect memory.answer(:visit(visit(1, 7h))) == :milk(visit(1, 7h), :tank)
+  expect memory.answer(:visit(visit(2, 7h))) == :milk(visit(2, 7h), :drain)
 }

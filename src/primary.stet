@@ -1,7 +1,7 @@
 // The primary runs ahead of its standby. It decides each request at once, and holds the command
 // until the next checkpoint is acknowledged. One checkpoint is on its way at a time. An order
 // recalls any held command that would put that milk into the tank.
-import ./herd { Command, Cow, Memory, Order, Page, Request, Visit, taints_tank }
+import ./herd { Command, Cow, Memory, Order, Page, Request, Visit }
 import ./protocol { CheckpointId, Header, Machine, Message, Packet, Term, Timing }
 
 // A command waits for the first checkpoint that was taken after it was decided. `sequence`
@@ -53,7 +53,18 @@ pub type Primary {
   // It holds no milk for the tank that's under any order in its memory.
   claim every command, _ in @held { @memory.spares_tank(command) }
 
-  // So that it stays that way, an order can find all that's held for the tank.
+  // Nor is that milk under an order in the checkpoint that it waits for. So if a lift let it go
+  // into the tank, that checkpoint has the lift.
+  claim every command, hold in @held {
+    hold.checkpoint > @latest.number or @checkpointed.spares_tank(command)
+  }
+
+  // It never holds two destinations for one visit's milk.
+  claim every visit: Visit {
+    not (@held.has(:milk(visit, :tank)) and @held.has(:milk(visit, :drain)))
+  }
+
+  // An order can find all that's held for the tank.
   claim every command, _ in @held {
     if command is :milk(visit, :tank) {
       @tank_visits.get(visit.cow) is some(hers) and hers.has(visit)
@@ -97,13 +108,18 @@ pub fn Primary.decide(edit self, request: Request, now: Moment) -> List<Command>
   recalled: List<Visit> = if request is :divert(order) { @recall(order) } else { [] }
   answer = @memory.answer(request)
   if answer is not :turn_away(_) { @changed_pages.add(page) }
-  @hold(answer, now)
+
+  // A drain that was decided before a lift stands, and will answer a repeat of its visit.
+  is_draining = answer is :milk(visit, :tank) and @held.has(:milk(visit, :drain))
+  if not is_draining { @hold(answer, now) }
   @hold_drains(recalled, now)
   recalled.map(visit => Command.milk(visit, :tank))
 }
 
 // Stops holding each "into the tank" that the order covers, and returns those visits.
 fn Primary.recall(edit self, order: Order) -> List<Visit> {
+  proved require herd.page_of(order.cow) < @memory.pages.size
+
   claim @has_same_checkpoint(old self) and @link == old @link and @memory == old @memory
   claim every command: Command {
     @held.get(command)
@@ -117,6 +133,7 @@ fn Primary.recall(edit self, order: Order) -> List<Visit> {
 
   var recalled = List<Visit>()
   edit visits = @tank_visits.get(order.cow) else return recalled
+  end = @memory.end_of(order)
   for index, visit in visits {
     invariant every command: Command {
       @held.get(command)
@@ -130,23 +147,25 @@ fn Primary.recall(edit self, order: Order) -> List<Visit> {
     invariant every other: Visit {
       recalled.count(each_visit => each_visit == other) == Int(
         visits[..index].has(other)
-          and order.until.is_after(other.at)
+          and end.is_after(other.at)
           and (old @held).has(:milk(other, :tank))
       )
     }
 
-    if order.until.is_after(visit.at) and @held.swap_remove(:milk(visit, :tank)) is not none {
+    if end.is_after(visit.at) and @held.swap_remove(:milk(visit, :tank)) is not none {
       recalled.push(visit)
     }
   }
 
-  visits.retain(visit => not order.until.is_after(visit.at))
+  visits.retain(visit => not end.is_after(visit.at))
   recalled
 }
 
 // The herd's rules aren't asked again, since they'd turn her away from all but her latest visit.
 fn Primary.hold_drains(edit self, visits: [Visit], now: Moment) {
-  proved require every visit in visits { @memory.backs(:milk(visit, :drain)) }
+  proved require every visit in visits {
+    @memory.backs(:milk(visit, :drain)) and not @held.has(:milk(visit, :tank))
+  }
 
   claim @has_same_checkpoint(old self) and @link == old @link and @memory == old @memory
   claim every command: Command {
@@ -158,6 +177,9 @@ fn Primary.hold_drains(edit self, visits: [Visit], now: Moment) {
 
 fn Primary.hold(edit self, command: Command, now: Moment) {
   proved require @memory.backs(command) and @memory.spares_tank(command)
+  proved require if command is :milk(visit, destination) {
+    not @held.has(:milk(visit, if destination is :tank { :drain } else { :tank }))
+  }
 
   // If the barn asks again while the answer is held, one answer will do.
   if @held.has(command) { return }
@@ -207,9 +229,11 @@ pub fn Primary.acknowledge(
 
   claim @has_released(old self, id, now, result)
 
-  // Once it has confirmed an order, it holds nothing that would put that milk into the tank.
+  // Once it has confirmed an order, it holds no milk for the tank that's still under it.
   claim every release in result {
-    every command, _ in @held { not taints_tank(release.command, command) }
+    if release.command is :confirm(order) {
+      every command, _ in @held { not @memory.forbids(order, command) }
+    }
   }
 
   :copying(checkpoint) = @link else return []
@@ -292,12 +316,14 @@ fn Checkpoint.messages(self) -> List<Message> {
 
 // Whether it holds the command, and the request is an order to keep that milk out of the tank.
 pub spec fn Primary.recalls(self, request: Request, command: Command) -> Bool {
-  request is :divert(order) and @held.has(command) and taints_tank(:confirm(order), command)
+  request is :divert(order) and @held.has(command) and @memory.forbids(order, command)
 }
 
-// Whether the command is the request's answer, or the drain that replaces one that it recalls.
+// Whether the command is the request's answer, or the drain that replaces one that it recalls. A
+// visit whose drain is held gets no other answer for her milk.
 pub spec fn Primary.decides(self, request: Request, command: Command) -> Bool {
-  command == @memory.decision(request)
+  (command == @memory.decision(request)
+      and not (command is :milk(repeat, :tank) and @held.has(:milk(repeat, :drain))))
     or (command is :milk(visit, :drain) and @recalls(request, :milk(visit, :tank)))
 }
 

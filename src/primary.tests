@@ -1,4 +1,4 @@
-import ./helpers { at, id, order, timing, visit }
+import ./helpers { at, id, lift, order, timing, visit }
 
 // A primary of three pages whose standby has acknowledged the first checkpoint.
 fn caught_up() -> Primary {
@@ -81,4 +81,49 @@ test "an order recalls each of her visits that it covers, and drains the earlier
     Release { command: :milk(visit(1, 1h), :drain), held_for: 2h },
     Release { command: :milk(visit(1, 7h), :drain), held_for: 2h },
   ]
+}
+
+fn Primary.released_by(edit self, number: Size) -> List<Command> {
+  @acknowledge(id(0, number), at(1m), timing).map(release => release.command)
+}
+
+test "a lift is obeyed at once, but that milk waits for the checkpoint that has the lift" {
+  var primary = caught_up()
+  _ = primary.decide(:divert(order(1, 24h)), at(1s))
+  _ = primary.wake(at(2s), timing)
+  _ = primary.decide(:lift(lift(1, 3s)), at(3s))
+  _ = primary.decide(:visit(visit(1, 3s)), at(3s))
+  expect primary.released_by(2) == [Command.confirm(order(1, 24h))]
+
+  _ = primary.wake(at(1m), timing)
+  expect primary.released_by(3)
+    == [Command.confirm_lift(lift(1, 3s)), Command.milk(visit(1, 3s), :tank)]
+}
+
+test "a lift leaves a held drain alone, and a repeat goes into the tank only once that has left" {
+  var primary = caught_up()
+  asked = Request.visit(visit(1, 3s))
+  for request in [Request.divert(order(1, 24h)), asked, Request.lift(lift(1, 2s)), asked] {
+    expect primary.decide(request, at(4s)).is_empty()
+  }
+
+  _ = primary.wake(at(4s), timing)
+  expect primary.released_by(2) == [
+    Command.confirm(order(1, 24h)),
+    Command.milk(visit(1, 3s), :drain),
+    Command.confirm_lift(lift(1, 2s)),
+  ]
+
+  _ = primary.decide(asked, at(1m))
+  expect primary.held.keys() == [Command.milk(visit(1, 3s), :tank)]
+}
+
+test "an order that arrives after its lift recalls only a visit that began before the lift" {
+  var primary = caught_up()
+  for time in [1h, 7h] { _ = primary.decide(:visit(visit(1, time)), at(time)) }
+  _ = primary.wake(at(7h), timing)
+  _ = primary.decide(:lift(lift(1, 7h)), at(7h))
+  expect primary.decide(:divert(order(1, 24h)), at(7h)) == [Command.milk(visit(1, 1h), :tank)]
+  expect primary.acknowledge(id(0, 2), at(7h), timing)
+    == [Release { command: :milk(visit(1, 7h), :tank), held_for: 0s }]
 }

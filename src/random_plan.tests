@@ -74,7 +74,7 @@ fn audit(entries: [Entry]) -> Int {
           )
           milked.push(visit)
         }
-        :turn_away(_) => {}
+        :turn_away(_) | :confirm_lift(_) => {}
       }
       else => {}
     }

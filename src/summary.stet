@@ -9,6 +9,7 @@ pub type Summary {
   ended_at: Moment = plan.start,
   visits: Int = 0,
   orders: Int = 0,
+  lifts: Int = 0,
   unanswered: Int = 0,
   checkpoints: Int = 0,
   full_checkpoints: Int = 0,
@@ -20,6 +21,7 @@ pub type Summary {
   to_drain: Int = 0,
   turned_away: Int = 0,
   confirmed: Int = 0,
+  lifted: Int = 0,
   dropped_commands: Int = 0,
   dropped_partials: Int = 0,
   dropped_pages: Int = 0,
@@ -32,7 +34,12 @@ pub fn Summary.new() -> Summary { Summary {} }
 pub fn Summary.add(edit self, entry: Entry) {
   match entry.fact {
     :asked(request) => {
-      if request is :visit(_) { @visits += 1 } else { @orders += 1 }
+      match request {
+        :visit(_) => @visits += 1
+        :divert(_) => @orders += 1
+        :lift(_) => @lifts += 1
+      }
+
       @unanswered += 1
     }
     :released(_, release) => {
@@ -55,6 +62,7 @@ fn Summary.add_command(edit self, command: Command) {
     :milk(_, :drain) => @to_drain += 1
     :turn_away(_) => @turned_away += 1
     :confirm(_) => @confirmed += 1
+    :confirm_lift(_) => @lifted += 1
   }
 }
 
@@ -77,16 +85,18 @@ fn Summary.add_event(edit self, event: Event) {
 }
 
 pub fn Summary.report(self) -> Text {
+  lifts = if @lifts > 0 { ", lifts {@lifts}" } else { "" }
+  lift_row = if @lifts > 0 { "\n  lift                 {@lifted}" } else { "" }
   """
     Summary at {timeline.clock(@ended_at)}
-      requests     visits {@visits}, orders {@orders}, unanswered {@unanswered}
+      requests     visits {@visits}, orders {@orders}{lifts}, unanswered {@unanswered}
       checkpoints  saved {@checkpoints}, of them full {@full_checkpoints}, pages {@pages}
       faults       crashes {@crashes}, cuts {@cuts}, takeovers {@takeovers}
     Released commands: {@holds.size}
       milk into the tank   {@to_tank}
       milk into the drain  {@to_drain}
       turn away            {@turned_away}
-      divert               {@confirmed}
+      divert               {@confirmed}{lift_row}
     Discarded work
       held commands        {@dropped_commands}
       partial checkpoints  {@dropped_partials}, with {@dropped_pages.with_noun("page", "pages")}

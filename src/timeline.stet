@@ -46,6 +46,7 @@ fn describe(command: Command) -> Text {
       :at(end) => "divert cow {order.cow}'s milk until {clock(end)}"
       :lifted => "divert cow {order.cow}'s milk until lifted"
     }
+    :confirm_lift(lift) => "lift cow {lift.cow}'s orders sent before {clock(lift.at)}"
   }
 }
 

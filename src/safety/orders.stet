@@ -1,8 +1,9 @@
 // Which orders have reached which primaries, for the proof alone.
 import ../controller { Controller, Input }
-import ../herd { Command, Order, taints_tank }
+import ../herd { Command, Order }
 import ../primary { Release }
 import ../protocol { Machine, Term }
+import ./requests { Requests }
 
 // The order reached this controller while it led this term.
 pub spec data Arrival { order: Order, machine: Machine, term: Term }
@@ -12,9 +13,10 @@ pub spec fn arriving(node: Controller, input: Input) -> [Arrival] {
   [Arrival { order, machine: node.me, term: node.term }]
 }
 
-// Whether it's that controller in that term, and the command would put that milk into the tank.
-pub spec fn Arrival.forbids(self, node: Controller, command: Command) -> Bool {
-  node.me == @machine and node.term == @term and taints_tank(:confirm(@order), command)
+// Whether it's that controller in that term, and the command would put that milk into the tank
+// with no lift to free it.
+pub spec fn Arrival.forbids(self, asked: Requests, node: Controller, command: Command) -> Bool {
+  node.me == @machine and node.term == @term and asked.taints_tank(@order, command)
 }
 
 // Whether the controller has the order in its memory, if it still leads that term.
@@ -26,6 +28,7 @@ pub spec fn Arrival.is_remembered(self, node: Controller) -> Bool {
 }
 
 pub proof fn primary_forgets_no_order(
+  asked: Requests,
   before: Controller,
   after: Controller,
   input: Input,
@@ -33,11 +36,12 @@ pub proof fn primary_forgets_no_order(
   released: [Release],
 ) {
   require after.term >= before.term and after.has_handled(before, input, now, released)
+  require asked.explains_primary(before)
 
   claim every arrival: Arrival {
     if arrival.is_remembered(before) or arriving(before, input).has(arrival) {
       arrival.is_remembered(after)
-        and every release in released { not arrival.forbids(after, release.command) }
+        and every release in released { not arrival.forbids(asked, after, release.command) }
     }
   }
 }

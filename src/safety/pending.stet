@@ -103,7 +103,7 @@ pub proof fn decisions_keep_the_rules(
 ) {
   require past.is_sound() and nodes[mover.me] == mover
   require every machine, node in nodes { node.me == machine and controller_fits(past, node) }
-  require controller_fits(past, mover)
+  require controller_fits(past, mover) and asked.explains_primary(mover)
   require every command in released { past.safe().backs(command) }
   require asked.is_within(released) and if input is :request(request) { asked.has(request) }
   require every command: Command {

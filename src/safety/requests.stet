@@ -1,6 +1,6 @@
 // What the barn has asked, for the proof alone.
 import ../controller { Controller, Input }
-import ../herd { Command, Cow, Memory, Order, Request, Visit, taints_tank }
+import ../herd { Command, Cow, Lift, Memory, Order, Record, Request, Visit }
 import ../primary { Release }
 import ../protocol { CheckpointId }
 import ./fit { controller_fits, is_move }
@@ -24,10 +24,34 @@ pub spec fn Requests.with_request(self, request: Request, released: [Command]) -
   }
 }
 
-// Whether the command answers a request, and obeys each order that was confirmed before that came.
+// Whether the command puts milk into the tank that the order covers, and that no lift frees.
+pub spec fn Requests.taints_tank(self, order: Order, command: Command) -> Bool {
+  command is :milk(visit, :tank)
+    and order.covers(visit)
+    and not any lift: Lift { @has(:lift(lift)) and lift.frees(order, visit) }
+}
+
+// Whether the command drains milk, though the lift frees it from every order that covers it.
+pub spec fn Requests.wastes_milk(self, lift: Lift, command: Command) -> Bool {
+  command is :milk(visit, :drain) and not any order: Order {
+    @has(:divert(order)) and order.covers(visit) and not lift.frees(order, visit)
+  }
+}
+
+pub spec fn Requests.obeys(self, earlier: Command, command: Command) -> Bool {
+  match earlier {
+    :confirm(order) => not @taints_tank(order, command)
+    :confirm_lift(lift) => not @wastes_milk(lift, command)
+    :milk(_, _) | :turn_away(_) => true
+  }
+}
+
+// Whether the command answers a request, has a cause, and obeys each order and lift that was
+// confirmed before that request came.
 pub spec fn Requests.allows(self, command: Command) -> Bool {
   @released_before.get(command.request()) is some(before)
-    and every earlier in before.commands { not taints_tank(earlier, command) }
+    and @gives_cause(command)
+    and every earlier in before.commands { @obeys(earlier, command) }
 }
 
 pub spec fn Requests.is_within(self, released: [Command]) -> Bool {
@@ -41,23 +65,33 @@ pub spec fn Requests.is_within(self, released: [Command]) -> Bool {
 // Whether a request gave cause for the milk to be drained, or for the cow to be turned away.
 pub spec fn Requests.gives_cause(self, command: Command) -> Bool {
   match command {
-    :milk(visit, :drain) => any order: Order {
-      @has(:divert(order)) and order.cow == visit.cow and order.until.is_after(visit.at)
-    }
+    :milk(visit, :drain) => any order: Order { @has(:divert(order)) and order.covers(visit) }
     :turn_away(visit) => any other: Visit {
       @has(:visit(other)) and other != visit and other.cow == visit.cow and visit.at - other.at < 6h
     }
-    :milk(_, :tank) | :confirm(_) => true
+    :milk(_, :tank) | :confirm(_) | :confirm_lift(_) => true
   }
 }
 
-// Whether each diversion and milking in the memory is one that the barn asked for.
+// Whether each milking, lift and diversion in the memory is one that the barn asked for.
 pub spec fn Requests.explains(self, memory: Memory) -> Bool {
-  every cow: Cow {
-    (if memory.record(cow).diverted_until is some(until) {
-      any dated: Moment { @has(:divert(Order { cow, dated, until })) }
-    }) and if memory.record(cow).last_milked is some(at) { @has(:visit(Visit { cow, at })) }
-  }
+  every cow: Cow { @explains_record(cow, memory.record(cow)) }
+}
+
+pub spec fn Requests.explains_record(self, cow: Cow, record: Record) -> Bool {
+  (if record.last_milked is some(at) { @has(:visit(Visit { cow, at })) })
+    and every at: Moment {
+      if record.diversion.has_lift(at) { @has(:lift(Lift { cow, at })) }
+    }
+    and every date: Moment {
+      every at: Moment {
+        if record.diversion.covers_from(date, at) {
+          any order: Order {
+            @has(:divert(order)) and order.dated >= date and order.covers(Visit { cow, at })
+          }
+        }
+      }
+    }
 }
 
 pub spec fn Requests.explains_checkpoints(self, past: History) -> Bool {
@@ -68,14 +102,6 @@ pub spec fn Requests.explains_checkpoints(self, past: History) -> Bool {
 
 pub spec fn Requests.explains_primary(self, node: Controller) -> Bool {
   if node.role is :leading(leader) { @explains(leader.memory) }
-}
-
-pub proof fn what_is_backed_has_cause(asked: Requests, memory: Memory) {
-  require asked.explains(memory)
-
-  claim every command: Command {
-    if memory.backs(command) { asked.gives_cause(command) }
-  }
 }
 
 pub proof fn controller_invents_nothing(
