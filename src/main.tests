@@ -386,3 +386,307 @@ test "an answer is recalled once, by the first order that covers it" with scenar
     """
   expect_report("2500ms visit 7\n3s divert 7 0s\n3200ms divert 7 4d\n", expected)
 }
+
+test "an order until lifted holds until its lift, which frees no other cow" with scenarios {
+  lines = """
+    1s divert 7 until-lifted
+    1s divert 8 4d
+    5s visit 7
+    3601s lift 7
+    3605s visit 7
+    21605s visit 7
+    21605s visit 8
+    """
+  expected = """
+    00:00:00.000  A has B as its standby
+    00:00:02.000  A releases: divert cow 7's milk until lifted (held 1.000s)
+    00:00:02.000  A releases: divert cow 8's milk until 96:00:01.000 (held 1.000s)
+    00:00:06.000  A releases: milk cow 7 into the drain (held 1.000s)
+    01:00:02.000  A releases: lift cow 7's orders sent before 01:00:01.000 (held 1.000s)
+    01:00:06.000  A releases: turn cow 7 away (held 1.000s)
+    06:00:06.000  A releases: milk cow 7 into the tank (held 1.000s)
+    06:00:06.000  A releases: milk cow 8 into the drain (held 1.000s)
+
+    Summary at 06:00:14.000
+      requests     visits 4, orders 2, lifts 1, unanswered 0
+      checkpoints  saved 10807, of them full 1, pages 19
+      faults       crashes 0, cuts 0, takeovers 0
+    Released commands: 7
+      milk into the tank   1
+      milk into the drain  2
+      turn away            1
+      divert               2
+      lift                 1
+    Discarded work
+      held commands        0
+      partial checkpoints  0, with 0 pages
+    Added delay
+      command held  mean 1.000s, median 1.000s, 99% 1.000s, longest 1.000s
+      barn waited   mean 1.000s, median 1.000s, 99% 1.000s, longest 1.000s
+
+    """
+  expect_report(lines, expected)
+}
+
+test "a lift frees a visit that begins with it, and not one just before" with scenarios {
+  lines = """
+    1s divert 7 4d
+    1s divert 8 4d
+    2999ms visit 7
+    3s lift 7
+    3s lift 8
+    3s visit 8
+    3500ms lift 9
+    """
+  expected = """
+    00:00:00.000  A has B as its standby
+    00:00:02.000  A releases: divert cow 7's milk until 96:00:01.000 (held 1.000s)
+    00:00:02.000  A releases: divert cow 8's milk until 96:00:01.000 (held 1.000s)
+    00:00:04.000  A releases: milk cow 7 into the drain (held 1.001s)
+    00:00:04.000  A releases: lift cow 7's orders sent before 00:00:03.000 (held 1.000s)
+    00:00:04.000  A releases: lift cow 8's orders sent before 00:00:03.000 (held 1.000s)
+    00:00:04.000  A releases: milk cow 8 into the tank (held 1.000s)
+    00:00:04.000  A releases: lift cow 9's orders sent before 00:00:03.500 (held 0.500s)
+
+    Summary at 00:00:12.500
+      requests     visits 2, orders 2, lifts 3, unanswered 0
+      checkpoints  saved 7, of them full 1, pages 18
+      faults       crashes 0, cuts 0, takeovers 0
+    Released commands: 7
+      milk into the tank   1
+      milk into the drain  1
+      turn away            0
+      divert               2
+      lift                 3
+    Discarded work
+      held commands        0
+      partial checkpoints  0, with 0 pages
+    Added delay
+      command held  mean 0.928s, median 1.000s, 99% 1.001s, longest 1.001s
+      barn waited   mean 0.928s, median 1.000s, 99% 1.001s, longest 1.001s
+
+    """
+  expect_report(lines, expected)
+}
+
+test "an order that's sent with a lift or after it is untouched, and recalls" with scenarios {
+  lines = """
+    500ms divert 7 until-lifted
+    1s lift 7
+    1200ms visit 7
+    1500ms divert 7 until-lifted
+    3s divert 8 1h
+    3s lift 8
+    5s visit 8
+    """
+  expected = """
+    00:00:00.000  A has B as its standby
+    00:00:01.500  A discards: milk cow 7 into the tank
+    00:00:02.000  A releases: divert cow 7's milk until lifted (held 1.500s)
+    00:00:02.000  A releases: lift cow 7's orders sent before 00:00:01.000 (held 1.000s)
+    00:00:02.000  A releases: divert cow 7's milk until lifted (held 0.500s)
+    00:00:02.000  A releases: milk cow 7 into the drain (held 0.500s)
+    00:00:04.000  A releases: divert cow 8's milk until 01:00:03.000 (held 1.000s)
+    00:00:04.000  A releases: lift cow 8's orders sent before 00:00:03.000 (held 1.000s)
+    00:00:06.000  A releases: milk cow 8 into the drain (held 1.000s)
+
+    Summary at 00:00:14.000
+      requests     visits 2, orders 3, lifts 2, unanswered 0
+      checkpoints  saved 7, of them full 1, pages 18
+      faults       crashes 0, cuts 0, takeovers 0
+    Released commands: 7
+      milk into the tank   0
+      milk into the drain  2
+      turn away            0
+      divert               3
+      lift                 2
+    Discarded work
+      held commands        1
+      partial checkpoints  0, with 0 pages
+    Added delay
+      command held  mean 0.928s, median 1.000s, 99% 1.500s, longest 1.500s
+      barn waited   mean 0.971s, median 1.000s, 99% 1.500s, longest 1.500s
+
+    """
+  expect_report(lines, expected)
+}
+
+test "an acknowledged lift survives a takeover, and a held one is sent again" with scenarios {
+  lines = """
+    1s divert 7 4d
+    1s divert 20 until-lifted
+    3s lift 7
+    4500ms lift 20
+    5s crash A 1m
+    15s visit 7
+    15s visit 20
+    """
+  expected = """
+    00:00:00.000  A has B as its standby
+    00:00:02.000  A releases: divert cow 7's milk until 96:00:01.000 (held 1.000s)
+    00:00:02.000  A releases: divert cow 20's milk until lifted (held 1.000s)
+    00:00:04.000  A releases: lift cow 7's orders sent before 00:00:03.000 (held 1.000s)
+    00:00:05.000  A crashes
+    00:00:05.000  A discards: lift cow 20's orders sent before 00:00:04.500
+    00:00:08.500  B takes over for term 1 from checkpoint 0.3, with 1 diversion in force
+    00:00:08.500  B has C as its standby
+    00:00:10.500  B releases: lift cow 20's orders sent before 00:00:04.500 (held 1.000s)
+    00:00:16.500  B releases: milk cow 7 into the tank (held 1.500s)
+    00:00:16.500  B releases: milk cow 20 into the tank (held 1.500s)
+    00:01:05.000  A is back
+
+    Summary at 00:01:14.000
+      requests     visits 2, orders 2, lifts 2, unanswered 0
+      checkpoints  saved 36, of them full 2, pages 36
+      faults       crashes 1, cuts 0, takeovers 1
+    Released commands: 6
+      milk into the tank   2
+      milk into the drain  0
+      turn away            0
+      divert               2
+      lift                 2
+    Discarded work
+      held commands        1
+      partial checkpoints  0, with 0 pages
+    Added delay
+      command held  mean 1.166s, median 1.000s, 99% 1.500s, longest 1.500s
+      barn waited   mean 2.000s, median 1.000s, 99% 6.000s, longest 6.000s
+
+    """
+  expect_report(lines, expected)
+}
+
+test "orders and lifts that overtake each other end as they were sent" with scenarios {
+  lines = """
+    1s divert 7 4d
+    3s crash A 1m
+    3700ms divert 20 4d
+    3900ms lift 7
+    4500ms divert 7 1h
+    5s lift 20
+    15s visit 7
+    15s visit 20
+    21615s visit 7
+    """
+  expected = """
+    00:00:00.000  A has B as its standby
+    00:00:02.000  A releases: divert cow 7's milk until 96:00:01.000 (held 1.000s)
+    00:00:03.000  A crashes
+    00:00:06.500  B takes over for term 1 from checkpoint 0.2, with 1 diversion in force
+    00:00:06.500  B has C as its standby
+    00:00:08.500  B releases: divert cow 7's milk until 01:00:04.500 (held 1.500s)
+    00:00:08.500  B releases: lift cow 20's orders sent before 00:00:05.000 (held 1.000s)
+    00:00:10.500  B releases: divert cow 20's milk until 96:00:03.700 (held 1.800s)
+    00:00:10.500  B releases: lift cow 7's orders sent before 00:00:03.900 (held 1.600s)
+    00:00:16.500  B releases: milk cow 7 into the drain (held 1.500s)
+    00:00:16.500  B releases: milk cow 20 into the tank (held 1.500s)
+    00:01:03.000  A is back
+    06:00:16.500  B releases: milk cow 7 into the tank (held 1.500s)
+
+    Summary at 06:00:24.000
+      requests     visits 3, orders 3, lifts 2, unanswered 0
+      checkpoints  saved 10811, of them full 2, pages 38
+      faults       crashes 1, cuts 0, takeovers 1
+    Released commands: 8
+      milk into the tank   2
+      milk into the drain  1
+      turn away            0
+      divert               3
+      lift                 2
+    Discarded work
+      held commands        0
+      partial checkpoints  0, with 0 pages
+    Added delay
+      command held  mean 1.425s, median 1.500s, 99% 1.800s, longest 1.800s
+      barn waited   mean 3.300s, median 1.500s, 99% 6.800s, longest 6.800s
+
+    """
+  expect_report(lines, expected)
+}
+
+test "a visit that began before a lift is drained, though it's answered after" with scenarios {
+  lines = """
+    1s divert 7 4d
+    3s crash A 1m
+    3700ms visit 7
+    4500ms lift 7
+    """
+  expected = """
+    00:00:00.000  A has B as its standby
+    00:00:02.000  A releases: divert cow 7's milk until 96:00:01.000 (held 1.000s)
+    00:00:03.000  A crashes
+    00:00:06.500  B takes over for term 1 from checkpoint 0.2, with 1 diversion in force
+    00:00:06.500  B has C as its standby
+    00:00:08.500  B releases: lift cow 7's orders sent before 00:00:04.500 (held 1.500s)
+    00:00:10.500  B releases: milk cow 7 into the drain (held 1.800s)
+    00:01:03.000  A is back
+
+    Summary at 00:01:12.000
+      requests     visits 1, orders 1, lifts 1, unanswered 0
+      checkpoints  saved 35, of them full 2, pages 33
+      faults       crashes 1, cuts 0, takeovers 1
+    Released commands: 3
+      milk into the tank   0
+      milk into the drain  1
+      turn away            0
+      divert               1
+      lift                 1
+    Discarded work
+      held commands        0
+      partial checkpoints  0, with 0 pages
+    Added delay
+      command held  mean 1.433s, median 1.500s, 99% 1.800s, longest 1.800s
+      barn waited   mean 3.933s, median 4.000s, 99% 6.800s, longest 6.800s
+
+    """
+  expect_report(lines, expected)
+}
+
+test "a repeat after a lift adds nothing to a drain that's still held" with scenarios {
+  lines = """
+    1s divert 7 4d
+    3s crash A 1m
+    3700ms lift 7
+    4500ms visit 7
+    8s cut C 2s
+    """
+  expected = """
+    00:00:00.000  A has B as its standby
+    00:00:02.000  A releases: divert cow 7's milk until 96:00:01.000 (held 1.000s)
+    00:00:03.000  A crashes
+    00:00:06.500  B takes over for term 1 from checkpoint 0.2, with 1 diversion in force
+    00:00:06.500  B has C as its standby
+    00:00:08.000  C is cut off for 2s
+    00:00:10.000  B releases: milk cow 7 into the drain (held 3.000s)
+    00:00:10.500  B releases: lift cow 7's orders sent before 00:00:03.700 (held 1.800s)
+    00:01:03.000  A is back
+
+    Summary at 00:01:12.000
+      requests     visits 1, orders 1, lifts 1, unanswered 0
+      checkpoints  saved 35, of them full 2, pages 33
+      faults       crashes 1, cuts 1, takeovers 1
+    Released commands: 3
+      milk into the tank   0
+      milk into the drain  1
+      turn away            0
+      divert               1
+      lift                 1
+    Discarded work
+      held commands        0
+      partial checkpoints  0, with 0 pages
+    Added delay
+      command held  mean 1.933s, median 1.800s, 99% 3.000s, longest 3.000s
+      barn waited   mean 4.433s, median 5.500s, 99% 6.800s, longest 6.800s
+
+    """
+  expect_report(lines, expected)
+}
+
+test "a lift with a length is refused" with scenarios {
+  with_tool(() => {
+    write_file("day.barn", "1s divert 7 until-lifted\n2s lift 7\n3s lift 7 4d\n")
+    refusal = run_command("day.barn")
+    expect refusal.exit_code == 2 and refusal.stdout == ""
+    expect refusal.stderr.starts_with("barn: line 3: ") and refusal.stderr.contains(" lift COW,")
+  })
+}

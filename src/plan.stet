@@ -9,6 +9,7 @@ pub type Action =
   | visit(Cow)
   | divert(Cow, lasting: Duration)
   | divert_until_lifted(Cow)
+  | lift(Cow)
   | crash(Target, lasting: Duration)
   // Crashes the next primary that is partway through sending a checkpoint.
   | crash_mid_copy(lasting: Duration)

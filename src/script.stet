@@ -7,7 +7,7 @@ import ./protocol { Node }
 pub table Problem | message: LogLine {
   bad_time        | "expected a time that isn't negative, such as 90s or 1h30m"
   long_time       | "expected a time of at most 100y"
-  bad_action      | "expected visit COW, divert COW TIME, crash WHO TIME or cut WHO TIME after the time"
+  bad_action      | "expected visit COW, divert COW TIME, divert COW until-lifted, lift COW, crash WHO TIME or cut WHO TIME after the time"
   bad_cow         | "expected the number of a cow in the herd (see --cows)"
   bad_target      | "expected primary, standby, A, B, C or arbiter, or for a crash, mid-copy"
 }
@@ -42,6 +42,7 @@ fn parse_incident(words: [Str], herd_size: Cow) -> Incident {
     ["visit", cow] => :visit(parse_cow(cow, herd_size))
     ["divert", cow, "until-lifted"] => :divert_until_lifted(parse_cow(cow, herd_size))
     ["divert", cow, lasting] => :divert(parse_cow(cow, herd_size), parse_time(lasting))
+    ["lift", cow] => :lift(parse_cow(cow, herd_size))
     ["crash", "mid-copy", lasting] => :crash_mid_copy(parse_time(lasting))
     ["crash", target, lasting] => :crash(parse_target(target), parse_time(lasting))
     ["cut", target, lasting] => :cut(parse_target(target), parse_time(lasting))

@@ -7,6 +7,7 @@ test "each kind of line is read, in any order of time" {
     1m visit 9
     1.5s  divert 1 4d  # mastitis
     2s divert 2 until-lifted
+    2s lift 2
     2s crash primary 1m
     2s crash mid-copy 0s
     2s crash C 1h30m
@@ -19,6 +20,7 @@ test "each kind of line is read, in any order of time" {
     (at(1m), Action.visit(9)),
     (at(1500ms), Action.divert(1, 96h)),
     (at(2s), Action.divert_until_lifted(2)),
+    (at(2s), Action.lift(2)),
     (at(2s), Action.crash(:primary, 1m)),
     (at(2s), Action.crash_mid_copy(0s)),
     (at(2s), Action.crash(:node(:controller(2)), 90m)),
@@ -37,6 +39,9 @@ expect parse("1s divert 1 100y1us", 9) fails BadLine { number: 1, problem: :long
 expect parse("1s crash A 100y1us", 9) fails BadLine { number: 1, problem: :long_time }
 expect parse("1s", 9) fails BadLine { number: 1, problem: :bad_action }
 expect parse("1s visit 1 2", 9) fails BadLine { number: 1, problem: :bad_action }
+expect parse("1s lift", 9) fails BadLine { number: 1, problem: :bad_action }
+expect parse("1s lift 1 4d", 9) fails BadLine { number: 1, problem: :bad_action }
+expect parse("1s lift 10", 9) fails BadLine { number: 1, problem: :bad_cow }
 expect parse("1s visit 0", 9) fails BadLine { number: 1, problem: :bad_cow }
 expect parse("1s visit 10", 9) fails BadLine { number: 1, problem: :bad_cow }
 expect parse("1s cut mid-copy 1s", 9) fails BadLine { number: 1, problem: :bad_target }

@@ -1,7 +1,7 @@
 // Plays a plan against the cluster, on a simulated clock and network, and tells what happened.
 import ./cluster { Cluster, Step, Ticket }
 import ./controller { Event }
-import ./herd { Command, Cow, Request, Order, Visit }
+import ./herd { Command, Cow, End, Lift, Request, Order, Visit }
 import ./network { Network }
 import ./plan { Action, Plan, Target }
 import ./primary { Release }
@@ -41,6 +41,7 @@ type Simulation {
   scheduled_count: Int = 0,
   waiting: Map<Request, Moment> = Map(),  // since when
   waiting_cows: Set<Cow> = Set(),
+  lift_times: Map<Cow, List<Moment>>,  // all that the plan has
   down_until: [Moment; machine_count] = [plan.start; machine_count],
   lost_before: [Ticket; machine_count] = [0; machine_count],  // what it sent before its last crash
   cut_until: Map<Node, Moment> = Map(),
@@ -48,12 +49,14 @@ type Simulation {
   calm_from: Moment,  // when the plan and all its faults are over
   facts: List<Fact> = [],
 }
+  claim every _, times in @lift_times { times.is_sorted() }
 
 pub fn run<E>(the_plan: Plan, network: Network, timing: Timing, tell: fn(Entry) fails E) {
   var simulation = Simulation {
     cluster: Cluster(the_plan.herd_size, plan.start, timing),
     network,
     timing,
+    lift_times: lift_times(the_plan),
     calm_from: the_plan.ends_at,
   }
 
@@ -70,6 +73,31 @@ pub fn run<E>(the_plan: Plan, network: Network, timing: Timing, tell: fn(Entry) 
   }
 
   tell(Entry { at: simulation.now, fact: :ended })
+}
+
+fn lift_times(the_plan: Plan) -> Map<Cow, List<Moment>> {
+  claim every _, times in result { times.is_sorted() }
+
+  var by_cow = Map<Cow, List<Moment>>()
+  for incident in the_plan.incidents {
+    if incident.action is :lift(cow) { by_cow.get_or_insert(cow, []).push(incident.at) }
+  }
+
+  for _, edit times in by_cow { times.sort() }
+  by_cow
+}
+
+// An order is dated back to the cow's latest lift, so that two orders with one end are the same
+// request unless a lift comes between them. A lift at this very moment counts, sent yet or not.
+fn order_date(lifts: [Moment], sent: Moment) -> Moment {
+  proved require lifts.is_sorted()
+
+  // The lifts that end it are just those that are sent after it.
+  claim if sent >= plan.start {
+    every lift in lifts { (result < lift) == (sent < lift) }
+  }
+
+  lifts[..lifts.partition_point(lift => lift <= sent)].last() else plan.start
 }
 
 fn runs_before(a: Scheduled, b: Scheduled) -> Bool { (a.at, a.order) < (b.at, b.order) }
@@ -130,13 +158,18 @@ fn Simulation.act(edit self, action: Action) {
   match action {
     // A cow that's still waiting at the gate can't arrive again.
     :visit(cow) => if @waiting_cows.add(cow) { @begin(:visit(Visit { cow, at: @now })) }
-    :divert(cow, lasting) =>
-      @begin(:divert(Order { cow, dated: plan.start, until: :at(@now + lasting) }))
-    :divert_until_lifted(cow) => @begin(:divert(Order { cow, dated: plan.start, until: :lifted }))
+    :divert(cow, lasting) => @divert(cow, :at(@now + lasting))
+    :divert_until_lifted(cow) => @divert(cow, :lifted)
+    :lift(cow) => @begin(:lift(Lift { cow, at: @now }))
     :crash(target, lasting) => @crash(@find(target), lasting)
     :crash_mid_copy(lasting) => @mid_copy_crashes.push_back(lasting)
     :cut(target, lasting) => @cut(@find(target), lasting)
   }
+}
+
+fn Simulation.divert(edit self, cow: Cow, until: End) {
+  dated = if @lift_times.get(cow) is some(lifts) { order_date(lifts, @now) } else { plan.start }
+  @begin(:divert(Order { cow, dated, until }))
 }
 
 fn Simulation.begin(edit self, request: Request) {

@@ -1,5 +1,5 @@
 import random
-import ./helpers { at, order, visit }
+import ./helpers { at, lift, order, visit }
 import ./network { Conditions }
 import ./plan { Incident }
 
@@ -143,4 +143,33 @@ test "a cow's wait at the gate counts toward her six hours" {
 test "the barn waits for a primary that crashed before a standby enlisted" {
   entries = play([(0s, :crash(:primary, 1h)), (1s, :visit(1))])
   expect answers(entries) is [(_, waited)] and 1h < waited < 1h + 10s
+}
+
+test "two lifts at one moment are one lift, and two waiting orders with one end are one order" {
+  entries = play([
+    (1s, :lift(7)),
+    (1s, :lift(7)),
+    (1s, :divert(7, 9s)),
+    (1500ms, :lift(8)),
+    (1500ms, :divert(7, 8500ms)),
+  ])
+  expect entries.count(entry => entry.fact is :asked(_)) == 3
+  expect releases(entries) == [
+    Command.confirm_lift(lift(7, 1s)),
+    Command.confirm(order(7, 10s, dated: 1s)),
+    Command.confirm_lift(lift(8, 1500ms)),
+  ]
+}
+
+test "an order at the moment of a lift is a new order, whichever line comes first" {
+  var actions: List<(Duration, Action)> = [
+    (500ms, :divert_until_lifted(7)),
+    (1s, :divert_until_lifted(7)),
+    (1s, :lift(7)),
+    (5s, :visit(7)),
+  ]
+  if each(false, true) { actions.reverse() }
+  released = releases(play(actions))
+  expect released.count(command => command is :confirm(_)) == 2
+  expect released.last() == Command.milk(visit(7, 5s), :drain)
 }
