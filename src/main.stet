@@ -26,19 +26,22 @@ type Latency = Duration where 0s <= it <= longest_wait, "has to be from 0s to 1y
 type Interval = Duration where 0s < it <= longest_wait, "has to be more than 0s, and at most 1y"
 
 // Simulates a milking barn whose controller holds each command until its standby has a checkpoint.
+// In a script, `1s divert 7 until-lifted` is an order with no end of its own, and `2h lift 7` ends
+// the orders for cow 7 that were sent before then.
 data Options {
-  script: cli.File?,        // play this file, and ignore --for, --orders, --crashes and --cuts
-  cows: HerdSize = 120,     // the size of the herd
-  length: Length = 24h,     // how long cows keep arriving
-  orders: Count = 12,       // how many orders to divert milk
-  crashes: Count = 8,       // how many controllers crash
-  cuts: Count = 3,          // how many times a node is cut off
+  script: cli.File?,  // play this file, and ignore --for, --orders, --lifts, --crashes and --cuts
+  cows: HerdSize = 120,  // the size of the herd
+  length: Length = 24h,  // how long cows keep arriving
+  orders: Count = 12,  // how many orders to divert milk
+  lifts: Count = 0,  // how many lifts, each ending a cow's earlier orders
+  crashes: Count = 8,  // how many controllers crash
+  cuts: Count = 3,  // how many times a node is cut off
   interval: Interval = 2s,  // the time between checkpoints
   latency: Latency = 20ms,  // how long a packet takes, on average
-  loss: Percent = 2,        // the percentage of packets that are lost
-  repeats: Percent = 1,     // the percentage of packets that arrive twice
-  seed: Int = 1,            // the same seed gives the same run
-  summary: Bool,            // leave out the timeline
+  loss: Percent = 2,  // the percentage of packets that are lost
+  repeats: Percent = 1,  // the percentage of packets that arrive twice
+  seed: Int = 1,  // the same seed gives the same run
+  summary: Bool,  // leave out the timeline
 }
   where script is not none or length * cows <= max_cow_time,
     "--cows times the days of --for can be at most 2,000,000"
@@ -52,6 +55,7 @@ fn make_plan(options: Options) -> Plan {
     herd_size: options.cows,
     length: options.length,
     orders: options.orders,
+    lifts: options.lifts,
     crashes: options.crashes,
     cuts: options.cuts,
   }

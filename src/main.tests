@@ -61,6 +61,8 @@ test "an option that's out of range is refused" with scenarios {
       "--cows 1000001",
       "--cows 9223372036854775807",
       "--orders 1000001",
+      "--lifts 1000001",
+      "--lifts=-1",
       "--crashes 1000001",
       "--cuts 1000001",
       "--for 100y1us --cows 1",
@@ -688,5 +690,23 @@ test "a lift with a length is refused" with scenarios {
     refusal = run_command("day.barn")
     expect refusal.exit_code == 2 and refusal.stdout == ""
     expect refusal.stderr.starts_with("barn: line 3: ") and refusal.stderr.contains(" lift COW,")
+  })
+}
+
+test "--lifts adds lifts only to a made-up day that has orders" with scenarios {
+  with_tool(() => {
+    expect run_command("--for 20m --lifts 5").stdout
+      .contains(", orders 12, lifts 5, unanswered 0\n")
+    expect run_command("--for 20m --orders 0 --lifts 5") == run_command("--for 20m --orders 0")
+
+    write_file("torn.barn", torn)
+    expect run_command("torn.barn --lifts 5") == run_command("torn.barn")
+  })
+}
+
+test "--help describes lifts" with scenarios {
+  with_tool(() => {
+    help = run_command("--help").stdout
+    expect ["--lifts N", "divert 7 until-lifted", "lift 7"].all(words => help.contains(words))
   })
 }

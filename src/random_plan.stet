@@ -3,8 +3,14 @@ import random
 import ./herd { Cow }
 import ./plan { Action, Incident, Plan, Target }
 
-pub data Recipe { herd_size: Cow, length: Duration, orders: Size, crashes: Size, cuts: Size }
-  where length >= 0s
+pub data Recipe {
+  herd_size: Cow,
+  length: Duration,
+  orders: Size,
+  lifts: Size = 0,
+  crashes: Size,
+  cuts: Size,
+} where length >= 0s
 
 pub fn make(recipe: Recipe, seeded: random.Rng) -> Plan {
   var rng = copy seeded
@@ -17,9 +23,13 @@ pub fn make(recipe: Recipe, seeded: random.Rng) -> Plan {
     }
   }
 
+  var orders = List<(Cow, Duration)>()
   for _ in 0..recipe.orders {
-    action = Action.divert(Cow(rng.between(1, recipe.herd_size)), 24h * rng.between(1, 4))
-    incidents.push(Incident { at: plan.start + between(edit rng, 0s, recipe.length), action })
+    cow = Cow(rng.between(1, recipe.herd_size))
+    action = Action.divert(cow, 24h * rng.between(1, 4))
+    time = between(edit rng, 0s, recipe.length)
+    incidents.push(Incident { at: plan.start + time, action })
+    orders.push((cow, time))
   }
 
   // A barn is idle most of the time, and a fault then would show nothing. So each one comes just
@@ -29,6 +39,13 @@ pub fn make(recipe: Recipe, seeded: random.Rng) -> Plan {
     busy_at = rng.choice(busy_times) else (plan.start + between(edit rng, 0s, recipe.length))
     action = if index < recipe.crashes { nth_crash(index, edit rng) } else { any_cut(edit rng) }
     incidents.push(Incident { at: busy_at + between(edit rng, 0s, 1s), action })
+  }
+
+  // Lifts are drawn last, so that the rest of the plan is the same with or without them.
+  for _ in 0..recipe.lifts {
+    (cow, ordered) = rng.choice(orders) else break
+    time = between(edit rng, ordered, recipe.length)
+    incidents.push(Incident { at: plan.start + time, action: :lift(cow) })
   }
 
   Plan { herd_size: recipe.herd_size, incidents, ends_at: plan.start + recipe.length }
