@@ -1,6 +1,6 @@
 // Plays random plans, and judges each run only by what the barn asked and was told.
-import ./helpers { runs_past }
-import ./herd { Command, Order, Request, Visit }
+import ./helpers { is_under }
+import ./herd { Command, Lift, Order, Request, Visit }
 import ./network { Conditions, Network }
 import ./protocol { Machine }
 import ./report_audit { audit_report }
@@ -21,21 +21,23 @@ fn play_plan(the_plan: Plan, conditions: Conditions, interval: Duration, seed: I
   entries
 }
 
-// Every command answers something that was asked. Milk is drained only under an order, and a cow is
-// turned away only if the barn really did milk her.
+// Every command answers something that was asked. Milk is drained only under an order that no lift
+// had ended, of those acknowledged when she arrived. A cow is turned away only if the barn really
+// did milk her. Here and below, an order goes by when it was sent, and not by the barn's date.
 fn audit_refusals(entries: [Entry]) {
-  var asked = Set<Request>(), last_milked = Map<Cow, Moment>()
+  var asked = Map<Request, Size>()  // how many lifts had been acknowledged by then
+  var orders = List<Order>(), lifts = List<Lift>(), last_milked = Map<Cow, Moment>()
   for entry in entries {
     match entry.fact {
-      :asked(request) => asked.add(request)
+      :asked(request) => {
+        asked[request] = lifts.size
+        if request is :divert(order) { orders.push(Order { ..order, dated: entry.at }) }
+      }
       :released(_, release) => {
         expect asked.has(release.command.request())
+        if release.command is :confirm_lift(lift) { lifts.push(lift) }
         if release.command is :milk(visit, :drain) {
-          expect asked.any(
-            request => request is :divert(order)
-              and order.cow == visit.cow
-              and runs_past(order, visit.at)
-          )
+          expect orders.any(order => is_under(visit, order, lifts[..asked[:visit(visit)]]))
         }
       }
       :answered(:milk(visit, _), _) => last_milked[visit.cow] = visit.at
@@ -53,17 +55,23 @@ fn audit(entries: [Entry]) -> Int {
   audit_report(entries)
 
   var acknowledged = List<(Moment, Order)>(), milked = List<Visit>()
+  var sent_at = Map<Request, Moment>(), lifts = List<Lift>()
   var unanswered = 0, takeover_at = plan.start, survivals = 0
   for entry in entries {
     match entry.fact {
-      :asked(_) => unanswered += 1
+      :asked(request) => {
+        unanswered += 1
+        sent_at[request] = entry.at
+        if request is :lift(lift) { lifts.push(lift) }
+      }
       :answered(_, _) => unanswered -= 1
       :controller(_, :took_over(_, _, _)) => takeover_at = entry.at
       :released(_, release) => match release.command {
-        :confirm(order) => acknowledged.push((entry.at, order))
+        :confirm(order) =>
+          acknowledged.push((entry.at, Order { ..order, dated: sent_at[:divert(order)] }))
         :milk(visit, destination) => {
           for (since, order) in acknowledged {
-            if order.cow == visit.cow and runs_past(order, visit.at) {
+            if is_under(visit, order, lifts) {
               expect destination == :drain
               if since <= visit.at and since < takeover_at { survivals += 1 }
             }
@@ -134,6 +142,50 @@ test "a script that's crowded with ties and odd faults keeps the rules too" {
       play_plan(Plan { herd_size: 9, incidents, ends_at: plan.start + 40s }, conditions, 2s, seed)
     )
   }
+}
+
+test "a made-up day with lifts keeps the rules too" {
+  set_time_limit(120s)
+  recipe = Recipe { herd_size: 30, length: 14h, orders: 40, lifts: 40, crashes: 60, cuts: 60 }
+  for seed in 0..4 {
+    _ = audit(play(recipe, Conditions { latency: 40ms * seed, loss: 15, repeats: 20 }, 5s, seed))
+  }
+}
+
+// Counts the milk that went into the tank, though an order that was sent before it ran past it.
+fn count_freed(entries: [Entry]) -> Int {
+  var orders = List<Order>(), freed = 0
+  for entry in entries {
+    if entry.fact is :asked(:divert(order)) { orders.push(order) }
+    if entry.fact is :answered(:milk(visit, :tank), _) {
+      freed += Int(orders.any(order => is_under(visit, order, [])))
+    }
+  }
+
+  freed
+}
+
+test "lifts keep the rules when they tie with orders and visits, or overtake them" {
+  set_time_limit(120s)
+  var freed = 0
+  for seed in 0..1000 {
+    var rng = random.new(seed)
+    var incidents = List.filled_by(rng.below(30), _ => scripted_incident(edit rng))
+    for _ in 0..rng.below(30) {
+      cow = Cow(1 + 4 * rng.below(3))
+      action: Action = if rng.below(3) == 0 { :divert_until_lifted(cow) } else { :lift(cow) }
+      incidents.push(Incident { at: plan.start + 1s * rng.below(20), action })
+    }
+
+    rng.shuffle(edit incidents)
+    conditions = Conditions { latency: 500ms * (seed % 2), loss: 10 * (seed % 3), repeats: 20 }
+    entries =
+      play_plan(Plan { herd_size: 9, incidents, ends_at: plan.start + 40s }, conditions, 2s, seed)
+    _ = audit(entries)
+    freed += count_freed(entries)
+  }
+
+  expect freed >= 300
 }
 
 // For a run whose crashes are all mid-copy. Returns how many there were.

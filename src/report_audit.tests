@@ -1,6 +1,6 @@
 // Checks a run's report against its timeline, with none of the summary's own arithmetic or words.
-import ./helpers { runs_past }
-import ./herd { Command, Order, Request }
+import ./helpers { is_under }
+import ./herd { Command, Request, Visit }
 import ./plan
 import ./simulation { Entry }
 import ./summary { Summary }
@@ -31,6 +31,14 @@ fn expected_report(entries: [Entry]) -> Text {
 
   visits = entries.count(entry => entry.fact is :asked(:visit(_)))
   orders = entries.count(entry => entry.fact is :asked(:divert(_)))
+  lifts = entries.count(entry => entry.fact is :asked(:lift(_)))
+  var requests = "visits {visits}, orders {orders}"
+  var confirmations = "divert               {having(releases, " divert ").size}"
+  if lifts > 0 {
+    requests += ", lifts {lifts}"
+    confirmations += "\n  lift                 {having(releases, " lift ").size}"
+  }
+
   full = saved.count(header => header.is_full)
   pages = saved.sum(header => header.pages.size)
   crashes = having(lines, " crashes").size
@@ -42,14 +50,14 @@ fn expected_report(entries: [Entry]) -> Text {
 
   """
     Summary at {timeline.clock(entries.last()?.at else plan.start)}
-      requests     visits {visits}, orders {orders}, unanswered {unanswered}
+      requests     {requests}, unanswered {unanswered}
       checkpoints  saved {saved.size}, of them full {full}, pages {pages}
       faults       crashes {crashes}, cuts {cuts}, takeovers {takeovers}
     Released commands: {releases.size}
       milk into the tank   {having(releases, " tank ").size}
       milk into the drain  {having(releases, " drain ").size}
       turn away            {having(releases, " away ").size}
-      divert               {having(releases, " divert ").size}
+      {confirmations}
     Discarded work
       held commands        {having(lines, " discards: ").size}
       partial checkpoints  {partials.size}, with {lost_pages.with_noun("page", "pages")}
@@ -90,23 +98,30 @@ fn delays(entries: [Entry]) -> (List<Int>, List<Int>, Int) {
   (holds, waits, waiting.size)
 }
 
-// A takeover has at least the diversions that were confirmed, and at most those that were ordered.
+// A takeover has at least the diversions that were confirmed, less those that any lift has ended.
+// It has at most those that were ordered, less those that a confirmed lift has ended.
 fn audit_diversions(entries: [Entry]) {
-  var ordered = List<Order>(), confirmed = List<Order>()
+  var asked = List<Request>(), confirmed = List<Request>()
   for entry in entries {
     match entry.fact {
-      :asked(:divert(order)) => ordered.push(order)
-      :released(_, release) => if release.command is :confirm(order) { confirmed.push(order) }
+      :asked(request) => asked.push(request)
+      :released(_, release) => confirmed.push(release.command.request())
       :controller(_, :took_over(_, _, diversions)) => {
-        expect cows_under(confirmed, entry.at) <= diversions <= cows_under(ordered, entry.at)
+        expect diversions >= cows_under(confirmed, asked, entry.at)
+        expect diversions <= cows_under(asked, confirmed, entry.at)
       }
       else => {}
     }
   }
 }
 
-fn cows_under(orders: [Order], now: Moment) -> Int {
-  Set.of(orders.filter(order => runs_past(order, now)).map(order => order.cow)).size
+fn cows_under(orders_from: [Request], lifts_from: [Request], now: Moment) -> Int {
+  lifts = lifts_from.filter_map(request => if request is :lift(lift) { lift } else { none })
+  in_force = orders_from.filter(
+    request => request is :divert(order)
+      and is_under(Visit { cow: order.cow, at: now }, order, lifts)
+  )
+  Set.of(in_force.map(request => request.cow())).size
 }
 
 fn figures(micros: [Int]) -> Text {
