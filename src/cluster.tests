@@ -58,7 +58,7 @@ fn Trial.choose_step(edit self) -> Step {
 // Written from the rules, apart from the claims' own `backs`.
 fn remembers(memory: Memory, command: Command, lifts: [Lift]) -> Bool {
   cow = command.request().cow()
-  record: Record = memory.pages[(cow - 1) / 8][(cow - 1) % 8]
+  record: Record = memory.pages[(cow - 1) / 8].value[(cow - 1) % 8]
   match command {
     :confirm(given) => {
       :at(own_end) = given.until else panic("the adversary's orders name their ends")

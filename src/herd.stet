@@ -29,7 +29,10 @@ pub type Destination = tank | drain
 pub type Command = milk(Visit, Destination) | turn_away(Visit) | confirm(Order) | confirm_lift(Lift)
 
 pub data Record { last_milked: Moment? = none, diversion: Diversion = Diversion() }
-pub type Page = [Record; cows_per_page]
+
+// Copies of a page share it until one is changed, so a checkpoint needn't copy each cow's lists.
+pub type Page = Frozen<[Record; cows_per_page]>
+
 pub data Memory { pages: List<Page> }
 
 pub fn End.is_after(self, time: Moment) -> Bool {
@@ -83,7 +86,7 @@ fn slot_of(cow: Cow) -> Int { (cow - 1) % cows_per_page }
 pub fn Memory.blank(herd_size: Cow) -> Memory {
   claim every cow: Cow { result.record(cow) == Record {} }
 
-  Memory { pages: List.filled(page_of(herd_size) + 1, [Record {}; cows_per_page]) }
+  Memory { pages: List.filled(page_of(herd_size) + 1, Frozen.of([Record {}; cows_per_page])) }
 }
 
 fn Record.answer(edit self, request: Request) -> Command {
@@ -126,7 +129,7 @@ spec fn Record.backs(self, command: Command) -> Bool {
 }
 
 pub spec fn Memory.record(self, cow: Cow) -> Record {
-  if page_of(cow) < @pages.size { @pages[page_of(cow)][slot_of(cow)] } else { Record {} }
+  if page_of(cow) < @pages.size { @pages[page_of(cow)].value[slot_of(cow)] } else { Record {} }
 }
 
 // Whether this memory holds the state that caused the command. For a confirmation, that means that
@@ -206,17 +209,17 @@ pub fn Memory.answer(edit self, request: Request) -> Command {
   }
 
   cow = request.cow()
-  @pages[page_of(cow)][slot_of(cow)].answer(request)
+  @pages[page_of(cow)].edit_value(page => page[slot_of(cow)].answer(request))
 }
 
 // Returns when the order ends, given this memory's lifts.
 pub fn Memory.end_of(self, order: Order) -> End {
   require page_of(order.cow) < @pages.size
 
-  @pages[page_of(order.cow)][slot_of(order.cow)].diversion.end_of(order)
+  @pages[page_of(order.cow)].value[slot_of(order.cow)].diversion.end_of(order)
 }
 
 // Counts the cows whose milk would be diverted if they arrived at this time.
 pub fn Memory.diversions(self, at: Moment) -> Int {
-  @pages.sum(page => page.count(record => record.diversion.covers(at)))
+  @pages.sum(page => page.value.count(record => record.diversion.covers(at)))
 }
