@@ -3,7 +3,7 @@ import ./cluster { Cluster, Step, Ticket }
 import ./controller { Event }
 import ./herd { Command, Cow, End, Lift, Request, Order, Visit }
 import ./network { Network }
-import ./plan { Action, Plan, Target }
+import ./plan { Action, Incident, Plan, Target }
 import ./primary { Release }
 import ./protocol { Machine, Node, Timing, machine_count }
 
@@ -37,6 +37,7 @@ type Simulation {
   network: Network,
   timing: Timing,
   now: Moment = plan.start,
+  planned: List<Incident>,  // those that aren't on the agenda yet, with the next one last
   agenda: Heap<Scheduled> = Heap(),
   scheduled_count: Int = 0,
   waiting: Map<Request, Moment> = Map(),  // since when
@@ -52,15 +53,20 @@ type Simulation {
   claim every _, times in @lift_times { times.is_sorted() }
 
 pub fn run<E>(the_plan: Plan, network: Network, timing: Timing, tell: fn(Entry) fails E) {
+  var planned = copy the_plan.incidents
+  planned.sort_by_int(incident => incident.at.micros())
+  planned.reverse()
+
   var simulation = Simulation {
     cluster: Cluster(the_plan.herd_size, plan.start, timing),
     network,
     timing,
+    planned,
     lift_times: lift_times(the_plan),
     calm_from: the_plan.ends_at,
   }
 
-  for incident in the_plan.incidents { simulation.schedule(incident.at, :act(incident.action)) }
+  simulation.schedule_next_incident()
 
   loop {
     next = simulation.advance()
@@ -107,6 +113,13 @@ fn Simulation.schedule(edit self, at: Moment, task: Task) {
   @scheduled_count += 1
 }
 
+// The agenda has one incident at a time, since every packet would have to pass the rest. It goes
+// before any other task that's due then.
+fn Simulation.schedule_next_incident(edit self) {
+  incident = @planned.pop() else return
+  @agenda.push(Scheduled { at: incident.at, order: -1, task: :act(incident.action) }, runs_before)
+}
+
 // Moves the clock on to the next task, or returns none if the run is over.
 fn Simulation.advance(edit self) -> Task? {
   // The last takeover gets time to finish. Unfinished work gets much longer, but not forever, since
@@ -139,7 +152,10 @@ fn Simulation.has_unfinished_work(self) -> Bool {
 
 fn Simulation.perform(edit self, task: Task) {
   match task {
-    :act(action) => @act(action)
+    :act(action) => {
+      @act(action)
+      @schedule_next_incident()
+    }
     :ask_again(request) => if @waiting.has(request) { @ask(request) }
     :bring_request(machine, request) => @step(:controller(machine), :request(machine, request))
     :bring_command(command) => @obey(command)
