@@ -1,13 +1,14 @@
 // One cow's orders and lifts. They may arrive in any sequence, and each order still ends at the
 // first lift after its date, unless it ends sooner.
 import ./herd { End, Order }
+import ./time_set { TimeSet }
 
 pub type Diversion {
   // Each is cut short at its lift. One is dropped when another makes it redundant.
   orders: List<Order> = [],
 
   // These are all kept, since an order from between any two of them may still be on its way.
-  lifts: List<Moment> = [],
+  lifts: TimeSet = TimeSet(),
 }
   claim every order in @orders {
     every lift: Moment {
@@ -28,7 +29,7 @@ pub fn Diversion.covers(self, at: Moment) -> Bool {
 pub fn Diversion.end_of(self, order: Order) -> End {
   claim every at: Moment { result.is_after(at) == @applies(order, at) }
 
-  lift = @lifts.filter(time => time > order.dated).min() else return order.until
+  lift = @lifts.first_after(order.dated) else return order.until
   if order.until.is_after(lift) { :at(lift) } else { order.until }
 }
 
@@ -45,7 +46,7 @@ pub fn Diversion.add_order(edit self, order: Order) {
 pub fn Diversion.add_lift(edit self, lift: Moment) {
   claim @adds_lift(old self, lift)
 
-  @lifts.push_unique(lift)
+  @lifts.add(lift)
   for edit order in @orders {
     if order.dated < lift and order.until.is_after(lift) { order.until = :at(lift) }
   }

@@ -1,5 +1,6 @@
 #!/bin/sh
-# Runs the built program, $PROGRAM, on a huge herd, on a flood of orders and on a long stormy run.
+# Runs the built program, $PROGRAM, on a huge herd, on floods of orders and of lifts, and on a long
+# stormy run.
 set -eu
 
 expect_text() {
@@ -18,6 +19,10 @@ expect_text biggest 'unanswered 0$'
   > recalls
 expect_text recalls 'unanswered 0$'
 expect_text recalls '^  held commands  *[1-9][0-9]\{4\}$'
+
+# This would take minutes if each checkpoint copied all of a cow's lifts, or each order read them.
+"$PROGRAM" --cows 1 --for 10d --orders 1000000 --lifts 1000000 --summary > lifts
+expect_text lifts 'lifts 99[0-9]\{4\}, unanswered 0$'
 
 "$PROGRAM" --for 30d --orders 500 --crashes 500 --cuts 500 --loss 10 > month
 expect_text month 'unanswered 0$'
