@@ -38,6 +38,9 @@ pub type Cluster {
     }
   }
 
+  // The keeper's disk has every order, lift and milking of the checkpoints that are acknowledged.
+  claim @controllers[@arbiter.keeper].standby.saved.includes(@past.safe())
+
   // Each disk holds exactly the whole memory that a primary had when it took that checkpoint.
   claim every node in @controllers {
     @past.taken.has(node.standby.saved_id)
@@ -150,6 +153,9 @@ pub fn Cluster.step(edit self, step: Step, now: Moment) -> Outcome {
       old @asked
     }
 
+  // Nothing that's acknowledged is ever forgotten.
+  claim @past.safe().includes((old @past).safe())
+
   // A command is held from its decision until it's released or reported as discarded, once.
   claim every command: Command {
     is_new = step is :request(machine, request)
@@ -188,6 +194,7 @@ fn Cluster.deliver(edit self, packet: Packet, now: Moment) -> Outcome {
   proved require is_true_packet(@past, packet)
 
   claim @released == old @released + result.commands() and @asked == old @asked
+  claim @past.safe().includes((old @past).safe())
   claim every command: Command {
     @holders(command) + result.endings(command) == (old self).holders(command)
   }
@@ -211,6 +218,7 @@ fn Cluster.run(edit self, machine: Machine, input: Input, now: Moment) -> Outcom
   proved require if input is :request(request) { @asked.has(request) }
 
   claim @released == old @released + result.commands() and @asked == old @asked
+  claim @past.safe().includes((old @past).safe())
   claim every command: Command {
     is_new = (old @controllers[machine]).begins_to_hold(input, command)
     @holders(command) + result.endings(command) == (old self).holders(command) + Int(is_new)
@@ -228,6 +236,12 @@ fn Cluster.run(edit self, machine: Machine, input: Input, now: Moment) -> Outcom
     every release in result.released {
       not arrival.forbids(@asked, @controllers[machine], release.command)
     }
+  }
+
+  // Milk goes into the tank only once a checkpoint that lets it is acknowledged. So if that's
+  // because of a lift, the keeper has the lift.
+  claim every release in result.released {
+    pending.has_safe_cause(old @past, old @controllers[machine], release.command)
   }
 
   // A primary's own disk never counts as the standby's.
@@ -295,6 +309,15 @@ fn Cluster.run(edit self, machine: Machine, input: Input, now: Moment) -> Outcom
   )
   proof orders.primary_forgets_no_order(
     @asked,
+    old @controllers[machine],
+    @controllers[machine],
+    input,
+    now,
+    output.released,
+  )
+  proof orders.remembered_orders_are_obeyed(@asked, @controllers[machine])
+  proof pending.releases_wait_for_their_cause(
+    old @past,
     old @controllers[machine],
     @controllers[machine],
     input,

@@ -27,6 +27,22 @@ pub spec fn Arrival.is_remembered(self, node: Controller) -> Bool {
     }
 }
 
+pub proof fn remembered_orders_are_obeyed(asked: Requests, node: Controller) {
+  require asked.explains_primary(node)
+
+  claim every arrival: Arrival {
+    every command: Command {
+      if arrival.is_remembered(node) and node.holds(command) {
+        not arrival.forbids(asked, node, command)
+      }
+    }
+  } by {
+    if node.role is :leading(leader) {
+      requests.spared_tank_is_clean(asked, leader.memory, arrival.order, command)
+    }
+  }
+}
+
 pub proof fn primary_forgets_no_order(
   asked: Requests,
   before: Controller,
@@ -44,4 +60,6 @@ pub proof fn primary_forgets_no_order(
         and every release in released { not arrival.forbids(asked, after, release.command) }
     }
   }
+
+  remembered_orders_are_obeyed(asked, before)
 }

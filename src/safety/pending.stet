@@ -41,6 +41,29 @@ pub proof fn current_primary_knows(past: History, current: Controller, other: Co
   }
 }
 
+// Whether the primary's latest checkpoint is safe, and has no order that covers milk for the tank.
+pub spec fn has_safe_cause(past: History, node: Controller, command: Command) -> Bool {
+  opaque
+  node.role is :leading(leader)
+    and past.safe().includes(leader.checkpointed)
+    and leader.checkpointed.backs(command)
+    and leader.checkpointed.spares_tank(command)
+}
+
+pub proof fn releases_wait_for_their_cause(
+  past: History,
+  before: Controller,
+  after: Controller,
+  input: Input,
+  now: Moment,
+  released: [Release],
+) {
+  require past.is_sound() and controller_fits(past, before)
+  require is_true_input(past, before, input) and after.has_handled(before, input, now, released)
+
+  claim every release in released { has_safe_cause(past, before, release.command) }
+}
+
 // Nothing becomes releasable when another node moves.
 pub proof fn others_gain_nothing(past: History, next: History, mover: Int) {
   require past.is_sound() and next.is_sound() and next.follows(past, mover)
@@ -141,7 +164,7 @@ pub proof fn decisions_keep_the_rules(
     }
 
     spec answer = leader.memory.decision(request)
-    prove asked.allows(answer)
+    requests.decisions_are_allowed(asked, leader, request, released)
     prove every other: Command {
       if leader.memory.backs(other) {
         not overmilks(answer, other) and not overmilks(other, answer)

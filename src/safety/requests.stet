@@ -1,7 +1,7 @@
 // What the barn has asked, for the proof alone.
 import ../controller { Controller, Input }
 import ../herd { Command, Cow, Lift, Memory, Order, Record, Request, Visit }
-import ../primary { Release }
+import ../primary { Primary, Release }
 import ../protocol { CheckpointId }
 import ./fit { controller_fits, is_move }
 import ./history { History }
@@ -26,6 +26,7 @@ pub spec fn Requests.with_request(self, request: Request, released: [Command]) -
 
 // Whether the command puts milk into the tank that the order covers, and that no lift frees.
 pub spec fn Requests.taints_tank(self, order: Order, command: Command) -> Bool {
+  opaque
   command is :milk(visit, :tank)
     and order.covers(visit)
     and not any lift: Lift { @has(:lift(lift)) and lift.frees(order, visit) }
@@ -33,6 +34,7 @@ pub spec fn Requests.taints_tank(self, order: Order, command: Command) -> Bool {
 
 // Whether the command drains milk, though the lift frees it from every order that covers it.
 pub spec fn Requests.wastes_milk(self, lift: Lift, command: Command) -> Bool {
+  opaque
   command is :milk(visit, :drain) and not any order: Order {
     @has(:divert(order)) and order.covers(visit) and not lift.frees(order, visit)
   }
@@ -102,6 +104,72 @@ pub spec fn Requests.explains_checkpoints(self, past: History) -> Bool {
 
 pub spec fn Requests.explains_primary(self, node: Controller) -> Bool {
   if node.role is :leading(leader) { @explains(leader.memory) }
+}
+
+// Milk that a memory lets into the tank, though it has an order for it, is freed by a real lift.
+pub proof fn spared_tank_is_clean(asked: Requests, memory: Memory, order: Order, command: Command) {
+  require asked.explains(memory)
+
+  claim if memory.backs(:confirm(order)) and memory.spares_tank(command) {
+    not asked.taints_tank(order, command)
+  }
+
+  if command is :milk(visit, :tank) and asked.taints_tank(order, command) {
+    prove asked.explains_record(order.cow, memory.record(order.cow))
+    prove memory.record(order.cow).diversion.applies(order, visit.at)
+  }
+}
+
+// Milk that a memory drains is under a real order, which none of its lifts has ended.
+proof fn covered_visit_has_an_order(asked: Requests, memory: Memory, visit: Visit, lift: Lift) {
+  require asked.explains(memory) and memory.backs(:confirm_lift(lift))
+  require memory.record(visit.cow).diversion.covers(visit.at)
+
+  claim not asked.wastes_milk(lift, :milk(visit, :drain))
+
+  prove asked.explains_record(visit.cow, memory.record(visit.cow))
+
+  if lift.cow == visit.cow and lift.at <= visit.at {
+    prove memory.record(visit.cow).diversion.covers_from(lift.at, visit.at)
+  }
+}
+
+proof fn primary_obeys_its_memory(
+  asked: Requests,
+  leader: Primary,
+  request: Request,
+  earlier: Command,
+  command: Command,
+) {
+  require asked.explains(leader.memory) and asked.has(request)
+  require leader.decides(request, command) and leader.memory.backs(earlier)
+
+  claim asked.obeys(earlier, command)
+
+  if earlier is :confirm(order) { spared_tank_is_clean(asked, leader.memory, order, command) }
+  if earlier is :confirm_lift(lift) and command is :milk(visit, :drain) and request is :visit(_) {
+    covered_visit_has_an_order(asked, leader.memory, visit, lift)
+  }
+}
+
+pub proof fn decisions_are_allowed(
+  asked: Requests,
+  leader: Primary,
+  request: Request,
+  released: [Command],
+) {
+  require asked.explains(leader.memory) and asked.has(request) and asked.is_within(released)
+  require every earlier in released { leader.memory.backs(earlier) }
+
+  claim every command: Command {
+    if leader.decides(request, command) and asked.has(command.request()) { asked.allows(command) }
+  } by {
+    prove every earlier in released { asked.obeys(earlier, command) } by {
+      primary_obeys_its_memory(asked, leader, request, earlier, command)
+    }
+
+    prove asked.gives_cause(command)
+  }
 }
 
 pub proof fn controller_invents_nothing(
