@@ -158,7 +158,6 @@ pub proof fn decisions_keep_the_rules(
     current_primary_knows(past, mover, nodes[0])
     current_primary_knows(past, mover, nodes[1])
     current_primary_knows(past, mover, nodes[2])
-    prove every command in released { leader.memory.backs(command) }
     prove every command: Command {
       if may_leave(past, nodes, released, command) { leader.memory.backs(command) }
     }

@@ -115,7 +115,6 @@ pub proof fn spared_tank_is_clean(asked: Requests, memory: Memory, order: Order,
   }
 
   if command is :milk(visit, :tank) and asked.taints_tank(order, command) {
-    prove asked.explains_record(order.cow, memory.record(order.cow))
     prove memory.record(order.cow).diversion.applies(order, visit.at)
   }
 }
@@ -126,12 +125,6 @@ proof fn covered_visit_has_an_order(asked: Requests, memory: Memory, visit: Visi
   require memory.record(visit.cow).diversion.covers(visit.at)
 
   claim not asked.wastes_milk(lift, :milk(visit, :drain))
-
-  prove asked.explains_record(visit.cow, memory.record(visit.cow))
-
-  if lift.cow == visit.cow and lift.at <= visit.at {
-    prove memory.record(visit.cow).diversion.covers_from(lift.at, visit.at)
-  }
 }
 
 proof fn primary_obeys_its_memory(
@@ -167,8 +160,6 @@ pub proof fn decisions_are_allowed(
     prove every earlier in released { asked.obeys(earlier, command) } by {
       primary_obeys_its_memory(asked, leader, request, earlier, command)
     }
-
-    prove asked.gives_cause(command)
   }
 }
 
