@@ -71,7 +71,7 @@ pub spec fn overmilks(first: Command, second: Command) -> Bool {
 
 // Whether the visit is hers, and begins before the order's own end.
 pub spec fn Order.covers(self, visit: Visit) -> Bool {
-  @cow == visit.cow and @until.is_after(visit.at)
+  @cow == visit.cow and if @until is :at(end) { visit.at < end }
 }
 
 // Whether this lift takes the visit out from under the order.
