@@ -1,7 +1,10 @@
 # Notes
 
 ## Open questions
-None.
+- An "into the tank" is decided when the primary knows of no order, and its checkpoint is taken.
+  Then a lift arrives, and then a late order that it had ended before her visit. Should that answer
+  wait again, for the checkpoint that has the lift? For now it doesn't, since the lift didn't cause
+  the decision, and no order covers that milk.
 
 ## Rules that must always hold
 1. No command leaves before the standby holds the state that caused it. That includes the drain that

@@ -1,7 +1,8 @@
 # barn
 Simulates a robotic milking barn whose herd controller runs ahead of its standby, and holds each
-outgoing command until the checkpoint that produced it is safely copied. It plays visits, orders and
-crashes over a lossy network, and reports the released commands, discarded work and added delay.
+outgoing command until the checkpoint that produced it is safely copied. It plays visits, orders,
+lifts and crashes over a lossy network, and reports the released commands, discarded work and added
+delay.
 
 ## Running it
 `stet build` writes the program to tmp/main.
@@ -9,6 +10,7 @@ crashes over a lossy network, and reports the released commands, discarded work 
     tmp/main                                  # a made-up day: 120 cows, 8 crashes
     tmp/main --summary --interval 500ms       # just the totals, with more frequent checkpoints
     tmp/main --summary --loss 30 --seed 5     # another day, on a bad network
+    tmp/main --lifts 5                        # the first day, with five lifts
     tmp/main examples/torn.barn --loss 0      # a script
     tmp/main --help
 
@@ -31,6 +33,16 @@ tank`, and "into the drain" is held in its place. An answer that left before the
 primary can't be recalled, so that milk can still go into the tank. The same goes for a new primary,
 if the order was lost with the old one and the barn hasn't yet sent it again.
 
+A *lift* ends each of a cow's orders that the barn first sent before it, as of when the barn first
+sent the lift. Those orders still cover a visit that began before then. An order that's sent at the
+same moment, or later, is untouched, so a lift and a new order of one hour leave just that hour. A
+lift's confirmation is held like an order's, and reads `lift cow 7's orders sent before
+02:00:00.000`. A lift recalls nothing, so a cow that arrives before it's confirmed may still be
+drained. If the barn sent any lift, the summary counts lifts among its requests and commands.
+
+`--lifts N` adds N lifts to a made-up day, and leaves the rest of its plan as it was. Each is for
+the cow of a made-up order, at a time from that order to the end of `--for`. A script ignores it.
+
 The exit code is 0 after a run, and 2 for a wrong option or script. It's 1, with no summary, if a
 long chain of `mid-copy` crashes outlasts the clock's 18,000 years. It's 101 if the report can't be
 written, or 141 if that's because a pipe was closed.
@@ -41,17 +53,20 @@ Each line of a script is a time since the start and one incident. `#` begins a c
 |-|-|
 | `15s visit 7` | Cow 7 asks to be milked. |
 | `1s divert 7 4d` | Her milk is ordered to the drain for four days. |
+| `1s divert 7 until-lifted` | The same, with no end of its own. |
+| `2h lift 7` | Her orders that were sent before now end now. |
 | `3s crash primary 1m` | It's down for a minute. Or name `standby`, `A`, `B`, `C` or `arbiter`. |
 | `3s crash mid-copy 1m` | The primary crashes when it's next partway through sending a checkpoint. |
 | `30s cut primary 10s` | It's cut off from the other nodes, but still reaches the barn. |
 
-`--cows`, `--orders`, `--crashes` and `--cuts` go up to 1,000,000, and `--cows` times the days of
-`--for` up to 2,000,000. `--interval` and `--latency` go up to `1y`, and any other time to `100y`.
+`--cows`, `--orders`, `--lifts`, `--crashes` and `--cuts` go up to 1,000,000, and `--cows` times the
+days of `--for` up to 2,000,000. `--interval` and `--latency` go up to `1y`, and any other time to
+`100y`.
 
-A day of 100,000 cows takes about 2 seconds and 75 MB, and two days of a million about 75 seconds
-and 1.2 GB (slow/largest.sh). Every checkpoint and every resend is simulated, so a long run takes
+A day of 100,000 cows takes about a second and 75 MB, and two days of a million about 40 seconds
+and 1.4 GB (slow/largest.sh). Every checkpoint and every resend is simulated, so a long run takes
 long even if little happens, and so does a big herd in a long outage. A year of 120 cows with 10,000
-faults takes about 15 seconds, and so does a cut that lasts 30 days.
+faults takes about 10 seconds, and so does a cut that lasts 30 days.
 
 ## How it works
 There are three controllers (a primary, its standby and a spare) and an arbiter.
@@ -70,35 +85,50 @@ There are three controllers (a primary, its standby and a spare) and an arbiter.
 
 src/cluster.stet joins these up, and src/simulation.stet drives it.
 
+A cow's page has her orders and all her lifts (src/diversion.stet), so they may arrive in any
+sequence. The barn *dates* each order at her latest lift, and a lift ends the orders that are dated
+before it. Below, a lift *frees* a visit from an order if it ends that order, and was sent no later
+than the visit began.
+
 ## What's proved
 These hold for the cluster's real code, in any order of steps: with packets lost, repeated or
 overtaken, timers firing at any time, and crashes between any two steps. The claims are in
 src/cluster.stet, and the argument is in src/safety/.
 
 - When a command is released, and ever after, the keeper's disk holds the state that caused it, or a
-  later one. The keeper is never the controller that's releasing it.
+  later one. The keeper is never the controller that's releasing it. Milk goes into the tank only
+  once the keeper has a checkpoint in which no order covers it. So if a lift decided that, the
+  keeper has the lift.
 - A controller's disk always holds exactly the whole memory that a primary had at one checkpoint,
   and a takeover loads just that. So a partial checkpoint is never loaded.
-- Every order whose confirmation has been released is in force in the current term's primary, even
-  if an ousted primary released it late.
+- Every order whose confirmation has been released is in force in the current term's primary until
+  it ends, even if an ousted primary released it late. That primary has every confirmed lift too.
 - A controller takes over only in a term that the arbiter gave it, and no term has two primaries.
 - If an order's confirmation was released before any controller heard of a visit, and the visit
-  begins before the order ends, no controller ever releases that milk into the tank.
+  begins before the order ends, no controller ever releases that milk into the tank, unless a lift
+  frees it.
+- If a lift's confirmation was released before any controller heard of a visit, that milk is drained
+  only under an order that the lift doesn't free it from.
 - Once an order has reached a primary, that primary releases nothing more in its term that puts milk
-  under that order into the tank.
+  under that order into the tank, unless a lift frees it.
 - No two released commands milk one cow at different visits less than six hours apart.
 - Every released command answers a request that was made. Milk is drained only under an order that
   the barn sent, confirmed or not, and a cow is turned away only because of another visit of hers.
-- A primary holds an answer to each request that reaches it. Each held command stays held until it's
-  released or reported as discarded, and it's then one of those, once. If the barn asks again after
-  that, the new answer is held and counted again.
+- A primary holds an answer to each request that reaches it, and never both the tank and the drain
+  for one visit. Each held command stays held until it's released or reported as discarded, and it's
+  then one of those, once. If the barn asks again after that, the new answer is held and counted
+  again.
 - A primary's next checkpoint covers all that it holds. If the acknowledgment arrives while it's
   still waiting for it, those commands are released.
 
 Of the parts, it's proved that:
 
-- Each request gets exactly the answer that the herd's rules give. That records the milking or the
-  order, or nothing for a cow that's turned away, and changes no other cow (src/herd.stet).
+- Each request gets exactly the answer that the herd's rules give. That records the milking, order or
+  lift, or nothing for a cow that's turned away, and changes no other cow (src/herd.stet).
+- A lift changes nothing for an earlier visit, or for an order that isn't dated before it. An order
+  that arrives late covers just the visits that no lift so far frees (src/diversion.stet).
+- Of the lifts that it's given, the barn's date for an order is before just those that are sent
+  after the order (src/simulation.stet). That it's given all of that cow's lifts is only tested.
 - An order recalls just the held "into the tank" answers that it covers. For each one, a drain for
   the same visit is held from then, and waits for a checkpoint that has the order
   (src/primary.stet).
@@ -124,11 +154,11 @@ The program panics if one of these is false. None of them is about the size of a
 - There are fewer than 2^56 terms, 2^56 checkpoints in a term, and 2^63 discarded pages.
 
 ## What's only tested
-- That acknowledgments come at all, so that every cow and order is answered once the faults stop.
+- That acknowledgments come at all, so that every request is answered once the faults stop.
   That's tried from wherever an adversary leaves the cluster, and in whole runs.
 - That the simulator hands requests and commands on faithfully. Random runs are audited from the
-  barn's side for the tank and six-hour rules, and to see that a cow who's turned away had really
-  been milked.
+  barn's side for the tank, lift and six-hour rules, and to see that a cow who's turned away had
+  really been milked.
 - The report's words, its counts, and which delays go into its figures. In each of those runs, the
   summary is worked out again from the timeline and the barn's requests and answers.
 - That milk for the tank is never released after the confirmation of an order that covers it, when
@@ -136,4 +166,5 @@ The program panics if one of these is false. None of them is about the size of a
 - That commands which are released or discarded together are in the order of their decisions, with
   a recall's drain just after the confirmation. A primary is compared with a plain list.
 - That a `mid-copy` crash strikes the primary and tears its checkpoint.
-- The simulated network and clock, what a script's lines mean, and the limits on options.
+- The simulated network and clock, what a script's lines mean, what `--lifts` adds to a plan, and
+  the limits on options.

@@ -1,6 +1,7 @@
 #!/bin/sh
-# Runs the built program on the biggest herd with the most visits and orders that it accepts. That
-# takes over a minute and about 1.2 GB, so the gate leaves it out. Run `stet build` first.
+# Runs the built program on the biggest herd with the most visits, orders and lifts that it accepts.
+# That can take a minute and about 1.4 GB, so the gate leaves it out. Run `stet build` first.
 set -eu
 
-"${PROGRAM:-tmp/main}" --cows 1000000 --for 2d --orders 1000000 --summary | grep 'unanswered 0$'
+"${PROGRAM:-tmp/main}" --cows 1000000 --for 2d --orders 1000000 --lifts 1000000 --summary \
+  | grep 'unanswered 0$'
