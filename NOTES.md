@@ -10,7 +10,8 @@
 1. No command leaves before the standby holds the state that caused it. That includes the drain that
    replaces a recalled answer, and milk that goes into the tank because of a lift.
 2. A partial checkpoint is never loaded.
-3. After a takeover, every acknowledged order to divert a cow's milk is still in force until it ends.
+3. After a takeover, every acknowledged order to divert a cow's milk is still in force until it
+   ends.
 4. Nobody takes over without the arbiter's leave, and no term has two primaries.
 5. If a cow arrives after an order for her was acknowledged, and before it ends, her milk never
    goes into the tank.

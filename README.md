@@ -97,8 +97,8 @@ src/cluster.stet, and the argument is in src/safety/.
 
 - When a command is released, and ever after, the keeper's disk holds the state that caused it, or a
   later one. The keeper is never the controller that's releasing it. Milk goes into the tank only
-  once the keeper has a checkpoint in which no order covers it. So if a lift decided that, the
-  keeper has the lift.
+  once the keeper has a checkpoint in which no order covers it, or a later one. So if a lift decided
+  that, the keeper has the lift.
 - A controller's disk always holds exactly the whole memory that a primary had at one checkpoint,
   and a takeover loads just that. So a partial checkpoint is never loaded.
 - Every order whose confirmation has been released is in force in the current term's primary until
@@ -123,8 +123,8 @@ src/cluster.stet, and the argument is in src/safety/.
 
 Of the parts, it's proved that:
 
-- Each request gets exactly the answer that the herd's rules give. That records the milking, order or
-  lift, or nothing for a cow that's turned away, and changes no other cow (src/herd.stet).
+- Each request gets exactly the answer that the herd's rules give. That records the milking, order
+  or lift, or nothing for a cow that's turned away, and changes no other cow (src/herd.stet).
 - A lift changes nothing for an earlier visit, or for an order that isn't dated before it. An order
   that arrives late covers just the visits that no lift so far frees (src/diversion.stet).
 - Of the lifts that it's given, the barn's date for an order is before just those that are sent
