@@ -1,14 +1,16 @@
 # Notes
 
 ## Open questions
-- An "into the tank" is decided when the primary knows of no order, and its checkpoint is taken.
-  Then a lift arrives, and then a late order that it had ended before her visit. Should that answer
-  wait again, for the checkpoint that has the lift? For now it doesn't, since the lift didn't cause
-  the decision, and no order covers that milk.
+- `--at-once` asks for two kinds of answer "as soon as the request reaches" a primary. That breaks
+  rules 1 and 3 if the milking, order or lift behind the answer isn't acknowledged yet, and rule 1
+  if a new primary has had no standby yet. For now the rules win, and such a request is handled just
+  as it is without the switch. So an order still adds its page, and the answer waits for the next
+  checkpoint even if its cause is in the one on its way. Should it leave with that one?
 
 ## Rules that must always hold
 1. No command leaves before the standby holds the state that caused it. That includes the drain that
-   replaces a recalled answer, and milk that goes into the tank because of a lift.
+   replaces a recalled answer, milk that goes into the tank because of a lift, and an answer that's
+   given at once. A drain's cause includes the order that drained it, whatever lifts she has had.
 2. A partial checkpoint is never loaded.
 3. After a takeover, every acknowledged order to divert a cow's milk is still in force until it
    ends.
@@ -27,6 +29,8 @@
     it's sent. For all other milk, rules 3, 5 and 11 hold as if there were no lift.
 13. An acknowledged lift survives every takeover. A cow that arrives after it's acknowledged is
     never drained under an order that it ended.
+14. Without `--at-once`, every command is held. With it, a command to milk a cow, a lift's
+    confirmation and the confirmation of an order that adds something are still held.
 
 ## Other rules that a user would notice
 - An order that reaches a primary recalls each "into the tank" that it holds for a visit that the
@@ -34,10 +38,20 @@
 - A recalled answer is reported as discarded at once. "Into the drain" is held in its place, and
   counts as decided just after the order's confirmation. The barn's wait still runs from the cow's
   arrival.
+- An "into the tank" that was decided before any order came leaves with its own checkpoint, even if
+  a lift then arrives, and after it a late order that the lift had ended before her visit.
+- With `--at-once`, a primary goes by its latest acknowledged checkpoint. If that alone turns the
+  cow away, or has an order that ends no sooner, the answer leaves, whatever else of hers is being
+  copied. That goes on while its standby is down or being replaced, or it's ousted and doesn't know
+  it, since the keeper's disk still has the cause.
+- An order that's sent with or after a lift adds something to any that was sent before that lift,
+  even if the lift hasn't reached the primary, or the new order lasts no time.
+- A repeat may be answered at once while its first answer is still held. That one stays held, and
+  both are counted. A repeat of an order that's already confirmed adds nothing.
 - Commands that are released together, or discarded together, are in the order of their decisions.
 - The six hours run from a cow's arrival, so her wait at the gate counts as rest.
-- The barn waits when there's no standby, and when the primary crashes before one has enlisted. The
-  third controller is a spare.
+- Held commands wait when there's no standby, and the barn waits when the primary crashes before one
+  has enlisted. The third controller is a spare.
 - A disk survives a crash, and is written in one step. It has a controller's last complete
   checkpoint and its term, or the arbiter's record. Running memory, held commands and half-received
   checkpoints are lost.
