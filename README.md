@@ -99,6 +99,9 @@ src/cluster.stet, and the argument is in src/safety/.
   later one. The keeper is never the controller that's releasing it. Milk goes into the tank only
   once the keeper has a checkpoint in which no order covers it, or a later one. So if a lift decided
   that, the keeper has the lift.
+- Each time a drain is released, it was decided under an order that the barn sent, and that none of
+  the primary's lifts had freed the visit from. From its release on, the keeper's disk and the
+  current term's primary have every such order, in force until it ends (src/safety/drains.stet).
 - A controller's disk always holds exactly the whole memory that a primary had at one checkpoint,
   and a takeover loads just that. So a partial checkpoint is never loaded.
 - Every order whose confirmation has been released is in force in the current term's primary until

@@ -6,6 +6,7 @@ import ./controller { Controller, Event, Input }
 import ./herd { Command, Cow, Memory, Request, overmilks }
 import ./primary { Release }
 import ./protocol { Machine, Node, Packet, Timing, machine_count }
+import ./safety/drains { Drain }
 import ./safety/fit { arbiter_fits, controller_fits, is_true_packet }
 import ./safety/history { History }
 import ./safety/orders { Arrival }
@@ -26,6 +27,7 @@ pub type Cluster {
   released: ProofOnly<List<Command>> = proof_only([]),  // every command so far
   asked: ProofOnly<Requests> = proof_only(requests.no_requests()),
   arrivals: ProofOnly<List<Arrival>> = proof_only([]),  // every order that has reached a primary
+  drained: ProofOnly<List<Drain>> = proof_only([]),     // every release of a drain so far
 }
   // The keeper's disk holds the state that caused each released command.
   claim every command in @released { @controllers[@arbiter.keeper].standby.saved.backs(command) }
@@ -35,6 +37,25 @@ pub type Cluster {
   claim every node in @controllers {
     if node.role is :leading(leader) and node.term == @arbiter.view.term {
       every command in @released { leader.memory.backs(command) }
+    }
+  }
+
+  // Each released drain was decided under an order that the barn sent, and the keeper's disk has
+  // every order that it was under. Her milking and an earlier lift aren't enough.
+  claim every command in @released {
+    if command is :milk(visit, :drain) {
+      any drain in @drained { drain.visit == visit }
+    }
+  }
+
+  claim every drain in @drained {
+    drain.has_an_order(@asked) and drain.has_orders_in(@controllers[@arbiter.keeper].standby.saved)
+  }
+
+  // So has the current term's primary.
+  claim every node in @controllers {
+    if node.role is :leading(leader) and node.term == @arbiter.view.term {
+      every drain in @drained { drain.has_orders_in(leader.memory) }
     }
   }
 
@@ -84,6 +105,8 @@ pub type Cluster {
   claim every machine, node in @controllers { node.me == machine and controller_fits(@past, node) }
   claim every _, packet in @in_flight { is_true_packet(@past, packet) }
   claim every command in @released { @past.safe().backs(command) }
+  claim every drain in @drained { drain.has_orders_in(@past.safe()) }
+  claim every node in @controllers { drains.holds_ordered_drains(@asked, node) }
   claim @asked.is_within(@released) and @asked.explains_checkpoints(@past)
   claim every arrival in @arrivals { arrival.is_remembered(@controllers[arrival.machine]) }
   claim every node in @controllers { @asked.explains_primary(node) }
@@ -244,6 +267,9 @@ fn Cluster.run(edit self, machine: Machine, input: Input, now: Moment) -> Outcom
     pending.has_safe_cause(old @past, old @controllers[machine], release.command)
   }
 
+  // Each release of a drain is recorded, with the memory that it was decided from.
+  claim @drained == old @drained + drains.leaving(old @controllers[machine], result.released)
+
   // A primary's own disk never counts as the standby's.
   claim result.released.is_empty() or @arbiter.keeper != machine
 
@@ -324,6 +350,28 @@ fn Cluster.run(edit self, machine: Machine, input: Input, now: Moment) -> Outcom
     now,
     output.released,
   )
+  proof drains.new_drains_have_orders(
+    @asked,
+    old @controllers[machine],
+    @controllers[machine],
+    input,
+    now,
+    output.released,
+  )
+  proof drains.drains_wait_for_their_orders(
+    @asked,
+    old @past,
+    old @controllers[machine],
+    @controllers[machine],
+    input,
+    now,
+    output.released,
+  )
+  proof drains.orders_are_kept((old @past).safe(), @past.safe())
+  proof drains.safe_orders_are_known(@past, @controllers[0])
+  proof drains.safe_orders_are_known(@past, @controllers[1])
+  proof drains.safe_orders_are_known(@past, @controllers[2])
+  @drained = proof_only(@drained + drains.leaving(old @controllers[machine], output.released))
   @released = proof_only(@released + output.released.map(release => release.command))
   Outcome { sent: @send(output.packets), released: output.released, events: output.events }
 }

@@ -133,7 +133,8 @@ pub spec fn Memory.record(self, cow: Cow) -> Record {
 }
 
 // Whether this memory holds the state that caused the command. For a confirmation, that means that
-// it has the lift, or that the order is in force until it ends.
+// it has the lift, or that the order is in force until it ends. After a lift, one memory can't show
+// which order drained a visit, so safety/drains adds that.
 pub spec fn Memory.backs(self, command: Command) -> Bool {
   @record(command.request().cow()).backs(command)
 }
@@ -148,6 +149,11 @@ pub spec fn Memory.forbids(self, order: Order, command: Command) -> Bool {
 // Whether the command keeps all milk that's under this memory's orders out of the tank.
 pub spec fn Memory.spares_tank(self, command: Command) -> Bool {
   if command is :milk(visit, :tank) { not @record(visit.cow).diversion.covers(visit.at) }
+}
+
+// Whether the command drains only milk that's under this memory's orders.
+pub spec fn Memory.spares_drain(self, command: Command) -> Bool {
+  if command is :milk(visit, :drain) { @record(visit.cow).diversion.covers(visit.at) }
 }
 
 // Whether this memory has forgotten nothing that the earlier one stood for.

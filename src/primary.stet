@@ -6,7 +6,13 @@ import ./protocol { CheckpointId, Header, Machine, Message, Packet, Term, Timing
 
 // A command waits for the first checkpoint that was taken after it was decided. `sequence`
 // numbers the decisions, since removing a command from a Map shuffles the rest.
-pub data Hold { since: Moment, checkpoint: Size, sequence: Int }
+pub data Hold {
+  since: Moment,
+  checkpoint: Size,
+  sequence: Int,
+  cause: ProofOnly<Memory>,  // the whole memory, as of the decision
+}
+
 pub data Release { command: Command, held_for: Duration }
 
 // A checkpoint keeps its own copy of its pages, since the memory goes on changing while it's sent.
@@ -45,6 +51,13 @@ pub type Primary {
   // Each command waits for a checkpoint that has the state that caused it.
   claim every command, hold in @held {
     @memory.backs(command) and (hold.checkpoint > @latest.number or @checkpointed.backs(command))
+  }
+
+  // That's all that the memory had at the decision, which for a drain has an order that covers it.
+  claim every command, hold in @held {
+    hold.cause.spares_drain(command)
+      and hold.has_cause_in(@memory)
+      and (hold.checkpoint > @latest.number or hold.has_cause_in(@checkpointed))
   }
 
   // No command waits for more than the next checkpoint.
@@ -164,7 +177,9 @@ fn Primary.recall(edit self, order: Order) -> List<Visit> {
 // The herd's rules aren't asked again, since they'd turn her away from all but her latest visit.
 fn Primary.hold_drains(edit self, visits: [Visit], now: Moment) {
   proved require every visit in visits {
-    @memory.backs(:milk(visit, :drain)) and not @held.has(:milk(visit, :tank))
+    @memory.backs(:milk(visit, :drain))
+      and @memory.spares_drain(:milk(visit, :drain))
+      and not @held.has(:milk(visit, :tank))
   }
 
   claim @has_same_checkpoint(old self) and @link == old @link and @memory == old @memory
@@ -176,7 +191,8 @@ fn Primary.hold_drains(edit self, visits: [Visit], now: Moment) {
 }
 
 fn Primary.hold(edit self, command: Command, now: Moment) {
-  proved require @memory.backs(command) and @memory.spares_tank(command)
+  proved require @memory.backs(command)
+  proved require @memory.spares_tank(command) and @memory.spares_drain(command)
   proved require if command is :milk(visit, destination) {
     not @held.has(:milk(visit, if destination is :tank { :drain } else { :tank }))
   }
@@ -184,7 +200,13 @@ fn Primary.hold(edit self, command: Command, now: Moment) {
   // If the barn asks again while the answer is held, one answer will do.
   if @held.has(command) { return }
 
-  @held[command] = Hold { since: now, checkpoint: @latest.next().number, sequence: @next_sequence }
+  @held[command] = Hold {
+    since: now,
+    checkpoint: @latest.next().number,
+    sequence: @next_sequence,
+    cause: proof_only(@memory),
+  }
+
   @next_sequence += 1
   if command is :milk(visit, :tank) { @tank_visits.get_or_insert(visit.cow, []).push(visit) }
 }
@@ -314,6 +336,11 @@ fn Checkpoint.messages(self) -> List<Message> {
   messages
 }
 
+pub spec fn Hold.has_cause_in(self, memory: Memory) -> Bool {
+  opaque
+  memory.includes(@cause)
+}
+
 // Whether it holds the command, and the request is an order to keep that milk out of the tank.
 pub spec fn Primary.recalls(self, request: Request, command: Command) -> Bool {
   request is :divert(order) and @held.has(command) and @memory.forbids(order, command)
@@ -348,7 +375,10 @@ pub spec fn Primary.has_held_if(
   now: Moment,
 ) -> Bool {
   if is_decided and not before.held.has(command) {
-    @held.get(command) is some(hold) and hold.since == now and hold.checkpoint == @latest.number + 1
+    @held.get(command) is some(hold)
+      and hold.since == now
+      and hold.checkpoint == @latest.number + 1
+      and hold.cause == @memory
   } else {
     @held.get(command) == before.held.get(command)
   }

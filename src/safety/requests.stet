@@ -89,7 +89,11 @@ pub spec fn Requests.explains_record(self, cow: Cow, record: Record) -> Bool {
       every at: Moment {
         if record.diversion.covers_from(date, at) {
           any order: Order {
-            @has(:divert(order)) and order.dated >= date and order.covers(Visit { cow, at })
+            @has(:divert(order))
+              and order.dated >= date
+              and order.covers(Visit { cow, at })
+              and record.diversion.has_order(order)
+              and record.diversion.applies(order, at)
           }
         }
       }
@@ -163,6 +167,24 @@ pub proof fn decisions_are_allowed(
   }
 }
 
+proof fn noting_invents_nothing(asked: Requests, before: Memory, after: Memory, request: Request) {
+  require asked.explains(before) and asked.has(request)
+  require after.notes(before, before.decision(request))
+
+  claim asked.explains(after)
+
+  spec cow = request.cow()
+  prove asked.explains_record(cow, before.record(cow))
+  prove every order: Order {
+    if before.record(cow).diversion.has_order(order) {
+      after.record(cow).diversion.has_order(order)
+    }
+  }
+
+  prove if request is :divert(order) { after.record(cow).diversion.has_order(order) }
+  prove asked.explains_record(cow, after.record(cow)) by { cases request }
+}
+
 pub proof fn controller_invents_nothing(
   asked: Requests,
   past: History,
@@ -178,4 +200,9 @@ pub proof fn controller_invents_nothing(
   require if input is :request(request) { asked.has(request) }
 
   claim asked.explains_primary(after) and asked.explains_checkpoints(after_controller(past, after))
+
+  if (before.role, after.role, input) is (:leading(earlier), :leading(leader), :request(request))
+      and after.term == before.term {
+    noting_invents_nothing(asked, earlier.memory, leader.memory, request)
+  }
 }
