@@ -33,12 +33,21 @@ pub fn Diversion.end_of(self, order: Order) -> End {
   if order.until.is_after(lift) { :at(lift) } else { order.until }
 }
 
+// Whether it has an order that ends no sooner than this one, whatever lifts are to come.
+pub fn Diversion.outlasts(self, order: Order) -> Bool {
+  claim if result { @has_order(order) }
+  claim if @has_order(order) and any at: Moment { @applies(order, at) } { result }
+
+  shortened = Order { ..order, until: @end_of(order) }
+  @orders.any(kept => makes_redundant(kept, shortened))
+}
+
 pub fn Diversion.add_order(edit self, order: Order) {
   claim @adds_order(old self, order)
 
-  added = Order { ..order, until: @end_of(order) }
-  if @orders.any(kept => makes_redundant(kept, added)) { return }
+  if @outlasts(order) { return }
 
+  added = Order { ..order, until: @end_of(order) }
   @orders.retain(kept => not makes_redundant(added, kept))
   @orders.push(added)
 }

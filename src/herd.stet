@@ -89,6 +89,12 @@ pub fn Memory.blank(herd_size: Cow) -> Memory {
   Memory { pages: List.filled(page_of(herd_size) + 1, Frozen.of([Record {}; cows_per_page])) }
 }
 
+// A repeat of the visit that she was milked at is allowed again, since the first answer may have
+// been lost.
+fn Record.turns_away(self, visit: Visit) -> Bool {
+  @last_milked is some(last) and last != visit.at and visit.at - last < rest_between_milkings
+}
+
 fn Record.answer(edit self, request: Request) -> Command {
   match request {
     :divert(order) => {
@@ -100,13 +106,7 @@ fn Record.answer(edit self, request: Request) -> Command {
       :confirm_lift(lift)
     }
     :visit(visit) => {
-      // A repeat of the visit that she was milked at is allowed again, since the first answer may
-      // have been lost.
-      if @last_milked is some(last)
-          and last != visit.at
-          and visit.at - last < rest_between_milkings {
-        return :turn_away(visit)
-      }
+      if @turns_away(visit) { return :turn_away(visit) }
 
       @last_milked = visit.at
       :milk(visit, if @diversion.covers(visit.at) { :drain } else { :tank })
@@ -177,6 +177,15 @@ pub spec fn Memory.decision(self, request: Request) -> Command {
   }
 }
 
+// Whether the request turns a cow away, or is an order that adds nothing.
+pub spec fn Memory.knows_answer(self, request: Request) -> Bool {
+  match @decision(request) {
+    :turn_away(_) => true
+    :confirm(order) => @record(order.cow).diversion.outlasts(order)
+    :milk(_, _) | :confirm_lift(_) => false
+  }
+}
+
 // Whether this memory is the earlier one with just this command written down.
 pub spec fn Memory.notes(self, earlier: Memory, command: Command) -> Bool {
   cow = command.request().cow()
@@ -216,6 +225,21 @@ pub fn Memory.answer(edit self, request: Request) -> Command {
 
   cow = request.cow()
   @pages[page_of(cow)].edit_value(page => page[slot_of(cow)].answer(request))
+}
+
+// Returns the answer if it turns a cow away, or confirms an order that adds nothing.
+pub fn Memory.known_answer(self, request: Request) -> Command? {
+  require page_of(request.cow()) < @pages.size
+
+  claim result == if @knows_answer(request) { @decision(request) } else { none }
+  claim if result is some(command) { @backs(command) }
+
+  record = @pages[page_of(request.cow())].value[slot_of(request.cow())]
+  match request {
+    :visit(visit) if record.turns_away(visit) => :turn_away(visit)
+    :divert(order) if record.diversion.outlasts(order) => :confirm(order)
+    else => none
+  }
 }
 
 // Returns when the order ends, given this memory's lifts.
