@@ -35,6 +35,10 @@ pub type Primary {
   pub readonly checkpointed: ProofOnly<Memory>,  // the whole memory, as of the latest checkpoint
   next_sequence: Int = 0,
 
+  // The latest checkpoint that's acknowledged. Its number is 0 until a standby has enlisted.
+  pub readonly acknowledged_id: CheckpointId,
+  pub readonly acknowledged: Memory,
+
   // Each cow's visits that are held for the tank, oldest first, so that an order needn't search.
   // One that has been released stays listed until none of hers is held.
   tank_visits: Map<Cow, List<Visit>> = Map(),
@@ -94,6 +98,17 @@ pub type Primary {
       and every (number, page) in checkpoint.pages { @checkpointed.pages.get(number) == page }
   }
 
+  // The acknowledged memory lacks only the pages that are on their way.
+  claim @acknowledged_id.term == @latest.term and @checkpointed.includes(@acknowledged)
+  claim if @link is :caught_up {
+    @acknowledged_id == @latest and @acknowledged == @checkpointed
+  }
+  claim if @link is :copying(checkpoint) {
+    every number, page in @checkpointed.pages {
+      @acknowledged.pages.get(number) == page or any sent in checkpoint.pages { sent.0 == number }
+    }
+  }
+
 pub fn Primary.new(
   me: Machine,
   standby: Machine,
@@ -104,7 +119,31 @@ pub fn Primary.new(
   require standby != me
 
   latest = CheckpointId { term, number: 0 }
-  Primary { me, standby, memory, latest, wake_at: now, checkpointed: proof_only(memory) }
+  Primary {
+    me,
+    standby,
+    memory,
+    latest,
+    wake_at: now,
+    checkpointed: proof_only(memory),
+    acknowledged_id: latest,
+    acknowledged: memory,
+  }
+}
+
+// Returns the answer if it has nothing to record, and a standby already holds its cause. The
+// running memory won't do for that, since a crash may lose the milking or the order.
+pub fn Primary.safe_answer(self, request: Request) -> Command? {
+  claim result == if @has_safe_answer(request) { @acknowledged.decision(request) } else { none }
+  claim if result is some(command) {
+    command == @memory.decision(request) and @acknowledged.backs(command) and @memory.backs(command)
+  }
+
+  if herd.page_of(request.cow()) >= @acknowledged.pages.size {
+    panic("the barn asks only about cows in the herd")
+  }
+
+  if @acknowledged_id.number == 0 { none } else { @acknowledged.known_answer(request) }
 }
 
 // Returns the commands that the request recalls.
@@ -246,7 +285,10 @@ pub fn Primary.acknowledge(
   claim if id == @latest and old @link is :copying(_) {
     @link is :caught_up and every release in result { @checkpointed.backs(release.command) }
   } else {
-    @link == old @link and result.is_empty()
+    @link == old @link
+      and result.is_empty()
+      and @acknowledged_id == old @acknowledged_id
+      and @acknowledged == old @acknowledged
   }
 
   claim @has_released(old self, id, now, result)
@@ -262,6 +304,8 @@ pub fn Primary.acknowledge(
   if id != @latest { return [] }
 
   @wake_at = max(now, checkpoint.taken_at + timing.interval)
+  checkpoint.write_to(edit @acknowledged)
+  @acknowledged_id = id
   @link = :caught_up
   ready = @held.filter((_, hold) => hold.checkpoint <= id.number)
   @held.retain((_, hold) => hold.checkpoint > id.number)
@@ -330,10 +374,26 @@ fn Primary.take_checkpoint(edit self, is_full: Bool, now: Moment) -> Checkpoint 
   checkpoint
 }
 
+fn Checkpoint.write_to(self, edit memory: Memory) {
+  proved require every sent in @pages { sent.0 < memory.pages.size }
+
+  claim memory.pages.size == old memory.pages.size
+  claim every number, page in memory.pages {
+    any sent in @pages { sent.0 == number and sent.1 == page }
+      or (page == (old memory.pages)[number] and every sent in @pages { sent.0 != number })
+  }
+
+  for (number, page) in @pages { memory.pages[number] = page }
+}
+
 fn Checkpoint.messages(self) -> List<Message> {
   var messages: List<Message> = [:header(@header)]
   messages.append(@pages.map(((number, page)) => Message.page(@header.id, number, page)))
   messages
+}
+
+pub spec fn Primary.has_safe_answer(self, request: Request) -> Bool {
+  @acknowledged_id.number > 0 and @acknowledged.knows_answer(request)
 }
 
 pub spec fn Hold.has_cause_in(self, memory: Memory) -> Bool {

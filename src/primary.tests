@@ -127,3 +127,57 @@ test "an order that arrives after its lift recalls only a visit that began befor
   expect primary.acknowledge(id(0, 2), at(7h), timing)
     == [Release { command: :milk(visit(1, 7h), :tank), held_for: 0s }]
 }
+
+test "an answer is safe only once the checkpoint with its cause is acknowledged" {
+  (cause, answer) = each(
+    (Request.visit(visit(1, 1s)), Command.turn_away(visit(1, 2s))),
+    (Request.divert(order(1, 24h)), Command.confirm(order(1, 1h))),
+    (Request.divert(order(1, 24h)), Command.confirm(order(1, 24h))),
+  )
+  var primary = caught_up()
+  _ = primary.wake(at(2s), timing)
+  _ = primary.decide(cause, at(2s))
+  _ = primary.released_by(2)
+  expect primary.safe_answer(answer.request()) is none
+
+  _ = primary.wake(at(1m), timing)
+  expect primary.safe_answer(answer.request()) is none
+  _ = primary.released_by(3)
+  expect primary.safe_answer(answer.request()) == answer
+}
+
+test "an answer stays safe while her page changes, is copied, and goes to the spare" {
+  var primary = caught_up()
+  _ = primary.decide(:visit(visit(1, 1s)), at(1s))
+  _ = primary.wake(at(2s), timing)
+  _ = primary.released_by(2)
+  for cow in [1, 2] { _ = primary.decide(:divert(order(cow, 24h)), at(1m)) }
+  for time in [2m, 3m, 4m, 5m] {
+    expect primary.safe_answer(:visit(visit(1, time))) == :turn_away(visit(1, time))
+    _ = primary.wake(at(time), timing)
+  }
+}
+
+test "an order that adds nothing only because of a lift waits for that lift" {
+  var primary = caught_up()
+  _ = primary.decide(:divert(order(1, 1h)), at(1s))
+  _ = primary.wake(at(2s), timing)
+  _ = primary.released_by(2)
+  _ = primary.decide(:lift(lift(1, 1m)), at(1m))
+  expect primary.safe_answer(:divert(order(1, 24h))) is none
+
+  _ = primary.wake(at(1m), timing)
+  _ = primary.released_by(3)
+  expect primary.safe_answer(:divert(order(1, 24h))) == :confirm(order(1, 24h))
+}
+
+test "a new primary has no safe answer until a standby has enlisted" {
+  var memory = Memory.blank(24)
+  _ = memory.answer(:visit(visit(1, 1s)))
+  var primary = Primary(1, 2, 1, memory, at(9s))
+  _ = primary.wake(at(9s), timing)
+  expect primary.safe_answer(:visit(visit(1, 9s))) is none
+
+  _ = primary.acknowledge(id(1, 1), at(10s), timing)
+  expect primary.safe_answer(:visit(visit(1, 9s))) == :turn_away(visit(1, 9s))
+}
