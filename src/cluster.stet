@@ -156,12 +156,12 @@ spec fn Cluster.holders(self, command: Command) -> Int {
     + Int(@controllers[2].holds(command))
 }
 
-pub fn Cluster.new(herd_size: Cow, now: Moment, timing: Timing) -> Cluster {
+pub fn Cluster.new(herd_size: Cow, now: Moment, timing: Timing, at_once: Bool = false) -> Cluster {
   memory = Memory.blank(herd_size)
   controllers = [
-    Controller(0, memory, now, timing),
-    Controller(1, memory, now, timing),
-    Controller(2, memory, now, timing),
+    Controller(0, memory, now, timing, at_once),
+    Controller(1, memory, now, timing, at_once),
+    Controller(2, memory, now, timing, at_once),
   ]
 
   Cluster { controllers, arbiter: Arbiter(), timing, past: proof_only(steps.first_history(memory)) }

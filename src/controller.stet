@@ -17,6 +17,7 @@ pub type Controller {
   pub readonly term: Term = protocol.first_view.term,
   pub readonly standby: Standby,
   pub readonly role: Role,
+  pub readonly at_once: Bool,  // whether it releases a safe answer without holding it
 }
 
 pub type Input = request(Request) | message(from: Node, Message) | wake | crash | boot
@@ -38,14 +39,20 @@ pub data Output {
   events: List<Event> = [],
 }
 
-pub fn Controller.new(me: Machine, memory: Memory, now: Moment, timing: Timing) -> Controller {
+pub fn Controller.new(
+  me: Machine,
+  memory: Memory,
+  now: Moment,
+  timing: Timing,
+  at_once: Bool = false,
+) -> Controller {
   role: Role = if me == protocol.first_view.primary {
     :leading(lead(protocol.first_view, memory, now))
   } else {
     :following(now + timing.patience)
   }
 
-  Controller { me, standby: Standby(memory), role }
+  Controller { me, standby: Standby(memory), role, at_once }
 }
 
 fn lead(view: View, memory: Memory, now: Moment) -> Primary {
@@ -127,7 +134,11 @@ pub fn Controller.handle(edit self, input: Input, now: Moment, timing: Timing) -
 
   match input {
     :request(request) => if edit @role is :leading(leader) {
-      out.events = leader.decide(request, now).map(command => Event.dropped_command(command))
+      if @at_once and leader.safe_answer(request) is some(answer) {
+        out.released = [Release { command: answer, held_for: 0s }]
+      } else {
+        out.events = leader.decide(request, now).map(command => Event.dropped_command(command))
+      }
     }
     :message(from, message) => @receive(from, message, now, timing, edit out)
     :wake => @wake(now, timing, edit out)

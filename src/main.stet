@@ -28,6 +28,8 @@ type Interval = Duration where 0s < it <= longest_wait, "has to be more than 0s,
 // Simulates a milking barn whose controller holds each command until its standby has a checkpoint.
 // In a script, `1s divert 7 until-lifted` is an order with no end of its own, and `2h lift 7` ends
 // the orders for cow 7 that were sent before then.
+// With --at-once, turning a cow away and confirming an order that adds nothing aren't held, so long
+// as a standby has acknowledged the milking or the order that's behind them.
 data Options {
   script: cli.File?,  // play this file, and ignore --for, --orders, --lifts, --crashes and --cuts
   cows: HerdSize = 120,  // the size of the herd
@@ -41,6 +43,7 @@ data Options {
   loss: Percent = 2,  // the percentage of packets that are lost
   repeats: Percent = 1,  // the percentage of packets that arrive twice
   seed: Int = 1,  // the same seed gives the same run
+  at_once: Bool,  // don't hold an answer that has nothing new to record
   summary: Bool,  // leave out the timeline
 }
   where script is not none or length * cows <= max_cow_time,
@@ -68,7 +71,7 @@ fn simulate_and_print(the_plan: Plan, options: Options) {
   conditions = Conditions { latency: options.latency, loss: options.loss, repeats: options.repeats }
   wires = Network(conditions, random.stream(options.seed, 1))
   var totals = Summary()
-  simulation.run(the_plan, wires, conditions.timing(options.interval), entry => {
+  simulation.run(the_plan, wires, conditions.timing(options.interval), options.at_once, entry => {
     totals.add(entry)
     if not options.summary and timeline.line(entry) is some(line) { Console.print(line) }
   })

@@ -192,10 +192,10 @@ test "a run that nears the clock's end is either played in full or reported as c
   })
 }
 
-fn expect_report(lines: Str, expected: Str) {
+fn expect_report(lines: Str, expected: Str, switches: Str = "") {
   with_tool(() => {
     write_file("day.barn", lines)
-    expect run_command("day.barn --latency 0s --loss 0 --repeats 0")
+    expect run_command("day.barn --latency 0s --loss 0 --repeats 0 {switches}")
       == CommandResult { stdout: expected }
   })
 }
@@ -708,5 +708,280 @@ test "--help describes lifts" with scenarios {
   with_tool(() => {
     help = run_command("--help").stdout
     expect ["--lifts N", "divert 7 until-lifted", "lift 7"].all(words => help.contains(words))
+  })
+}
+
+test "--at-once turns a cow away ahead of a held command" with scenarios {
+  lines = """
+    1s visit 7
+    4500ms visit 8
+    5s visit 7
+    """
+  expected = """
+    00:00:00.000  A has B as its standby
+    00:00:02.000  A releases: milk cow 7 into the tank (held 1.000s)
+    00:00:05.000  A releases: turn cow 7 away (held 0.000s)
+    00:00:06.000  A releases: milk cow 8 into the tank (held 1.500s)
+
+    Summary at 00:00:14.000
+      requests     visits 3, orders 0, unanswered 0
+      checkpoints  saved 7, of them full 1, pages 17
+      faults       crashes 0, cuts 0, takeovers 0
+    Released commands: 3
+      milk into the tank   2
+      milk into the drain  0
+      turn away            1
+      divert               0
+    Discarded work
+      held commands        0
+      partial checkpoints  0, with 0 pages
+    Added delay
+      command held  mean 0.833s, median 1.000s, 99% 1.500s, longest 1.500s
+      barn waited   mean 0.833s, median 1.000s, 99% 1.500s, longest 1.500s
+
+    """
+  expect_report(lines, expected, "--at-once")
+}
+
+test "without --at-once, turning a cow away is held" with scenarios {
+  lines = """
+    1s visit 7
+    4500ms visit 8
+    5s visit 7
+    """
+  expected = """
+    00:00:00.000  A has B as its standby
+    00:00:02.000  A releases: milk cow 7 into the tank (held 1.000s)
+    00:00:06.000  A releases: milk cow 8 into the tank (held 1.500s)
+    00:00:06.000  A releases: turn cow 7 away (held 1.000s)
+
+    Summary at 00:00:14.000
+      requests     visits 3, orders 0, unanswered 0
+      checkpoints  saved 7, of them full 1, pages 17
+      faults       crashes 0, cuts 0, takeovers 0
+    Released commands: 3
+      milk into the tank   2
+      milk into the drain  0
+      turn away            1
+      divert               0
+    Discarded work
+      held commands        0
+      partial checkpoints  0, with 0 pages
+    Added delay
+      command held  mean 1.166s, median 1.000s, 99% 1.500s, longest 1.500s
+      barn waited   mean 1.166s, median 1.000s, 99% 1.500s, longest 1.500s
+
+    """
+  expect_report(lines, expected)
+}
+
+test "--at-once turns her away only until her six hours are up" with scenarios {
+  lines = """
+    1s visit 7
+    21600999ms visit 7
+    21601s visit 7
+    """
+  expected = """
+    00:00:00.000  A has B as its standby
+    00:00:02.000  A releases: milk cow 7 into the tank (held 1.000s)
+    06:00:00.999  A releases: turn cow 7 away (held 0.000s)
+    06:00:02.000  A releases: milk cow 7 into the tank (held 1.000s)
+
+    Summary at 06:00:10.000
+      requests     visits 3, orders 0, unanswered 0
+      checkpoints  saved 10805, of them full 1, pages 17
+      faults       crashes 0, cuts 0, takeovers 0
+    Released commands: 3
+      milk into the tank   2
+      milk into the drain  0
+      turn away            1
+      divert               0
+    Discarded work
+      held commands        0
+      partial checkpoints  0, with 0 pages
+    Added delay
+      command held  mean 0.666s, median 1.000s, 99% 1.000s, longest 1.000s
+      barn waited   mean 0.666s, median 1.000s, 99% 1.000s, longest 1.000s
+
+    """
+  expect_report(lines, expected, "--at-once")
+}
+
+test "--at-once confirms an order that ends no later than one she has" with scenarios {
+  lines = """
+    1s divert 7 4d
+    5s divert 7 1h
+    7s divert 7 345594s
+    9s divert 7 4d
+    """
+  expected = """
+    00:00:00.000  A has B as its standby
+    00:00:02.000  A releases: divert cow 7's milk until 96:00:01.000 (held 1.000s)
+    00:00:05.000  A releases: divert cow 7's milk until 01:00:05.000 (held 0.000s)
+    00:00:07.000  A releases: divert cow 7's milk until 96:00:01.000 (held 0.000s)
+    00:00:10.000  A releases: divert cow 7's milk until 96:00:09.000 (held 1.000s)
+
+    Summary at 00:00:18.000
+      requests     visits 0, orders 4, unanswered 0
+      checkpoints  saved 9, of them full 1, pages 17
+      faults       crashes 0, cuts 0, takeovers 0
+    Released commands: 4
+      milk into the tank   0
+      milk into the drain  0
+      turn away            0
+      divert               4
+    Discarded work
+      held commands        0
+      partial checkpoints  0, with 0 pages
+    Added delay
+      command held  mean 0.500s, median 0.000s, 99% 1.000s, longest 1.000s
+      barn waited   mean 0.500s, median 0.000s, 99% 1.000s, longest 1.000s
+
+    """
+  expect_report(lines, expected, "--at-once")
+}
+
+test "--at-once counts a lifted order only up to its lift" with scenarios {
+  lines = """
+    1s divert 7 until-lifted
+    3s divert 7 4d
+    5s lift 7
+    7s divert 7 1h
+    9s visit 7
+    """
+  expected = """
+    00:00:00.000  A has B as its standby
+    00:00:02.000  A releases: divert cow 7's milk until lifted (held 1.000s)
+    00:00:03.000  A releases: divert cow 7's milk until 96:00:03.000 (held 0.000s)
+    00:00:06.000  A releases: lift cow 7's orders sent before 00:00:05.000 (held 1.000s)
+    00:00:08.000  A releases: divert cow 7's milk until 01:00:07.000 (held 1.000s)
+    00:00:10.000  A releases: milk cow 7 into the drain (held 1.000s)
+
+    Summary at 00:00:18.000
+      requests     visits 1, orders 3, lifts 1, unanswered 0
+      checkpoints  saved 9, of them full 1, pages 19
+      faults       crashes 0, cuts 0, takeovers 0
+    Released commands: 5
+      milk into the tank   0
+      milk into the drain  1
+      turn away            0
+      divert               3
+      lift                 1
+    Discarded work
+      held commands        0
+      partial checkpoints  0, with 0 pages
+    Added delay
+      command held  mean 0.800s, median 1.000s, 99% 1.000s, longest 1.000s
+      barn waited   mean 0.800s, median 1.000s, 99% 1.000s, longest 1.000s
+
+    """
+  expect_report(lines, expected, "--at-once")
+}
+
+test "--at-once goes on after a takeover" with scenarios {
+  lines = """
+    1s visit 7
+    1s divert 9 1h
+    3s crash A 10s
+    9s visit 7
+    9500ms divert 9 1m
+    """
+  expected = """
+    00:00:00.000  A has B as its standby
+    00:00:02.000  A releases: milk cow 7 into the tank (held 1.000s)
+    00:00:02.000  A releases: divert cow 9's milk until 01:00:01.000 (held 1.000s)
+    00:00:03.000  A crashes
+    00:00:06.500  B takes over for term 1 from checkpoint 0.2, with 1 diversion in force
+    00:00:06.500  B has C as its standby
+    00:00:09.000  B releases: turn cow 7 away (held 0.000s)
+    00:00:09.500  B releases: divert cow 9's milk until 00:01:09.500 (held 0.000s)
+    00:00:13.000  A is back
+
+    Summary at 00:00:22.000
+      requests     visits 2, orders 2, unanswered 0
+      checkpoints  saved 10, of them full 2, pages 32
+      faults       crashes 1, cuts 0, takeovers 1
+    Released commands: 4
+      milk into the tank   1
+      milk into the drain  0
+      turn away            1
+      divert               2
+    Discarded work
+      held commands        0
+      partial checkpoints  0, with 0 pages
+    Added delay
+      command held  mean 0.500s, median 0.000s, 99% 1.000s, longest 1.000s
+      barn waited   mean 0.500s, median 0.000s, 99% 1.000s, longest 1.000s
+
+    """
+  expect_report(lines, expected, "--at-once")
+}
+
+test "--at-once doesn't wait for another cow's checkpoint" with scenarios {
+  lines = """
+    1s visit 7
+    3s cut standby 3s
+    3500ms visit 20
+    5s visit 7
+    """
+  expected = """
+    00:00:00.000  A has B as its standby
+    00:00:02.000  A releases: milk cow 7 into the tank (held 1.000s)
+    00:00:03.000  B is cut off for 3s
+    00:00:05.000  A releases: turn cow 7 away (held 0.000s)
+    00:00:06.000  A releases: milk cow 20 into the tank (held 2.500s)
+
+    Summary at 00:00:15.000
+      requests     visits 3, orders 0, unanswered 0
+      checkpoints  saved 8, of them full 1, pages 18
+      faults       crashes 0, cuts 1, takeovers 0
+    Released commands: 3
+      milk into the tank   2
+      milk into the drain  0
+      turn away            1
+      divert               0
+    Discarded work
+      held commands        0
+      partial checkpoints  0, with 0 pages
+    Added delay
+      command held  mean 1.166s, median 1.000s, 99% 2.500s, longest 2.500s
+      barn waited   mean 1.166s, median 1.000s, 99% 2.500s, longest 2.500s
+
+    """
+  expect_report(lines, expected, "--at-once")
+}
+
+test "--at-once changes nothing while no standby holds the answer's cause" with scenarios {
+  lines = each(
+    // The longer order isn't in a checkpoint yet, and may be lost.
+    "1s divert 7 4d\n1200ms divert 7 1h\n",
+    "1s divert 7 4d\n1200ms divert 7 1h\n1500ms crash A 1m\n5s visit 7\n",
+    // Its checkpoint is held up, and the barn repeats it.
+    "1s divert 7 4d\n1500ms cut standby 2500ms\n3s divert 7 1h\n",
+    // The standby has become the primary, and has none of its own.
+    "1s visit 7\n1s divert 9 1h\n3s crash A 1m\n3s crash C 7s\n9s visit 7\n9s divert 9 1m\n",
+  )
+  with_tool(() => {
+    write_file("day.barn", lines)
+    held = run_command("day.barn --latency 0s --loss 0 --repeats 0")
+    expect held.stdout.contains("unanswered 0\n")
+    expect run_command("day.barn --latency 0s --loss 0 --repeats 0 --at-once") == held
+  })
+}
+
+test "--at-once answers and counts each copy of a request" with scenarios {
+  with_tool(() => {
+    write_file("day.barn", "1s visit 7\n5s visit 7\n")
+    report = run_command("day.barn --latency 0s --loss 0 --repeats 100 --at-once").stdout
+    expect report.count("00:00:05.000  A releases: turn cow 7 away (held 0.000s)\n") == 2
+    expect report.contains("  turn away            2\n")
+  })
+}
+
+test "--at-once works on a made-up day, and is in --help" with scenarios {
+  with_tool(() => {
+    report = run_command("--for 12h --interval 1m --crashes 0 --cuts 0 --at-once").stdout
+    expect report.count(" away (held 0.000s)") == report.count(" away (held ") > 0
+    expect run_command("--help").stdout.contains("\n  --at-once ")
   })
 }

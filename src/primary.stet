@@ -1,6 +1,7 @@
 // The primary runs ahead of its standby. It decides each request at once, and holds the command
 // until the next checkpoint is acknowledged. One checkpoint is on its way at a time. An order
-// recalls any held command that would put that milk into the tank.
+// recalls any held command that would put that milk into the tank. An answer that an acknowledged
+// checkpoint already has needn't be held.
 import ./herd { Command, Cow, Memory, Order, Page, Request, Visit }
 import ./protocol { CheckpointId, Header, Machine, Message, Packet, Term, Timing }
 

@@ -16,6 +16,7 @@ fn play_plan(the_plan: Plan, conditions: Conditions, interval: Duration, seed: I
     the_plan,
     Network(conditions, random.stream(seed, 1)),
     conditions.timing(interval),
+    false,
     entry => entries.push(entry),
   )
   entries

@@ -52,13 +52,19 @@ type Simulation {
 }
   claim every _, times in @lift_times { times.is_sorted() }
 
-pub fn run<E>(the_plan: Plan, network: Network, timing: Timing, tell: fn(Entry) fails E) {
+pub fn run<E>(
+  the_plan: Plan,
+  network: Network,
+  timing: Timing,
+  at_once: Bool,
+  tell: fn(Entry) fails E,
+) {
   var planned = copy the_plan.incidents
   planned.sort_by_int(incident => incident.at.micros())
   planned.reverse()
 
   var simulation = Simulation {
-    cluster: Cluster(the_plan.herd_size, plan.start, timing),
+    cluster: Cluster(the_plan.herd_size, plan.start, timing, at_once),
     network,
     timing,
     planned,

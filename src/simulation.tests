@@ -13,6 +13,7 @@ fn play(actions: [(Duration, Action)], conditions: Conditions = instant) -> List
     Plan { herd_size: 20, incidents, ends_at },
     Network(conditions, random.new(1)),
     conditions.timing(2s),
+    false,
     entry => entries.push(entry),
   )
   entries
