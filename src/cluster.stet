@@ -149,6 +149,23 @@ spec fn Outcome.has_all_that_waited(self, before: Cluster, packet: Packet) -> Bo
   }
 }
 
+// Whether a request released just what it should. Without the switch that's nothing, and it's never
+// a milking, a lift or an order that adds something. With the switch, an answer that the
+// acknowledged memory has leaves with no delay, and changes no page and nothing that's held.
+spec fn Outcome.answers_rightly(
+  self,
+  before: Controller,
+  after: Controller,
+  request: Request,
+) -> Bool {
+  answer = before.instant_answer(:request(request)) else return @released.is_empty()
+  before.at_once
+    and answer.request() == request
+    and before.has_nothing_to_record(answer)
+    and @released == [Release { command: answer, held_for: 0s }]
+    and identical(after, before)
+}
+
 // An ousted primary may hold the same command as its successor.
 spec fn Cluster.holders(self, command: Command) -> Int {
   Int(@controllers[0].holds(command))
@@ -157,6 +174,8 @@ spec fn Cluster.holders(self, command: Command) -> Int {
 }
 
 pub fn Cluster.new(herd_size: Cow, now: Moment, timing: Timing, at_once: Bool = false) -> Cluster {
+  claim every node in result.controllers { node.at_once == at_once }
+
   memory = Memory.blank(herd_size)
   controllers = [
     Controller(0, memory, now, timing, at_once),
@@ -179,11 +198,20 @@ pub fn Cluster.step(edit self, step: Step, now: Moment) -> Outcome {
   // Nothing that's acknowledged is ever forgotten.
   claim @past.safe().includes((old @past).safe())
 
-  // A command is held from its decision until it's released or reported as discarded, once.
+  // Unless it's given at once, a command is held from its decision until it's released or reported
+  // as discarded, once.
   claim every command: Command {
     is_new = step is :request(machine, request)
       and (old @controllers[machine]).begins_to_hold(:request(request), command)
-    @holders(command) + result.endings(command) == (old self).holders(command) + Int(is_new)
+    is_instant = step is :request(machine, request)
+      and (old @controllers[machine]).instant_answer(:request(request)) == command
+    @holders(command) + result.endings(command)
+      == (old self).holders(command) + Int(is_new) + Int(is_instant)
+  }
+
+  claim every machine, node in @controllers { node.at_once == (old @controllers)[machine].at_once }
+  claim if step is :request(machine, request) {
+    result.answers_rightly(old @controllers[machine], @controllers[machine], request)
   }
 
   // Releasing nothing won't do. The next checkpoint covers all that a primary holds, and when its
@@ -222,6 +250,7 @@ fn Cluster.deliver(edit self, packet: Packet, now: Moment) -> Outcome {
     @holders(command) + result.endings(command) == (old self).holders(command)
   }
 
+  claim every other, node in @controllers { node.at_once == (old @controllers)[other].at_once }
   claim result.has_all_that_waited(old self, packet)
 
   if packet.to is :controller(machine) {
@@ -244,7 +273,14 @@ fn Cluster.run(edit self, machine: Machine, input: Input, now: Moment) -> Outcom
   claim @past.safe().includes((old @past).safe())
   claim every command: Command {
     is_new = (old @controllers[machine]).begins_to_hold(input, command)
-    @holders(command) + result.endings(command) == (old self).holders(command) + Int(is_new)
+    is_instant = (old @controllers[machine]).instant_answer(input) == command
+    @holders(command) + result.endings(command)
+      == (old self).holders(command) + Int(is_new) + Int(is_instant)
+  }
+
+  claim every other, node in @controllers { node.at_once == (old @controllers)[other].at_once }
+  claim if input is :request(request) {
+    result.answers_rightly(old @controllers[machine], @controllers[machine], request)
   }
 
   claim if input is :wake { @controllers[machine].has_woken(old @controllers[machine]) }
@@ -264,7 +300,8 @@ fn Cluster.run(edit self, machine: Machine, input: Input, now: Moment) -> Outcom
   // Milk goes into the tank only once a checkpoint that lets it is acknowledged. So if that's
   // because of a lift, the keeper has the lift.
   claim every release in result.released {
-    pending.has_safe_cause(old @past, old @controllers[machine], release.command)
+    (old @controllers[machine]).instant_answer(input) == release.command
+      or pending.has_safe_cause(old @past, old @controllers[machine], release.command)
   }
 
   // Each release of a drain is recorded, with the memory that it was decided from.

@@ -78,12 +78,19 @@ pub fn Controller.handle(edit self, input: Input, now: Moment, timing: Timing) -
   }
 
   // Each command that it held, or has just decided, is now held, released or reported as discarded,
-  // and just one of those. No other command is any of them.
+  // and just one of those. No other command is any of them, but for an answer that's given at once.
   claim every command: Command {
-    Int(@holds(command))
-        + result.released.count(release => release.command == command)
-        + result.events.count(event => event == :dropped_command(command))
+    Int(@holds(command)) + result.endings(command)
       == Int((old self).holds(command) or (old self).begins_to_hold(input, command))
+        + Int((old self).instant_answer(input) == command)
+  }
+
+  // Only the switch lets a request release anything, and then only what has nothing to record.
+  claim @at_once == old @at_once
+  claim if input is :request(_) {
+    every release in result.released {
+      @at_once and (old self).has_nothing_to_record(release.command)
+    }
   }
 
   // A primary gives up only if it crashes, or hears of a later term.
@@ -173,6 +180,12 @@ fn Controller.receive(
   timing: Timing,
   edit out: Output,
 ) {
+  proved require out.released.is_empty() and out.events.is_empty()
+
+  claim every command: Command {
+    Int(@holds(command)) + out.endings(command) == Int((old self).holds(command))
+  }
+
   match message {
     :header(Header { id, .. }) | :page(id, _, _) => if id.term >= @term {
       @follow(id.term, now + timing.patience, edit out)
@@ -194,6 +207,7 @@ fn Controller.receive_checkpoint(
   proved require if message is :header(header) { header.id == id }
 
   claim @accounts_for_partial(old self, out.events)
+  claim every command: Command { out.endings(command) == (old out).endings(command) }
 
   if @standby.partial is some(partial) and partial.id.is_before(id) { @drop_partial(edit out) }
 
@@ -254,6 +268,10 @@ fn Controller.follow(edit self, term: Term, wake_at: Moment, edit out: Output) {
 }
 
 fn Controller.drop_work(edit self, edit out: Output) {
+  claim every command: Command {
+    out.endings(command) == (old out).endings(command) + Int((old self).holds(command))
+  }
+
   if @role is :leading(leader) {
     out.events.append(
       primary.in_order(leader.held).map(((command, _)) => Event.dropped_command(command))
@@ -275,13 +293,38 @@ fn Controller.packet_to(self, to: Node, message: Message) -> Packet {
   Packet { from: :controller(@me), to, message }
 }
 
+// How many times this says that the command was released or discarded.
+spec fn Output.endings(self, command: Command) -> Int {
+  @released.count(release => release.command == command)
+    + @events.count(event => event == :dropped_command(command))
+}
+
 pub spec fn Controller.holds(self, command: Command) -> Bool {
   @role is :leading(leader) and leader.held.has(command)
 }
 
-// A primary decides every request that reaches it.
+// The answer that it releases as soon as the request reaches it, if any.
+pub spec fn Controller.instant_answer(self, input: Input) -> Command? {
+  (:leading(leader), :request(request)) = (@role, input) else return none
+  if @at_once and leader.has_safe_answer(request) {
+    leader.acknowledged.decision(request)
+  } else {
+    none
+  }
+}
+
+// Whether it's a primary that's bound to turn that cow away, or already has that order in force.
+pub spec fn Controller.has_nothing_to_record(self, command: Command) -> Bool {
+  command is :turn_away(_) | :confirm(_)
+    and @role is :leading(leader)
+    and leader.memory.backs(command)
+}
+
+// A primary decides every other request that reaches it.
 pub spec fn Controller.decides(self, input: Input, command: Command) -> Bool {
-  (@role, input) is (:leading(leader), :request(request)) and leader.decides(request, command)
+  (@role, input) is (:leading(leader), :request(request))
+    and @instant_answer(input) is none
+    and leader.decides(request, command)
 }
 
 pub spec fn Controller.recalls(self, input: Input, command: Command) -> Bool {
@@ -322,6 +365,10 @@ pub spec fn Controller.has_handled(
   now: Moment,
   released: [Release],
 ) -> Bool {
+  if before.instant_answer(input) is some(command) {
+    return identical(self, before) and released == [Release { command, held_for: 0s }]
+  }
+
   :leading(leader) = @role else return released.is_empty()
   if @term != before.term { return released.is_empty() and leader.held.is_empty() }
 

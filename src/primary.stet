@@ -150,6 +150,7 @@ pub fn Primary.safe_answer(self, request: Request) -> Command? {
 // Returns the commands that the request recalls.
 pub fn Primary.decide(edit self, request: Request, now: Moment) -> List<Command> {
   claim @has_same_checkpoint(old self) and @link == old @link
+  claim @acknowledged_id == old @acknowledged_id and @acknowledged == old @acknowledged
   claim @has_decided(old self, request, now)
   claim every command: Command {
     result.count(other => other == command) == Int((old self).recalls(request, command))
@@ -318,6 +319,7 @@ pub fn Primary.acknowledge(
 // the standby.
 pub fn Primary.wake(edit self, now: Moment, timing: Timing) -> List<Packet> {
   claim @me == old @me and @memory == old @memory and identical(@held, old @held)
+  claim @acknowledged_id == old @acknowledged_id and @acknowledged == old @acknowledged
   claim (@link is :new and @latest == old @latest and @checkpointed == old @checkpointed)
     or (@has_same_checkpoint(old self) and @link == old @link)
     or @has_next_checkpoint(old self)
@@ -485,6 +487,8 @@ pub spec fn Primary.has_next_checkpoint(self, before: Primary) -> Bool {
     and @standby == before.standby
     and @latest.term == before.latest.term
     and @latest.number == before.latest.number + 1
+    and @acknowledged_id == before.acknowledged_id
+    and @acknowledged == before.acknowledged
     and @checkpointed == @memory
     and @checkpointed.includes(before.checkpointed)
     and @link is :copying(checkpoint)

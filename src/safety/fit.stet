@@ -61,6 +61,9 @@ pub spec fn primary_fits(past: History, leader: Primary) -> Bool {
   past.leads(leader.me, leader.latest.term)
     and past.is_latest(leader.latest)
     and snapshot.memory == leader.checkpointed
+    and past.is_acked(leader.acknowledged_id)
+    and past.taken.has(leader.acknowledged_id)
+    and past.at(leader.acknowledged_id).memory == leader.acknowledged
     and match leader.link {
       :new => true
       :copying(checkpoint) =>
@@ -105,6 +108,8 @@ pub spec fn is_move(past: History, before: Controller, after: Controller) -> Boo
           and leader.link is :new
           and leader.memory == after.standby.saved
           and leader.checkpointed == after.standby.saved
+          and leader.acknowledged_id == leader.latest
+          and leader.acknowledged == after.standby.saved
       }
   }
 }

@@ -1,5 +1,6 @@
 // Which commands may yet reach the barn. An ousted primary goes on deciding from a stale memory, so
-// the barn's rules hold only because none of those decisions can ever be released.
+// the barn's rules hold only because none of those decisions can ever be released. It may still
+// answer at once, since no later memory takes back what an acknowledged one says.
 import ../controller { Controller, Input }
 import ../herd { Command, overmilks }
 import ../primary { Release }
@@ -61,7 +62,9 @@ pub proof fn releases_wait_for_their_cause(
   require past.is_sound() and controller_fits(past, before)
   require is_true_input(past, before, input) and after.has_handled(before, input, now, released)
 
-  claim every release in released { has_safe_cause(past, before, release.command) }
+  claim every release in released {
+    before.instant_answer(input) == release.command or has_safe_cause(past, before, release.command)
+  }
 }
 
 // Nothing becomes releasable when another node moves.
@@ -91,7 +94,10 @@ pub proof fn mover_gains_only_a_decision(
   require controller_fits(past, before) and controller_fits(next, after)
   require is_true_input(past, before, input) and after.has_handled(before, input, now, released)
 
-  claim every release in released { may_release(past, before, release.command) }
+  claim every release in released {
+    before.instant_answer(input) == release.command or may_release(past, before, release.command)
+  }
+
   claim every command: Command {
     if may_release(next, after, command) {
       may_release(past, before, command)
@@ -100,7 +106,8 @@ pub proof fn mover_gains_only_a_decision(
   }
 }
 
-// Whether the command might leave already, or the current term's primary is about to decide it.
+// Whether the command might leave already, or is about to be given at once, or the current term's
+// primary is about to decide it.
 pub spec fn may_leave_after(
   past: History,
   nodes: [Controller; 3],
@@ -111,7 +118,21 @@ pub spec fn may_leave_after(
 ) -> Bool {
   opaque
   may_leave(past, nodes, released, command)
+    or mover.instant_answer(input) == command
     or (mover.term == past.term() and mover.decides(input, command))
+}
+
+proof fn instant_answer_is_allowed(asked: Requests, node: Controller, input: Input) {
+  require asked.explains_primary(node) and if input is :request(request) { asked.has(request) }
+
+  claim if node.instant_answer(input) is some(command) {
+    asked.allows(command) and node.has_nothing_to_record(command)
+  }
+
+  if node.role is :leading(leader) and node.instant_answer(input) is some(command) {
+    prove leader.acknowledged.backs(command)
+    prove leader.memory.backs(command)
+  }
 }
 
 // An answer keeps the barn's rules because the primary knows of all that may leave. A drain keeps
@@ -154,6 +175,7 @@ pub proof fn decisions_keep_the_rules(
     }
   }
 
+  instant_answer_is_allowed(asked, mover, input)
   if mover.term == past.term() and mover.role is :leading(leader) and input is :request(request) {
     current_primary_knows(past, mover, nodes[0])
     current_primary_knows(past, mover, nodes[1])
