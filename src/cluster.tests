@@ -18,11 +18,12 @@ type Trial {
   lifts: List<Lift> = [],                       // that have reached any primary
   partials_dropped: Int = 0,
   recalls: Int = 0,
+  instant_answers: Int = 0,
 }
 
-fn Trial.new(seed: Int) -> Trial {
+fn Trial.new(seed: Int, at_once: Bool) -> Trial {
   Trial {
-    cluster: Cluster(herd_size, at(0s), timing),
+    cluster: Cluster(herd_size, at(0s), timing, at_once),
     rng: random.new(seed),
     snapshots: Map.of_pairs([(protocol.first_checkpoint, Memory.blank(herd_size))]),
   }
@@ -181,7 +182,14 @@ fn Trial.take_and_check(edit self, step: Step) {
   outcome = @cluster.step(step, @now)
   check_endings(held_before, step, outcome, @all_held())
   @check_orders_heard(step, outcome)
-  for release in outcome.released { @check_release(release.command) }
+  for release in outcome.released {
+    @check_release(release.command)
+    :request(machine, _) = step else continue
+    expect release.command is :turn_away(_) | :confirm(_)
+    expect release.held_for == 0s and @cluster.arbiter.keeper != machine
+    @instant_answers += 1
+  }
+
   for event in outcome.events {
     if event is :dropped_partial(_, _) { @partials_dropped += 1 }
     if event is :dropped_command(_) and step is :request(_, _) { @recalls += 1 }
@@ -207,25 +215,29 @@ fn Trial.take_and_check(edit self, step: Step) {
 
 test "whatever the order of steps, nothing released is forgotten and no checkpoint is torn" {
   set_time_limit(120s)
-  var released = 0, takeovers = 0, partials_dropped = 0, recalls = 0
+  at_once = each(false, true)
+  var released = 0, takeovers = 0, partials_dropped = 0, recalls = 0, instant_answers = 0
   for seed in 0..200 {
-    var trial = Trial(seed)
+    var trial = Trial(seed, at_once)
     for _ in 0..1000 { trial.take_step() }
     released += trial.released.size
     takeovers += trial.leaders.size - 1
     partials_dropped += trial.partials_dropped
     recalls += trial.recalls
+    instant_answers += trial.instant_answers
   }
 
   // The trials are worth something only if they get this far.
   expect released >= 500 and takeovers >= 500 and partials_dropped >= 500 and recalls >= 50
+  expect if at_once { instant_answers >= 50 } else { instant_answers == 0 }
 }
 
 test "from wherever the faults leave it, the cluster recovers and answers the barn" {
   set_time_limit(120s)
   wanted = order(1, 1000h)
+  at_once = each(false, true)
   for seed in 0..600 {
-    var trial = Trial(seed)
+    var trial = Trial(seed, at_once)
     for _ in 0..seed % 200 { trial.take_step() }
     for machine in 0..3 { trial.take_and_check(:boot(machine)) }
 

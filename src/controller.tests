@@ -1,10 +1,12 @@
 import random
 import ./helpers { at, id, is_under, lift, order, timing, visit }
-import ./herd { Cow, Lift }
+import ./herd { Cow, Lift, Order }
 
 const granted = Message.view(View { term: 1, primary: 1, ousted: 0 })
 
-fn start(me: Machine) -> Controller { Controller(me, Memory.blank(16), at(0s), timing) }
+fn start(me: Machine, at_once: Bool = false) -> Controller {
+  Controller(me, Memory.blank(16), at(0s), timing, at_once)
+}
 
 fn Controller.give(edit self, input: Input) -> Output { @handle(input, at(1s), timing) }
 
@@ -66,13 +68,64 @@ test "after a crash, an old grant doesn't let it lead the same term again" {
   expect follower.role is :following(_) and follower.standby.saved_id == id(0, 1)
 }
 
+test "a repeat is answered at once when that's safe, and its first answer stays held" {
+  var leader = start(0, at_once: true)
+  shorter = Release { command: :confirm(order(1, 1h)), held_for: 0s }
+  _ = leader.give(:request(:divert(order(1, 24h))))
+  _ = leader.give(:wake)
+  expect leader.give(:request(:divert(order(1, 1h)))) == Output {}
+  expect not leader.give(:message(:arbiter, :ack(id(0, 1)))).released.has(shorter)
+  expect leader.give(:request(:divert(order(1, 1h)))).released == [shorter]
+
+  _ = leader.give(:wake)
+  expect leader.give(:message(:controller(1), :ack(id(0, 2)))).released == [shorter]
+}
+
 // A slow model of what a primary holds: one list, in the order of the decisions.
 data Waiting { command: Command, since: Moment, is_on_its_way: Bool = false }
-type Model { memory: Memory, held: List<Waiting> = [], lifts: List<Lift> = [] }
+
+type Model {
+  memory: Memory,
+  held: List<Waiting> = [],
+  lifts: List<Lift> = [],
+  answers: List<Command> = [],  // all that were written down
+  copied: Size = 0,             // how many of those are in the latest checkpoint
+  safe: Size = 0,               // and how many are acknowledged
+}
+
+fn end_among(answers: [Command], given: Order) -> Moment {
+  :at(own_end) = given.until else panic("the model's orders name their ends")
+  var end = own_end
+  for answer in answers {
+    if answer is :confirm_lift(sent) and sent.cow == given.cow and sent.at > given.dated {
+      end = min(end, sent.at)
+    }
+  }
+
+  end
+}
+
+fn Model.answer_at_once(self, request: Request) -> Command? {
+  hers = @answers[..@safe].filter(answer => answer.request().cow() == request.cow())
+  for answer in reverse hers {
+    if (request, answer) is (:visit(arrival), :milk(last, _)) {
+      return if arrival != last and arrival.at < last.at + 6h { :turn_away(arrival) } else { none }
+    }
+
+    if (request, answer) is (:divert(given), :confirm(had))
+        and had.dated >= given.dated
+        and end_among(hers, had) >= end_among(hers, given) {
+      return :confirm(given)
+    }
+  }
+
+  none
+}
 
 // Returns what's recalled.
 fn Model.decide(edit self, request: Request, now: Moment) -> List<Command> {
   var recalled = List<Command>(), decided: List<Command> = [@memory.answer(request)]
+  @answers.extend(decided)
   if request is :lift(sent) { @lifts.push(sent) }
   if decided is [:milk(arrival, :tank)]
       and @held.any(waiting => waiting.command == :milk(arrival, :drain)) {
@@ -98,6 +151,7 @@ fn Model.decide(edit self, request: Request, now: Moment) -> List<Command> {
 }
 
 fn Model.acknowledge(edit self, now: Moment) -> List<Release> {
+  @safe = @copied
   ready = @held.filter(waiting => waiting.is_on_its_way)
   @held.retain(waiting => not waiting.is_on_its_way)
   ready.map(waiting => Release { command: waiting.command, held_for: now - waiting.since })
@@ -109,9 +163,12 @@ fn Output.discards(self) -> List<Command> {
 
 test "a primary recalls, releases and discards what a plain list would, in the same order" {
   set_time_limit(120s)
-  var double_recalls = 0
+  at_once = each(false, true)
+  var double_recalls = 0, instant_answers = 0
   for seed in 0..600 {
-    var rng = random.new(seed), leader = start(0), model = Model { memory: Memory.blank(16) }
+    var rng = random.new(seed)
+    var leader = start(0, at_once)
+    var model = Model { memory: Memory.blank(16) }
     var checkpoints = 0
     for step in 1..=100 {
       now = at(1s * step)
@@ -125,9 +182,16 @@ test "a primary recalls, releases and discards what a plain list would, in the s
         :visit(visit(cow, time))
       }
 
-      recalled = model.decide(request, now)
-      expect leader.handle(:request(request), now, timing).discards() == recalled
-      if recalled.size > 1 { double_recalls += 1 }
+      output = leader.handle(:request(request), now, timing)
+      if at_once and model.answer_at_once(request) is some(command) {
+        expect output == Output { released: [Release { command, held_for: 0s }] }
+        instant_answers += 1
+      } else {
+        recalled = model.decide(request, now)
+        expect output.discards() == recalled and output.released.is_empty()
+        if recalled.size > 1 { double_recalls += 1 }
+      }
+
       if rng.below(8) > 0 { continue }
 
       if leader.role is :leading(running) and running.link is :copying(_) {
@@ -136,6 +200,7 @@ test "a primary recalls, releases and discards what a plain list would, in the s
       } else {
         _ = leader.handle(:wake, now, timing)
         checkpoints += 1
+        model.copied = model.answers.size
         for edit waiting in model.held { waiting.is_on_its_way = true }
       }
     }
@@ -144,5 +209,5 @@ test "a primary recalls, releases and discards what a plain list would, in the s
     expect leader.give(ending).discards() == model.held.map(waiting => waiting.command)
   }
 
-  expect double_recalls >= 100
+  expect double_recalls >= 100 and (instant_answers >= 1000 or not at_once)
 }

@@ -6,17 +6,29 @@ import ./protocol { Machine }
 import ./report_audit { audit_report }
 import ./simulation { Entry }
 
-fn play(recipe: Recipe, conditions: Conditions, interval: Duration, seed: Int) -> List<Entry> {
-  play_plan(make(recipe, random.stream(seed, 0)), conditions, interval, seed)
+fn play(
+  recipe: Recipe,
+  conditions: Conditions,
+  interval: Duration,
+  seed: Int,
+  at_once: Bool,
+) -> List<Entry> {
+  play_plan(make(recipe, random.stream(seed, 0)), conditions, interval, seed, at_once)
 }
 
-fn play_plan(the_plan: Plan, conditions: Conditions, interval: Duration, seed: Int) -> List<Entry> {
+fn play_plan(
+  the_plan: Plan,
+  conditions: Conditions,
+  interval: Duration,
+  seed: Int,
+  at_once: Bool = false,
+) -> List<Entry> {
   var entries = List<Entry>()
   simulation.run(
     the_plan,
     Network(conditions, random.stream(seed, 1)),
     conditions.timing(interval),
-    false,
+    at_once,
     entry => entries.push(entry),
   )
   entries
@@ -96,10 +108,11 @@ fn audit(entries: [Entry]) -> Int {
 test "through many faults, no treated milk is kept, no cow is overmilked, and all are answered" {
   set_time_limit(120s)
   recipe = Recipe { herd_size: 30, length: 14h, orders: 20, crashes: 60, cuts: 60 }
+  at_once = each(false, true)
   var survivals = 0
   for seed in 0..12 {
     conditions = Conditions { latency: 40ms * (seed % 4), loss: 15 * (seed % 3), repeats: 20 }
-    survivals += audit(play(recipe, conditions, 5s, seed))
+    survivals += audit(play(recipe, conditions, 5s, seed, at_once))
   }
 
   expect survivals >= 100
@@ -107,7 +120,9 @@ test "through many faults, no treated milk is kept, no cow is overmilked, and al
 
 test "a short run that's crowded with faults keeps the rules too" (seed: Int, faults: u8) {
   recipe = Recipe { herd_size: 200, length: 5m, orders: 20, crashes: faults % 8, cuts: faults / 8 }
-  _ = audit(play(recipe, Conditions { latency: 20ms, loss: 10, repeats: 10 }, 2s, seed))
+  _ = audit(
+    play(recipe, Conditions { latency: 20ms, loss: 10, repeats: 10 }, 2s, seed, each(false, true))
+  )
 }
 
 // What a script can say and a made-up plan doesn't: ties, faults that take no time or overlap, any
@@ -135,21 +150,23 @@ fn scripted_incident(edit rng: random.Rng) -> Incident {
 
 test "a script that's crowded with ties and odd faults keeps the rules too" {
   set_time_limit(120s)
+  at_once = each(false, true)
   for seed in 0..1000 {
     var rng = random.new(seed)
     incidents = List.filled_by(rng.below(30), _ => scripted_incident(edit rng))
     conditions = Conditions { latency: 500ms * (seed % 2), loss: 10 * (seed % 3), repeats: 20 }
-    _ = audit(
-      play_plan(Plan { herd_size: 9, incidents, ends_at: plan.start + 40s }, conditions, 2s, seed)
-    )
+    the_plan = Plan { herd_size: 9, incidents, ends_at: plan.start + 40s }
+    _ = audit(play_plan(the_plan, conditions, 2s, seed, at_once))
   }
 }
 
 test "a made-up day with lifts keeps the rules too" {
   set_time_limit(120s)
   recipe = Recipe { herd_size: 30, length: 14h, orders: 40, lifts: 40, crashes: 60, cuts: 60 }
+  at_once = each(false, true)
   for seed in 0..4 {
-    _ = audit(play(recipe, Conditions { latency: 40ms * seed, loss: 15, repeats: 20 }, 5s, seed))
+    conditions = Conditions { latency: 40ms * seed, loss: 15, repeats: 20 }
+    _ = audit(play(recipe, conditions, 5s, seed, at_once))
   }
 }
 
@@ -168,6 +185,7 @@ fn count_freed(entries: [Entry]) -> Int {
 
 test "lifts keep the rules when they tie with orders and visits, or overtake them" {
   set_time_limit(120s)
+  at_once = each(false, true)
   var freed = 0
   for seed in 0..1000 {
     var rng = random.new(seed)
@@ -180,8 +198,8 @@ test "lifts keep the rules when they tie with orders and visits, or overtake the
 
     rng.shuffle(edit incidents)
     conditions = Conditions { latency: 500ms * (seed % 2), loss: 10 * (seed % 3), repeats: 20 }
-    entries =
-      play_plan(Plan { herd_size: 9, incidents, ends_at: plan.start + 40s }, conditions, 2s, seed)
+    the_plan = Plan { herd_size: 9, incidents, ends_at: plan.start + 40s }
+    entries = play_plan(the_plan, conditions, 2s, seed, at_once)
     _ = audit(entries)
     freed += count_freed(entries)
   }
@@ -237,7 +255,7 @@ test "each mid-copy crash strikes the primary, and tears its checkpoint" {
 test "the report is right even if the network is too bad for all to be answered" {
   recipe = Recipe { herd_size: 200, length: 10m, orders: 10, crashes: 4, cuts: 2 }
   conditions = Conditions { latency: 20ms, loss: each(70, 85, 95, 100), repeats: 10 }
-  entries = play(recipe, conditions, 2s, each(1, 2))
+  entries = play(recipe, conditions, 2s, each(1, 2), each(false, true))
   audit_refusals(entries)
   audit_report(entries)
 }
