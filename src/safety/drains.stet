@@ -50,8 +50,6 @@ proof fn covered_drain_has_an_order(asked: Requests, drain: Drain) {
   require asked.explains(drain.cause) and drain.cause.spares_drain(:milk(drain.visit, :drain))
 
   claim drain.has_an_order(asked)
-
-  prove asked.explains_record(drain.visit.cow, drain.cause.record(drain.visit.cow))
 }
 
 pub proof fn new_drains_have_orders(
@@ -100,13 +98,6 @@ pub proof fn safe_orders_are_known(past: History, node: Controller) {
         }
     }
   }
-
-  orders_are_kept(past.safe(), node.standby.saved)
-  if node.role is :leading(leader) and node.term >= past.term() {
-    prove leader.checkpointed.includes(past.safe())
-    orders_are_kept(past.safe(), leader.checkpointed)
-    orders_are_kept(leader.checkpointed, leader.memory)
-  }
 }
 
 proof fn drain_waits_for_its_orders(
@@ -121,10 +112,7 @@ proof fn drain_waits_for_its_orders(
   claim if held_drain(node, command) is some(drain) { drain.has_orders_in(past.safe()) }
 
   if node.role is :leading(leader) and held_drain(node, command) is some(drain) {
-    prove drain.has_orders_in(drain.cause)
     prove leader.checkpointed.includes(drain.cause)
-    prove past.safe().includes(leader.checkpointed)
-    orders_are_kept(drain.cause, leader.checkpointed)
     orders_are_kept(leader.checkpointed, past.safe())
   }
 }

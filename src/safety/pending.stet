@@ -130,7 +130,6 @@ proof fn instant_answer_is_allowed(asked: Requests, node: Controller, input: Inp
   }
 
   if node.role is :leading(leader) and node.instant_answer(input) is some(command) {
-    prove leader.acknowledged.backs(command)
     prove leader.memory.backs(command)
   }
 }
