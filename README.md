@@ -11,6 +11,7 @@ delay.
     tmp/main --summary --interval 500ms       # just the totals, with more frequent checkpoints
     tmp/main --summary --loss 30 --seed 5     # another day, on a bad network
     tmp/main --lifts 5                        # the first day, with five lifts
+    tmp/main --at-once                        # the first day, turning cows away with no hold
     tmp/main examples/torn.barn --loss 0      # a script
     tmp/main --help
 
@@ -43,6 +44,13 @@ drained. If the barn sent any lift, the summary counts lifts among its requests 
 `--lifts N` adds N lifts to a made-up day, and leaves the rest of its plan as it was. Each is for
 the cow of a made-up order, at a time from that order to the end of `--for`. A script ignores it.
 
+`--at-once`, for a script or a made-up day, releases two kinds of answer as soon as the request
+reaches a primary: turning a cow away, and confirming an order when she already has one that ends no
+sooner. A lifted order counts only up to its lift. These show `(held 0.000s)`, count in the totals
+and both delays, add no page, and go ahead of held commands. So do their repeats. But no command may
+leave before the standby holds its cause. So such an answer is held as usual if the milking, order
+or lift behind it isn't acknowledged yet, or if no standby has enlisted since the primary took over.
+
 The exit code is 0 after a run, and 2 for a wrong option or script. It's 1, with no summary, if a
 long chain of `mid-copy` crashes outlasts the clock's 18,000 years. It's 101 if the report can't be
 written, or 141 if that's because a pipe was closed.
@@ -74,7 +82,8 @@ There are three controllers (a primary, its standby and a spare) and an arbiter.
 - **The primary** (src/primary.stet) decides each request at once by the herd's rules
   (src/herd.stet), and holds the command. Every two seconds it sends the pages that changed, and the
   acknowledgment releases what was decided before them. If the standby goes silent, it sends a full
-  checkpoint to the spare.
+  checkpoint to the spare. It also keeps the memory as of its latest acknowledged checkpoint, and
+  `--at-once` answers from that.
 - **The standby** (src/standby.stet) collects pages on the side, and saves them only when it has
   them all. If the primary goes silent, it discards them and asks to take over
   (src/controller.stet).
@@ -91,9 +100,9 @@ before it. Below, a lift *frees* a visit from an order if it ends that order, an
 than the visit began.
 
 ## What's proved
-These hold for the cluster's real code, in any order of steps: with packets lost, repeated or
-overtaken, timers firing at any time, and crashes between any two steps. The claims are in
-src/cluster.stet, and the argument is in src/safety/.
+These hold for the cluster's real code, with or without `--at-once`, in any order of steps: with
+packets lost, repeated or overtaken, timers firing at any time, and crashes between any two steps.
+The claims are in src/cluster.stet, and the argument is in src/safety/.
 
 - When a command is released, and ever after, the keeper's disk holds the state that caused it, or a
   later one. The keeper is never the controller that's releasing it. Milk goes into the tank only
@@ -117,9 +126,13 @@ src/cluster.stet, and the argument is in src/safety/.
 - No two released commands milk one cow at different visits less than six hours apart.
 - Every released command answers a request that was made. Milk is drained only under an order that
   the barn sent, confirmed or not, and a cow is turned away only because of another visit of hers.
-- A primary holds an answer to each request that reaches it, and never both the tank and the drain
-  for one visit. Each held command stays held until it's released or reported as discarded, and it's
-  then one of those, once. If the barn asks again after that, the new answer is held and counted
+- Without `--at-once`, every answer is held. With it, an answer isn't held just if the primary's
+  latest acknowledged checkpoint turns that cow away, or has an order that ends no sooner whatever
+  lifts are to come. It then leaves with no delay, and changes no page and nothing that's held. So a
+  milking, a lift and an order that adds something are always held.
+- A primary holds an answer to every other request that reaches it, and never both the tank and the
+  drain for one visit. Each held command stays held until it's released or reported as discarded,
+  and it's then one of those, once. If the barn asks again after that, the new answer is counted
   again.
 - A primary's next checkpoint covers all that it holds. If the acknowledgment arrives while it's
   still waiting for it, those commands are released.
@@ -168,6 +181,7 @@ The program panics if one of these is false. None of them is about the size of a
   the cow was already waiting and the two come from different primaries.
 - That commands which are released or discarded together are in the order of their decisions, with
   a recall's drain just after the confirmation. A primary is compared with a plain list.
+- That `--at-once` reaches the cluster, and that reports without it are as they were.
 - That a `mid-copy` crash strikes the primary and tears its checkpoint.
 - The simulated network and clock, what a script's lines mean, what `--lifts` adds to a plan, and
   the limits on options.

@@ -10,6 +10,9 @@ expect_text() {
 "$PROGRAM" --cows 50000 --summary > herd
 expect_text herd 'unanswered 0$'
 
+"$PROGRAM" --cows 50000 --orders 50000 --at-once --summary > at-once
+expect_text at-once 'unanswered 0$'
+
 "$PROGRAM" --cows 1000000 --for 10m --crashes 1 --cuts 0 --summary > biggest
 expect_text biggest 'unanswered 0$'
 
