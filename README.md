@@ -102,49 +102,64 @@ than the visit began.
 ## What's proved
 These hold for the cluster's real code, with or without `--at-once`, in any order of steps: with
 packets lost, repeated or overtaken, timers firing at any time, and crashes between any two steps.
-The claims are in src/cluster.stet, and the argument is in src/safety/.
+The claims are in src/cluster.stet, and the argument is in src/safety/. An order *covers* each visit
+of its cow that begins before the order ends. An order or a lift is *confirmed* once its
+confirmation is released.
+
+Checkpoints and takeovers:
 
 - When a command is released, and ever after, the keeper's disk holds the state that caused it, or a
-  later one. The keeper is never the controller that's releasing it. Milk goes into the tank only
-  once the keeper has a checkpoint in which no order covers it, or a later one. So if a lift decided
-  that, the keeper has the lift.
-- Each time a drain is released, it was decided under an order that the barn sent, and that none of
-  the primary's lifts had freed the visit from. From its release on, the keeper's disk and the
-  current term's primary have every such order, in force until it ends (src/safety/drains.stet).
+  later one. The keeper is never the controller that's releasing it, though it may be down.
 - A controller's disk always holds exactly the whole memory that a primary had at one checkpoint,
   and a takeover loads just that. So a partial checkpoint is never loaded.
-- Every order whose confirmation has been released is in force in the current term's primary until
-  it ends, even if an ousted primary released it late. That primary has every confirmed lift too.
+- Every confirmed order is in force in the current term's primary until it ends, even if an ousted
+  primary confirmed it late. The current primary has every confirmed lift too.
 - A controller takes over only in a term that the arbiter gave it, and no term has two primaries.
-- If an order's confirmation was released before any controller heard of a visit, and the visit
-  begins before the order ends, no controller ever releases that milk into the tank, unless a lift
-  frees it.
-- If a lift's confirmation was released before any controller heard of a visit, that milk is drained
-  only under an order that the lift doesn't free it from.
+
+Cows and their milk:
+
+- If an order was confirmed before any controller heard of a visit that it covers, no controller
+  ever releases that milk into the tank, unless a lift frees it.
 - Once an order has reached a primary, that primary releases nothing more in its term that puts milk
-  under that order into the tank, unless a lift frees it.
-- No two released commands milk one cow at different visits less than six hours apart.
-- Every released command answers a request that was made. Milk is drained only under an order that
-  the barn sent, confirmed or not, and a cow is turned away only because of another visit of hers.
-- Without `--at-once`, every answer is held. With it, an answer isn't held just if the primary's
-  latest acknowledged checkpoint turns that cow away, or has an order that ends no sooner whatever
-  lifts are to come. It then leaves with no delay, and changes no page and nothing that's held. So a
-  milking, a lift and an order that adds something are always held.
-- A primary holds an answer to every other request that reaches it, and never both the tank and the
-  drain for one visit. Each held command stays held until it's released or reported as discarded,
-  and it's then one of those, once. If the barn asks again after that, the new answer is counted
-  again.
+  under that order into the tank, unless a lift frees it. That says nothing of another primary. So
+  if the cow arrived before the order was confirmed, her milk can still go into the tank.
+- Milk goes into the tank only once the keeper has a checkpoint in which no order covers it, or a
+  later one. So if a lift decided that, the keeper has the lift.
+- Milk is drained only under an order that the barn sent, confirmed or not, and only if the primary
+  had no lift that freed the visit from it when it decided. From the drain's release on, the
+  keeper's disk and the current term's primary have every such order, in force until it ends
+  (src/safety/drains.stet).
+- If a lift was confirmed before any controller heard of a visit, that milk is drained only under an
+  order that the lift doesn't free it from.
+- No cow is milked at two visits that begin less than six hours apart. That goes by her arrivals, so
+  after a long wait at the gate the milkings themselves can be seconds apart.
+- A cow is turned away only because of another visit of hers.
+
+Holding and releasing:
+
+- Every released command answers a request that was made.
+- Without `--at-once`, a primary holds an answer to every request that reaches it.
+- With it, two answers leave with no delay, and change no page and nothing that's held: turning a
+  cow away, and confirming an order when she has one that ends no sooner, whatever lifts are to
+  come. Both go by the latest checkpoint that's acknowledged in the primary's own term. Every other
+  answer is held, so a milking, a lift and an order that adds something always are.
+- Each held command stays held until it's either released or reported as discarded, once. If the
+  barn asks again after that, the new answer counts as another command.
+- A primary never holds both the tank and the drain for one visit. But a repeat of the visit can be
+  answered differently, so both may be released, one after the other.
 - A primary's next checkpoint covers all that it holds. If the acknowledgment arrives while it's
   still waiting for it, those commands are released.
 
 Of the parts, it's proved that:
 
-- Each request gets exactly the answer that the herd's rules give. That records the milking, order
-  or lift, or nothing for a cow that's turned away, and changes no other cow (src/herd.stet).
+- A cow is turned away if she was milked at another visit less than six hours before. Otherwise
+  she's milked, into the drain if an order covers the visit and into the tank if none does. Each
+  milking, order and lift is recorded, and changes no other cow. Turning a cow away records nothing
+  (src/herd.stet).
 - A lift changes nothing for an earlier visit, or for an order that isn't dated before it. An order
   that arrives late covers just the visits that no lift so far frees (src/diversion.stet).
-- Of the lifts that it's given, the barn's date for an order is before just those that are sent
-  after the order (src/simulation.stet). That it's given all of that cow's lifts is only tested.
+- Given a cow's lifts, the barn dates an order so that only those that are sent after it end it, and
+  all of those do (src/simulation.stet).
 - An order recalls just the held "into the tank" answers that it covers. For each one, a drain for
   the same visit is held from then, and waits for a checkpoint that has the order
   (src/primary.stet).
@@ -152,15 +167,18 @@ Of the parts, it's proved that:
   time runs from its decision (src/controller.stet, src/primary.stet).
 - A crash stops any controller. A standby gives up its partial checkpoint when it crashes or times
   out, and one that's given up for any reason is reported as discarded (src/controller.stet).
-- The controller that's chosen for a `standby` fault is never the primary (src/simulation.stet).
+- The controller that's chosen for a `standby` fault is never the one that the arbiter last named as
+  primary (src/simulation.stet).
 - The mean and the percentiles are right for the delays that they're given (src/summary.stet).
 - No script can make its reader panic, and no index, sum or conversion in src/ can fail, whatever
   the times and options. That leaves out the checks below, and counters that would pass 2^63.
 
 The proofs take for granted that a disk survives a crash and is written in one step, and that no
-packet is altered. They stop at the cluster's edge, so they say nothing of how the simulator feeds
-it or of what's printed. Nor do they cover running out of memory, or a panic inside a library other
-than those that the script's reader calls.
+packet is altered. They don't show that a takeover or an answer ever comes. They stop at the
+cluster's edge, so they say nothing of how the simulator feeds it, which answer the barn obeys, or
+what's printed. Every rule about lifts goes by the date on an order, and it's only tested that the
+barn works that out from all of her lifts. Nor do the proofs cover running out of memory, or a panic
+inside a library other than those that the script's reader calls.
 
 ## What's checked at run time
 The program panics if one of these is false. None of them is about the size of a time.
@@ -170,15 +188,16 @@ The program panics if one of these is false. None of them is about the size of a
 - There are fewer than 2^56 terms, 2^56 checkpoints in a term, and 2^63 discarded pages.
 
 ## What's only tested
-- That acknowledgments come at all, so that every request is answered once the faults stop.
-  That's tried from wherever an adversary leaves the cluster, and in whole runs.
+- That takeovers and acknowledgments come at all, so that every request is answered once the faults
+  stop. That's tried from wherever an adversary leaves the cluster, and in whole runs.
 - That the simulator hands requests and commands on faithfully. Random runs are audited from the
   barn's side for the tank, lift and six-hour rules, and to see that a cow who's turned away had
   really been milked.
 - The report's words, its counts, and which delays go into its figures. In each of those runs, the
   summary is worked out again from the timeline and the barn's requests and answers.
 - That milk for the tank is never released after the confirmation of an order that covers it, when
-  the cow was already waiting and the two come from different primaries.
+  the cow was already waiting and the two come from different primaries. The tests pass, but a rare
+  race breaks this rule (see REVIEWS.md).
 - That commands which are released or discarded together are in the order of their decisions, with
   a recall's drain just after the confirmation. A primary is compared with a plain list.
 - That `--at-once` reaches the cluster, and that reports without it are as they were.
