@@ -72,3 +72,60 @@ separates a script's lines.
    request at all. `1s cut primary 30d` took 19 s with the default herd.
 10. **A big herd on a very bad network gets no answer,** even with no crash or cut: `1s visit 7`
     with `--cows 100000 --loss 70`. The summary does say `unanswered 1`.
+
+## 2027-01-08, second review, at a48fef1
+One new bug. The race above is still there. Nothing that I tried broke SPEC.md's three rules.
+
+### What I tried
+- 10,000 random scripts on a perfect network, with and without `--at-once`, against a separate model
+  of the tickets that predicts each release, recall and the count of pages. Eight differed, each
+  with a doubled confirmation, which led to the bug below.
+- 30,000 scripts and made-up days with faults, at latencies from 0s to 4h and intervals from 1us to
+  10m, with and without `--at-once`. Every request was answered, and the counts matched the
+  timeline. Without the switch, each printed just what the build before the ticket (7abcff9) prints.
+- The same order many times over, two quiet months after a burst of 200,000 visits, the default day
+  at up to 100% loss and at intervals up to 30d, outages of the arbiter, and CR line ends.
+
+### Bug: repeating an order multiplies its confirmations, and the run's time
+Make a script with the same order once a second for a minute, and play it on a perfect network:
+
+    seq -f '%gs divert 7 until-lifted' 60 > day.barn
+    tmp/main day.barn --interval 500ms --at-once --latency 0s --loss 0 --repeats 0
+
+**The right answer.** 60 orders and 60 confirmations, as with `--interval 600ms`. NOTES.md has the
+barn repeat a request only "until it's answered". Here no packet is lost or doubled, and each order
+is answered at the moment that it's sent.
+
+**What the program did.** It exits with 0, and reports `orders 60` and `Released commands: 1830`.
+The last order alone is confirmed 60 times, all at 00:01:00.000. The default network gives 1,812.
+
+At the default interval, it happens when the same order comes every 2.5 s:
+
+- With `--at-once --latency 0s --loss 0 --repeats 0`, this gets four confirmations:
+  `1s divert 7 until-lifted; 5s divert 7 until-lifted; 7.5s divert 7 until-lifted`. Orders that name
+  one end do the same.
+- Half a day of it, `seq -f '%.1fs divert 7 until-lifted' 2.5 2.5 43200`, with `--at-once --summary`
+  reports 147,786,756 commands for 17,280 orders. That took 117 s and 3.4 GB.
+- Without `--at-once` the counts look right, but it's still slow. A whole day of it took 442 s, and
+  a day with an order every 2.4 s took 0.08 s.
+
+### For the owner to decide
+These go on from the list above, and I saw them all. They use `--loss 0` unless a seed is given.
+
+11. **The barn can stop with all three controllers up.** While the arbiter is away, no new standby
+    can enlist. In `10s cut arbiter 1h; 20s crash standby 5s; 1m visit 7`, the standby is back after
+    five seconds, but the cow waits 59 minutes. `0s crash arbiter 1h; 1s visit 7` waits an hour.
+    NOTES.md says that commands wait for a standby, but not that they can wait for the arbiter.
+12. **A lost order isn't sent again for a whole `--interval`,** so item 1's window grows with it. In
+    `1s divert 7 4d; 30m visit 7` with `--interval 1h --seed 2`, she arrives half an hour after her
+    order, and her milk goes into the tank. NOTES.md gives only the nodes' 250 ms. Should the barn
+    ask again sooner?
+13. **The timeline can end with "until lifted" for a cow who isn't diverted.** With `--seed 2`,
+    `1s divert 7 until-lifted; 1.1s lift 7; 1m visit 7` confirms the lift, then the order, and then
+    milks her into the tank. The ticket asked for those words, but a reader would think her safe.
+14. **A script's lines can do nothing, or strike much later, with no warning.** Should the summary
+    count what was skipped?
+    - `3s crash mid-copy 1m` alone crashes nothing. With `10h visit 7`, it strikes ten hours late.
+    - `1s crash B 1h; 1s crash C 1h; 3s visit 8; 30m visit 8` reports one visit and none unanswered.
+    - In a file whose lines end with just CR, the first `#` hides all the rest. So one that begins
+      with a comment runs as an empty day, and exits with 0. With no comment, it's refused.
