@@ -985,3 +985,23 @@ test "--at-once works on a made-up day, and is in --help" with scenarios {
     expect run_command("--help").stdout.contains("\n  --at-once ")
   })
 }
+
+// A second copy of B's last acknowledgment reaches A after B has taken over and enlisted C.
+test "an ousted primary's milk for the tank doesn't follow its successor's confirmation"
+    with scenarios {
+  (seed, sent) = each((17320, "4.768976s"), (32868, "4.764407s"))
+  lines = """
+    245ms crash B 0s
+    1s visit 7
+    1.9s cut A 2.8s
+    {sent} divert 7 4d
+    4.781s cut A 40ms
+    """
+  with_tool(() => {
+    write_file("day.barn", lines)
+    options = "--cows 8 --loss 10 --repeats 50 --seed {seed} {each("", "--at-once")}"
+    (before, after) = run_command("day.barn {options}").stdout.cut_text(" B releases: divert ")
+    expect after is some(rest) and not rest.contains(" releases: milk cow 7 into the tank ")
+    expect before.contains(" A releases: milk cow 7 into the tank ")
+  })
+}
