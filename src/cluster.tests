@@ -255,3 +255,61 @@ test "from wherever the faults leave it, the cluster recovers and answers the ba
     expect trial.cluster.controllers.all(node => node.standby.partial is none)
   }
 }
+
+// Every other checkpoint's acknowledgments take as long as they may, so that takeovers can overtake
+// them. Orders reach only primaries that hear of no visit, since a recall would prevent the race.
+fn Trial.choose_timely_step(edit self, sent_at: [Moment]) -> Step {
+  var ready = List<Ticket>()
+  for ticket in @cluster.in_flight.keys().sorted() {
+    if @now >= sent_at[ticket] + timing.longest_trip { return :deliver(ticket) }
+    is_slow = @cluster.packet(ticket).message is :ack(id) and id.number % 2 == 0
+    if not is_slow { ready.push(ticket) }
+  }
+
+  @now += 1ms
+  machine = Machine(@rng.below(3))
+  time = 6h * @now.ms()
+  match @rng.below(100) {
+    0 => :crash(machine)
+    1..=9 => :boot(machine)
+    10..=34 if @cluster.controllers[machine].term % 3 == 0 =>
+      :request(machine, :visit(visit(1, time)))
+    10..=34 => :request(machine, :divert(order(1, time - 6h * @rng.below(60))))
+    35..=49 => :wake(machine)
+    else => :deliver(@rng.choice(ready) else return :wake(machine))
+  }
+}
+
+test "if no packet outlasts the longest trip, no milk for the tank follows its order's confirmation" {
+  set_time_limit(120s)
+  at_once = each(false, true)
+  var late_milkings = 0, confirmations = 0
+  for seed in 0..200 {
+    var trial = Trial(seed, at_once)
+    var sent_at = List<Moment>(), confirmed = List<Order>()
+    for _ in 0..1000 {
+      step = trial.choose_timely_step(sent_at)
+      outcome = trial.cluster.step(step, trial.now)
+      sent_at.grow_by(outcome.sent.size, trial.now)
+      for release in outcome.released {
+        if release.command is :confirm(given) { confirmed.push(given) }
+        if release.command is :milk(arrival, :tank) {
+          expect not confirmed.any(given => is_under(arrival, given, []))
+        }
+      }
+
+      :deliver(ticket) = step else continue
+      if trial.cluster.packet(ticket).message is :ack(id)
+          and id.term < trial.cluster.arbiter.view.term {
+        late_milkings += outcome.released.count(release => release.command is :milk(_, :tank))
+      }
+
+      _ = trial.cluster.step(:discard(ticket), trial.now)
+    }
+
+    confirmations += confirmed.size
+  }
+
+  // The trials are worth something only if ousted primaries do release milk for the tank.
+  expect late_milkings >= 200 and confirmations >= 1000
+}

@@ -14,6 +14,8 @@ pub fn Network.new(conditions: Conditions, rng: random.Rng) -> Network {
 
 // Returns how long each copy of a packet takes to arrive, quickest first. A lost one has no copies.
 pub fn Network.delays(edit self) -> List<Duration> {
+  claim every delay in result { 0s <= delay <= @conditions.longest_trip() }
+
   if @rng.below(100) < @conditions.loss { return [] }
 
   first = @delay()
@@ -25,9 +27,12 @@ fn Network.delay(edit self) -> Duration {
   @conditions.latency / 2 + 1us * @rng.between(0, @conditions.latency.micros())
 }
 
+// A packet's second copy sets out when the first arrives.
+pub fn Conditions.longest_trip(self) -> Duration { @latency * 3 }
+
 // Returns waits that suit this network. The longest exchange, by way of the arbiter, has three
 // legs, and a healthy controller gets ten tries before it's given up on.
 pub fn Conditions.timing(self, interval: Duration) -> Timing {
   resend = max(250ms, @latency * 5)
-  Timing { interval, resend, patience: interval + resend * 10 }
+  Timing { interval, resend, patience: interval + resend * 10, longest_trip: @longest_trip() }
 }

@@ -33,9 +33,10 @@ pub type Message =
 pub data Packet { from: Node, to: Node, message: Message }
 
 pub data Timing {
-  interval: Duration,  // between one checkpoint and the next
-  resend: Duration,    // before an unanswered message is sent again
-  patience: Duration,  // before a silent controller is given up on
+  interval: Duration,      // between one checkpoint and the next
+  resend: Duration,        // before an unanswered message is sent again
+  patience: Duration,      // before a silent controller is given up on
+  longest_trip: Duration,  // that any copy of a packet can take
 }
 
 pub const first_view = View { term: 0, primary: 0, ousted: 2 }
