@@ -31,6 +31,9 @@
     never drained under an order that it ended.
 14. Without `--at-once`, every command is held. With it, a command to milk a cow, a lift's
     confirmation and the confirmation of an order that adds something are still held.
+15. Once an order's confirmation is released, no controller releases milk that it covers into the
+    tank, unless a lift frees that visit. This rests on no packet taking more than three times
+    `--latency`.
 
 ## Other rules that a user would notice
 - An order that reaches a primary recalls each "into the tank" that it holds for a visit that the
@@ -44,6 +47,9 @@
   cow away, or has an order that ends no sooner, the answer leaves, whatever else of hers is being
   copied. That goes on while its standby is down or being replaced, or it's ousted and doesn't know
   it, since the keeper's disk still has the cause.
+- A new primary confirms no order until more than three times `--latency` after its takeover. In
+  that time it ignores an acknowledgment that would release a confirmation, so all of that
+  checkpoint's commands wait for another. With `--at-once`, it holds every order that comes then.
 - An order that's sent with or after a lift adds something to any that was sent before that lift,
   even if the lift hasn't reached the primary, or the new order lasts no time.
 - A repeat may be answered at once while its first answer is still held. That one stays held, and

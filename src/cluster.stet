@@ -141,10 +141,12 @@ spec fn Outcome.endings(self, command: Command) -> Int {
     + @events.count(event => event == :dropped_command(command))
 }
 
-spec fn Outcome.has_all_that_waited(self, before: Cluster, packet: Packet) -> Bool {
+spec fn Outcome.has_all_that_waited(self, before: Cluster, packet: Packet, now: Moment) -> Bool {
   if packet.to is :controller(machine) {
     every command: Command {
-      if before.controllers[machine].lets_go(packet.message, command) { @commands().has(command) }
+      if before.controllers[machine].lets_go(packet.message, now, command) {
+        @commands().has(command)
+      }
     }
   }
 }
@@ -157,8 +159,9 @@ spec fn Outcome.answers_rightly(
   before: Controller,
   after: Controller,
   request: Request,
+  now: Moment,
 ) -> Bool {
-  answer = before.instant_answer(:request(request)) else return @released.is_empty()
+  answer = before.instant_answer(:request(request), now) else return @released.is_empty()
   before.at_once
     and answer.request() == request
     and before.has_nothing_to_record(answer)
@@ -202,23 +205,23 @@ pub fn Cluster.step(edit self, step: Step, now: Moment) -> Outcome {
   // as discarded, once.
   claim every command: Command {
     is_new = step is :request(machine, request)
-      and (old @controllers[machine]).begins_to_hold(:request(request), command)
+      and (old @controllers[machine]).begins_to_hold(:request(request), now, command)
     is_instant = step is :request(machine, request)
-      and (old @controllers[machine]).instant_answer(:request(request)) == command
+      and (old @controllers[machine]).instant_answer(:request(request), now) == command
     @holders(command) + result.endings(command)
       == (old self).holders(command) + Int(is_new) + Int(is_instant)
   }
 
   claim every machine, node in @controllers { node.at_once == (old @controllers)[machine].at_once }
   claim if step is :request(machine, request) {
-    result.answers_rightly(old @controllers[machine], @controllers[machine], request)
+    result.answers_rightly(old @controllers[machine], @controllers[machine], request, now)
   }
 
   // Releasing nothing won't do. The next checkpoint covers all that a primary holds, and when its
   // acknowledgment is delivered, those commands leave.
   claim if step is :wake(machine) { @controllers[machine].has_woken(old @controllers[machine]) }
   claim if step is :deliver(ticket) and (old @in_flight).get(ticket) is some(packet) {
-    result.has_all_that_waited(old self, packet)
+    result.has_all_that_waited(old self, packet, now)
   }
 
   match step {
@@ -251,7 +254,7 @@ fn Cluster.deliver(edit self, packet: Packet, now: Moment) -> Outcome {
   }
 
   claim every other, node in @controllers { node.at_once == (old @controllers)[other].at_once }
-  claim result.has_all_that_waited(old self, packet)
+  claim result.has_all_that_waited(old self, packet, now)
 
   if packet.to is :controller(machine) {
     return @run(machine, :message(packet.from, packet.message), now)
@@ -272,20 +275,20 @@ fn Cluster.run(edit self, machine: Machine, input: Input, now: Moment) -> Outcom
   claim @released == old @released + result.commands() and @asked == old @asked
   claim @past.safe().includes((old @past).safe())
   claim every command: Command {
-    is_new = (old @controllers[machine]).begins_to_hold(input, command)
-    is_instant = (old @controllers[machine]).instant_answer(input) == command
+    is_new = (old @controllers[machine]).begins_to_hold(input, now, command)
+    is_instant = (old @controllers[machine]).instant_answer(input, now) == command
     @holders(command) + result.endings(command)
       == (old self).holders(command) + Int(is_new) + Int(is_instant)
   }
 
   claim every other, node in @controllers { node.at_once == (old @controllers)[other].at_once }
   claim if input is :request(request) {
-    result.answers_rightly(old @controllers[machine], @controllers[machine], request)
+    result.answers_rightly(old @controllers[machine], @controllers[machine], request, now)
   }
 
   claim if input is :wake { @controllers[machine].has_woken(old @controllers[machine]) }
   claim if input is :message(from, message) {
-    result.has_all_that_waited(old self, Packet { from, to: :controller(machine), message })
+    result.has_all_that_waited(old self, Packet { from, to: :controller(machine), message }, now)
   }
 
   // Once an order has reached a primary, it releases none of that milk into the tank in that term,
@@ -300,7 +303,7 @@ fn Cluster.run(edit self, machine: Machine, input: Input, now: Moment) -> Outcom
   // Milk goes into the tank only once a checkpoint that lets it is acknowledged. So if that's
   // because of a lift, the keeper has the lift.
   claim every release in result.released {
-    (old @controllers[machine]).instant_answer(input) == release.command
+    (old @controllers[machine]).instant_answer(input, now) == release.command
       or pending.has_safe_cause(old @past, old @controllers[machine], release.command)
   }
 
@@ -327,6 +330,7 @@ fn Cluster.run(edit self, machine: Machine, input: Input, now: Moment) -> Outcom
     @released,
     @controllers[machine],
     input,
+    now,
   )
   @arrivals = proof_only(@arrivals + orders.arriving(@controllers[machine], input))
   output = @controllers[machine].handle(input, now, @timing)
@@ -356,6 +360,7 @@ fn Cluster.run(edit self, machine: Machine, input: Input, now: Moment) -> Outcom
         @released,
         old @controllers[machine],
         input,
+        now,
         command,
       )
     }

@@ -284,7 +284,7 @@ test "if no packet outlasts the longest trip, no milk for the tank follows its o
   set_time_limit(120s)
   at_once = each(false, true)
   var late_milkings = 0, confirmations = 0
-  for seed in 0..200 {
+  for seed in 0..500 {
     var trial = Trial(seed, at_once)
     var sent_at = List<Moment>(), confirmed = List<Order>()
     for _ in 0..1000 {

@@ -47,7 +47,7 @@ pub fn Controller.new(
   at_once: Bool = false,
 ) -> Controller {
   role: Role = if me == protocol.first_view.primary {
-    :leading(lead(protocol.first_view, memory, now))
+    :leading(lead(protocol.first_view, memory, now, confirms_after: none))
   } else {
     :following(now + timing.patience)
   }
@@ -55,8 +55,8 @@ pub fn Controller.new(
   Controller { me, standby: Standby(memory), role, at_once }
 }
 
-fn lead(view: View, memory: Memory, now: Moment) -> Primary {
-  Primary(view.primary, view.first_standby(), view.term, memory, now)
+fn lead(view: View, memory: Memory, now: Moment, confirms_after: Moment?) -> Primary {
+  Primary(view.primary, view.first_standby(), view.term, memory, now, confirms_after)
 }
 
 // Returns when the controller next needs a `wake`.
@@ -81,8 +81,8 @@ pub fn Controller.handle(edit self, input: Input, now: Moment, timing: Timing) -
   // and just one of those. No other command is any of them, but for an answer that's given at once.
   claim every command: Command {
     Int(@holds(command)) + result.endings(command)
-      == Int((old self).holds(command) or (old self).begins_to_hold(input, command))
-        + Int((old self).instant_answer(input) == command)
+      == Int((old self).holds(command) or (old self).begins_to_hold(input, now, command))
+        + Int((old self).instant_answer(input, now) == command)
   }
 
   // Only the switch lets a request release anything, and then only what has nothing to record.
@@ -107,7 +107,7 @@ pub fn Controller.handle(edit self, input: Input, now: Moment, timing: Timing) -
   claim @has_handled(old self, input, now, result.released)
   claim if input is :message(_, message) {
     every command: Command {
-      if (old self).lets_go(message, command) {
+      if (old self).lets_go(message, now, command) {
         result.released.any(release => release.command == command)
       }
     }
@@ -141,7 +141,7 @@ pub fn Controller.handle(edit self, input: Input, now: Moment, timing: Timing) -
 
   match input {
     :request(request) => if edit @role is :leading(leader) {
-      if @at_once and leader.safe_answer(request) is some(answer) {
+      if @at_once and leader.safe_answer(request, now) is some(answer) {
         out.released = [Release { command: answer, held_for: 0s }]
       } else {
         out.events = leader.decide(request, now).map(command => Event.dropped_command(command))
@@ -236,7 +236,7 @@ fn Controller.receive_ack(
   edit out: Output,
 ) {
   if edit @role is :leading(leader) {
-    if leader.link is :copying(sent) and sent.header.id == id and sent.header.is_full {
+    if leader.accepts(id, now) and leader.link is :copying(sent) and sent.header.is_full {
       out.events.push(:enlisted(leader.standby))
     }
 
@@ -253,7 +253,7 @@ fn Controller.receive_view(edit self, view: View, now: Moment, timing: Timing, e
 
   @follow(view.term, now + timing.patience, edit out)
   if view.primary == @me {
-    @role = :leading(lead(view, @standby.saved, now))
+    @role = :leading(lead(view, @standby.saved, now, confirms_after: now + timing.longest_trip))
     out.events.push(:took_over(view.term, @standby.saved_id, @standby.saved.diversions(now)))
   }
 }
@@ -304,9 +304,9 @@ pub spec fn Controller.holds(self, command: Command) -> Bool {
 }
 
 // The answer that it releases as soon as the request reaches it, if any.
-pub spec fn Controller.instant_answer(self, input: Input) -> Command? {
+pub spec fn Controller.instant_answer(self, input: Input, now: Moment) -> Command? {
   (:leading(leader), :request(request)) = (@role, input) else return none
-  if @at_once and leader.has_safe_answer(request) {
+  if @at_once and leader.has_safe_answer(request, now) {
     leader.acknowledged.decision(request)
   } else {
     none
@@ -321,9 +321,9 @@ pub spec fn Controller.has_nothing_to_record(self, command: Command) -> Bool {
 }
 
 // A primary decides every other request that reaches it.
-pub spec fn Controller.decides(self, input: Input, command: Command) -> Bool {
+pub spec fn Controller.decides(self, input: Input, now: Moment, command: Command) -> Bool {
   (@role, input) is (:leading(leader), :request(request))
-    and @instant_answer(input) is none
+    and @instant_answer(input, now) is none
     and leader.decides(request, command)
 }
 
@@ -331,13 +331,16 @@ pub spec fn Controller.recalls(self, input: Input, command: Command) -> Bool {
   (@role, input) is (:leading(leader), :request(request)) and leader.recalls(request, command)
 }
 
-pub spec fn Controller.begins_to_hold(self, input: Input, command: Command) -> Bool {
-  @decides(input, command) and not @holds(command)
+pub spec fn Controller.begins_to_hold(self, input: Input, now: Moment, command: Command) -> Bool {
+  @decides(input, now, command) and not @holds(command)
 }
 
-// Whether the command is waiting for just this message.
-pub spec fn Controller.lets_go(self, message: Message, command: Command) -> Bool {
-  message is :ack(id) and @role is :leading(leader) and leader.lets_go(id, command)
+// Whether the command is waiting for just this message, and it hasn't come too soon.
+pub spec fn Controller.lets_go(self, message: Message, now: Moment, command: Command) -> Bool {
+  message is :ack(id)
+    and @role is :leading(leader)
+    and leader.accepts(id, now)
+    and leader.lets_go(id, command)
 }
 
 // Whether the partial checkpoint that it had is still being collected, or has been saved, or is
@@ -365,7 +368,7 @@ pub spec fn Controller.has_handled(
   now: Moment,
   released: [Release],
 ) -> Bool {
-  if before.instant_answer(input) is some(command) {
+  if before.instant_answer(input, now) is some(command) {
     return identical(self, before) and released == [Release { command, held_for: 0s }]
   }
 

@@ -81,6 +81,44 @@ test "a repeat is answered at once when that's safe, and its first answer stays 
   expect leader.give(:message(:controller(1), :ack(id(0, 2)))).released == [shorter]
 }
 
+// A primary that took over at 1s.
+fn successor() -> Controller {
+  var leader = start(1)
+  _ = leader.give(:message(:arbiter, granted))
+  leader
+}
+
+const last_too_soon = at(1s) + timing.longest_trip
+
+test "a new primary ignores an acknowledgment that would confirm an order too soon" {
+  var leader = successor()
+  _ = leader.give(:request(:divert(order(1, 24h))))
+  _ = leader.give(:wake)
+  ack = Input.message(:arbiter, :ack(id(1, 1)))
+  expect leader.handle(ack, last_too_soon, timing) == Output {}
+  expect leader.handle(ack, last_too_soon + 1us, timing) == Output {
+    released: [Release { command: :confirm(order(1, 24h)), held_for: timing.longest_trip + 1us }],
+    events: [:enlisted(2)],
+  }
+}
+
+test "a new primary releases other answers as usual, but confirms no order at once too soon" {
+  var ousted = successor(), leader = start(2, at_once: true)
+  _ = ousted.give(:request(:divert(order(1, 24h))))
+  _ = leader.deliver(ousted.give(:wake).packets)
+  _ = leader.give(:message(:arbiter, :view(View { term: 2, primary: 2, ousted: 1 })))
+  _ = leader.give(:request(:visit(visit(2, 0s))))
+  _ = leader.give(:wake)
+  _ = leader.give(:request(:divert(order(3, 24h))))
+  expect leader.give(:message(:arbiter, :ack(id(2, 1)))).released
+    == [Release { command: :milk(visit(2, 0s), :tank), held_for: 0s }]
+  expect leader.give(:request(:visit(visit(2, 1s)))).released.size == 1
+
+  repeat = Input.request(:divert(order(1, 24h)))
+  expect leader.handle(repeat, last_too_soon, timing) == Output {}
+  expect leader.handle(repeat, last_too_soon + 1us, timing).released.size == 1
+}
+
 // A slow model of what a primary holds: one list, in the order of the decisions.
 data Waiting { command: Command, since: Moment, is_on_its_way: Bool = false }
 

@@ -1,7 +1,7 @@
 // The primary runs ahead of its standby. It decides each request at once, and holds the command
 // until the next checkpoint is acknowledged. One checkpoint is on its way at a time. An order
 // recalls any held command that would put that milk into the tank. An answer that an acknowledged
-// checkpoint already has needn't be held.
+// checkpoint already has needn't be held. Just after a takeover, no order is confirmed.
 import ./herd { Command, Cow, Memory, Order, Page, Request, Visit }
 import ./protocol { CheckpointId, Header, Machine, Message, Packet, Term, Timing }
 
@@ -39,6 +39,10 @@ pub type Primary {
   // The latest checkpoint that's acknowledged. Its number is 0 until a standby has enlisted.
   pub readonly acknowledged_id: CheckpointId,
   pub readonly acknowledged: Memory,
+
+  // Until then an acknowledgment may still reach an ousted primary, and let its milk into the tank.
+  // The first primary has ousted nobody.
+  pub readonly confirms_after: Moment?,
 
   // Each cow's visits that are held for the tank, oldest first, so that an order needn't search.
   // One that has been released stays listed until none of hers is held.
@@ -116,6 +120,7 @@ pub fn Primary.new(
   term: Term,
   memory: Memory,
   now: Moment,
+  confirms_after: Moment? = none,
 ) -> Primary {
   require standby != me
 
@@ -129,13 +134,19 @@ pub fn Primary.new(
     checkpointed: proof_only(memory),
     acknowledged_id: latest,
     acknowledged: memory,
+    confirms_after,
   }
+}
+
+pub fn Primary.may_confirm(self, now: Moment) -> Bool {
+  not (@confirms_after is some(time) and now <= time)
 }
 
 // Returns the answer if it has nothing to record, and a standby already holds its cause. The
 // running memory won't do for that, since a crash may lose the milking or the order.
-pub fn Primary.safe_answer(self, request: Request) -> Command? {
-  claim result == if @has_safe_answer(request) { @acknowledged.decision(request) } else { none }
+pub fn Primary.safe_answer(self, request: Request, now: Moment) -> Command? {
+  claim result
+    == if @has_safe_answer(request, now) { @acknowledged.decision(request) } else { none }
   claim if result is some(command) {
     command == @memory.decision(request) and @acknowledged.backs(command) and @memory.backs(command)
   }
@@ -144,6 +155,7 @@ pub fn Primary.safe_answer(self, request: Request) -> Command? {
     panic("the barn asks only about cows in the herd")
   }
 
+  if request is :divert(_) and not @may_confirm(now) { return none }
   if @acknowledged_id.number == 0 { none } else { @acknowledged.known_answer(request) }
 }
 
@@ -276,6 +288,15 @@ pub fn in_order(held: Map<Command, Hold>) -> List<(Command, Hold)> {
   entries
 }
 
+// An acknowledgment that would confirm an order too soon is treated as lost. The checkpoint is sent
+// again, and that brings another.
+pub fn Primary.accepts(self, id: CheckpointId, now: Moment) -> Bool {
+  id == @latest
+    and @link is :copying(_)
+    and (@may_confirm(now)
+      or not @held.any((command, hold) => command is :confirm(_) and hold.checkpoint <= id.number))
+}
+
 // Returns the commands that this acknowledgment lets go.
 pub fn Primary.acknowledge(
   edit self,
@@ -284,7 +305,7 @@ pub fn Primary.acknowledge(
   timing: Timing,
 ) -> List<Release> {
   claim @has_same_checkpoint(old self)
-  claim if id == @latest and old @link is :copying(_) {
+  claim if (old self).accepts(id, now) {
     @link is :caught_up and every release in result { @checkpointed.backs(release.command) }
   } else {
     @link == old @link
@@ -303,7 +324,7 @@ pub fn Primary.acknowledge(
   }
 
   :copying(checkpoint) = @link else return []
-  if id != @latest { return [] }
+  if not @accepts(id, now) { return [] }
 
   @wake_at = max(now, checkpoint.taken_at + timing.interval)
   checkpoint.write_to(edit @acknowledged)
@@ -395,8 +416,10 @@ fn Checkpoint.messages(self) -> List<Message> {
   messages
 }
 
-pub spec fn Primary.has_safe_answer(self, request: Request) -> Bool {
-  @acknowledged_id.number > 0 and @acknowledged.knows_answer(request)
+pub spec fn Primary.has_safe_answer(self, request: Request, now: Moment) -> Bool {
+  @acknowledged_id.number > 0
+    and @acknowledged.knows_answer(request)
+    and (request is not :divert(_) or @may_confirm(now))
 }
 
 pub spec fn Hold.has_cause_in(self, memory: Memory) -> Bool {
@@ -466,9 +489,9 @@ pub spec fn Primary.has_released(
 ) -> Bool {
   @memory == before.memory
     and every command: Command {
-      released.count(release => release.command == command) == Int(before.lets_go(id, command))
-        and @held.get(command)
-          == if before.lets_go(id, command) { none } else { before.held.get(command) }
+      leaves = before.accepts(id, now) and before.lets_go(id, command)
+      released.count(release => release.command == command) == Int(leaves)
+        and @held.get(command) == if leaves { none } else { before.held.get(command) }
     }
     and every release in released {
       before.held.get(release.command) is some(hold) and release.held_for == now - hold.since

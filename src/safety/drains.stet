@@ -104,10 +104,11 @@ proof fn drain_waits_for_its_orders(
   past: History,
   node: Controller,
   id: CheckpointId,
+  now: Moment,
   command: Command,
 ) {
   require past.is_sound() and controller_fits(past, node)
-  require past.is_acked(id) and node.lets_go(:ack(id), command)
+  require past.is_acked(id) and node.lets_go(:ack(id), now, command)
 
   claim if held_drain(node, command) is some(drain) { drain.has_orders_in(past.safe()) }
 
@@ -143,7 +144,7 @@ pub proof fn drains_wait_for_their_orders(
     if held_drain(before, release.command) is some(drain) { drain.has_orders_in(past.safe()) }
   } by {
     if input is :message(_, :ack(id)) {
-      drain_waits_for_its_orders(past, before, id, release.command)
+      drain_waits_for_its_orders(past, before, id, now, release.command)
     }
   }
 }

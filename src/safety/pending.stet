@@ -63,7 +63,8 @@ pub proof fn releases_wait_for_their_cause(
   require is_true_input(past, before, input) and after.has_handled(before, input, now, released)
 
   claim every release in released {
-    before.instant_answer(input) == release.command or has_safe_cause(past, before, release.command)
+    before.instant_answer(input, now) == release.command
+      or has_safe_cause(past, before, release.command)
   }
 }
 
@@ -95,13 +96,14 @@ pub proof fn mover_gains_only_a_decision(
   require is_true_input(past, before, input) and after.has_handled(before, input, now, released)
 
   claim every release in released {
-    before.instant_answer(input) == release.command or may_release(past, before, release.command)
+    before.instant_answer(input, now) == release.command
+      or may_release(past, before, release.command)
   }
 
   claim every command: Command {
     if may_release(next, after, command) {
       may_release(past, before, command)
-        or (before.term == past.term() and before.decides(input, command))
+        or (before.term == past.term() and before.decides(input, now, command))
     }
   }
 }
@@ -114,22 +116,23 @@ pub spec fn may_leave_after(
   released: [Command],
   mover: Controller,
   input: Input,
+  now: Moment,
   command: Command,
 ) -> Bool {
   opaque
   may_leave(past, nodes, released, command)
-    or mover.instant_answer(input) == command
-    or (mover.term == past.term() and mover.decides(input, command))
+    or mover.instant_answer(input, now) == command
+    or (mover.term == past.term() and mover.decides(input, now, command))
 }
 
-proof fn instant_answer_is_allowed(asked: Requests, node: Controller, input: Input) {
+proof fn instant_answer_is_allowed(asked: Requests, node: Controller, input: Input, now: Moment) {
   require asked.explains_primary(node) and if input is :request(request) { asked.has(request) }
 
-  claim if node.instant_answer(input) is some(command) {
+  claim if node.instant_answer(input, now) is some(command) {
     asked.allows(command) and node.has_nothing_to_record(command)
   }
 
-  if node.role is :leading(leader) and node.instant_answer(input) is some(command) {
+  if node.role is :leading(leader) and node.instant_answer(input, now) is some(command) {
     prove leader.memory.backs(command)
   }
 }
@@ -143,6 +146,7 @@ pub proof fn decisions_keep_the_rules(
   released: [Command],
   mover: Controller,
   input: Input,
+  now: Moment,
 ) {
   require past.is_sound() and nodes[mover.me] == mover
   require every machine, node in nodes { node.me == machine and controller_fits(past, node) }
@@ -162,19 +166,19 @@ pub proof fn decisions_keep_the_rules(
   }
 
   claim every command: Command {
-    if may_leave_after(past, nodes, released, mover, input, command) { asked.allows(command) }
+    if may_leave_after(past, nodes, released, mover, input, now, command) { asked.allows(command) }
   }
 
   claim every first: Command {
     every second: Command {
-      if may_leave_after(past, nodes, released, mover, input, first)
-          and may_leave_after(past, nodes, released, mover, input, second) {
+      if may_leave_after(past, nodes, released, mover, input, now, first)
+          and may_leave_after(past, nodes, released, mover, input, now, second) {
         not overmilks(first, second)
       }
     }
   }
 
-  instant_answer_is_allowed(asked, mover, input)
+  instant_answer_is_allowed(asked, mover, input, now)
   if mover.term == past.term() and mover.role is :leading(leader) and input is :request(request) {
     current_primary_knows(past, mover, nodes[0])
     current_primary_knows(past, mover, nodes[1])
@@ -192,7 +196,7 @@ pub proof fn decisions_keep_the_rules(
     }
 
     prove every command: Command {
-      if mover.decides(input, command) {
+      if mover.decides(input, now, command) {
         command == answer
           or (answer is :confirm(_)
             and command is :milk(visit, :drain)
