@@ -26,6 +26,9 @@ pub fn Arbiter.receive(edit self, from: Machine, message: Message) -> Packet? {
       and @view.term == term + 1
       and @view.primary == from)
 
+  // It acknowledges nothing for a term that has ended.
+  claim if result?.message is some(:ack(id)) { id.term == @view.term }
+
   claim every past: History {
     if past.is_sound()
         and arbiter_fits(past, old self)

@@ -13,6 +13,7 @@ import ./safety/orders { Arrival }
 import ./safety/pending { may_leave }
 import ./safety/requests { Requests }
 import ./safety/steps
+import ./safety/transit { Transit, is_fresh, keeps_tank_clean }
 
 // Numbers the packets in the order that they're sent. The caller can't make one up or alter one.
 pub type Ticket = Int
@@ -28,6 +29,8 @@ pub type Cluster {
   asked: ProofOnly<Requests> = proof_only(requests.no_requests()),
   arrivals: ProofOnly<List<Arrival>> = proof_only([]),  // every order that has reached a primary
   drained: ProofOnly<List<Drain>> = proof_only([]),     // every release of a drain so far
+  travel: ProofOnly<Transit>,
+  deadlines: ProofOnly<SpecMap<Ticket, Moment>> = proof_only(SpecMap<Ticket, Moment>()),
 }
   // The keeper's disk holds the state that caused each released command.
   claim every command in @released { @controllers[@arbiter.keeper].standby.saved.backs(command) }
@@ -104,6 +107,11 @@ pub type Cluster {
   claim @past.is_sound() and arbiter_fits(@past, @arbiter)
   claim every machine, node in @controllers { node.me == machine and controller_fits(@past, node) }
   claim every _, packet in @in_flight { is_true_packet(@past, packet) }
+  claim @travel.longest_trip == @timing.longest_trip
+  claim every ticket, packet in @in_flight {
+    @deadlines.get(ticket) is some(deadline)
+      and @travel.is_harmless(@past, @controllers, @released, packet.message, deadline)
+  }
   claim every command in @released { @past.safe().backs(command) }
   claim every drain in @drained { drain.has_orders_in(@past.safe()) }
   claim every node in @controllers { drains.holds_ordered_drains(@asked, node) }
@@ -178,6 +186,7 @@ spec fn Cluster.holders(self, command: Command) -> Int {
 
 pub fn Cluster.new(herd_size: Cow, now: Moment, timing: Timing, at_once: Bool = false) -> Cluster {
   claim every node in result.controllers { node.at_once == at_once }
+  claim result.travel == Transit { longest_trip: timing.longest_trip, now, is_timely: true }
 
   memory = Memory.blank(herd_size)
   controllers = [
@@ -186,7 +195,13 @@ pub fn Cluster.new(herd_size: Cow, now: Moment, timing: Timing, at_once: Bool = 
     Controller(2, memory, now, timing, at_once),
   ]
 
-  Cluster { controllers, arbiter: Arbiter(), timing, past: proof_only(steps.first_history(memory)) }
+  Cluster {
+    controllers,
+    arbiter: Arbiter(),
+    timing,
+    past: proof_only(steps.first_history(memory)),
+    travel: proof_only(Transit { longest_trip: timing.longest_trip, now }),
+  }
 }
 
 pub fn Cluster.step(edit self, step: Step, now: Moment) -> Outcome {
@@ -197,6 +212,12 @@ pub fn Cluster.step(edit self, step: Step, now: Moment) -> Outcome {
     } else {
       old @asked
     }
+
+  // Once an order's confirmation is released, no controller releases milk that it covers into the
+  // tank, unless a lift frees it. This alone needs each packet to arrive within the longest trip.
+  spec deadline = if step is :deliver(ticket) { (old @deadlines).get(ticket) } else { none }
+  claim @travel == (old @travel).advanced(now, deadline)
+  claim if @travel.is_timely { keeps_tank_clean(@asked, old @released, result.released) }
 
   // Nothing that's acknowledged is ever forgotten.
   claim @past.safe().includes((old @past).safe())
@@ -224,6 +245,8 @@ pub fn Cluster.step(edit self, step: Step, now: Moment) -> Outcome {
     result.has_all_that_waited(old self, packet, now)
   }
 
+  @travel = proof_only(@travel.advanced(now, deadline))
+  proof transit.time_does_no_harm(old @travel, @travel, @past, @controllers, @released)
   match step {
     :request(machine, request) => {
       @asked = proof_only(@asked.with_request(request, @released))
@@ -246,8 +269,12 @@ pub fn Cluster.packet(self, ticket: Ticket) -> read Packet {
 
 fn Cluster.deliver(edit self, packet: Packet, now: Moment) -> Outcome {
   proved require is_true_packet(@past, packet)
+  proved require @travel.now == now
+  proved require @travel.is_harmless(@past, @controllers, @released, packet.message, now)
 
   claim @released == old @released + result.commands() and @asked == old @asked
+  claim @travel == old @travel
+  claim if @travel.is_timely { keeps_tank_clean(@asked, old @released, result.released) }
   claim @past.safe().includes((old @past).safe())
   claim every command: Command {
     @holders(command) + result.endings(command) == (old self).holders(command)
@@ -271,8 +298,14 @@ fn Cluster.deliver(edit self, packet: Packet, now: Moment) -> Outcome {
 fn Cluster.run(edit self, machine: Machine, input: Input, now: Moment) -> Outcome {
   proved require fit.is_true_input(@past, @controllers[machine], input)
   proved require if input is :request(request) { @asked.has(request) }
+  proved require @travel.now == now
+  proved require if input is :message(_, message) {
+    @travel.is_harmless(@past, @controllers, @released, message, now)
+  }
 
   claim @released == old @released + result.commands() and @asked == old @asked
+  claim @travel == old @travel
+  claim if @travel.is_timely { keeps_tank_clean(@asked, old @released, result.released) }
   claim @past.safe().includes((old @past).safe())
   claim every command: Command {
     is_new = (old @controllers[machine]).begins_to_hold(input, now, command)
@@ -413,17 +446,45 @@ fn Cluster.run(edit self, machine: Machine, input: Input, now: Moment) -> Outcom
   proof drains.safe_orders_are_known(@past, @controllers[0])
   proof drains.safe_orders_are_known(@past, @controllers[1])
   proof drains.safe_orders_are_known(@past, @controllers[2])
+  proof transit.harmless_input_keeps_tank_clean(
+    @travel,
+    @asked,
+    old @past,
+    old @controllers,
+    old @controllers[machine],
+    @controllers[machine],
+    input,
+    @released,
+    output.released,
+  )
+  proof transit.moves_do_no_harm(
+    @travel,
+    old @past,
+    @past,
+    old @controllers,
+    @controllers,
+    machine,
+    input,
+    @released,
+    output.released,
+  )
   @drained = proof_only(@drained + drains.leaving(old @controllers[machine], output.released))
   @released = proof_only(@released + output.released.map(release => release.command))
   Outcome { sent: @send(output.packets), released: output.released, events: output.events }
 }
 
 fn Cluster.send(edit self, packets: [Packet]) -> List<Ticket> {
-  proved require every packet in packets { is_true_packet(@past, packet) }
+  proved require every packet in packets {
+    is_true_packet(@past, packet) and is_fresh(@past, packet.message)
+  }
 
+  claim every ticket in result { @deadlines.get(ticket) == @travel.now + @timing.longest_trip }
+
+  proof transit.fresh_messages_are_harmless(@travel, @past, @controllers, @released)
   var tickets = List<Ticket>()
   for packet in packets {
     @in_flight[@next_ticket] = packet
+    @deadlines = proof_only(@deadlines.with_entry(@next_ticket, @travel.deadline()))
     tickets.push(@next_ticket)
     @next_ticket += 1
   }

@@ -122,6 +122,9 @@ pub fn Controller.handle(edit self, input: Input, now: Moment, timing: Timing) -
   // Its timer takes a checkpoint for all that it holds, unless one is on its way already.
   claim if input is :wake { @has_woken(old self) }
 
+  // After a takeover, it confirms no order until all that's on its way has arrived or been lost.
+  claim @waits_to_confirm(old self, now + timing.longest_trip)
+
   // A crash stops any controller, so that it's left with just its disk.
   claim if input is :crash { @role is :off }
 
@@ -357,6 +360,18 @@ pub spec fn Controller.has_woken(self, before: Controller) -> Bool {
   if before.role is :leading(earlier) and earlier.link is not :copying(_) {
     @role is :leading(leader)
       and every command, _ in earlier.held { leader.lets_go(leader.latest, command) }
+  }
+}
+
+// Whether a new primary waits until this time, and any other as long as it did before.
+pub spec fn Controller.waits_to_confirm(self, before: Controller, until: Moment) -> Bool {
+  if @role is :leading(leader) {
+    leader.confirms_after
+      == if @term == before.term and before.role is :leading(earlier) {
+        earlier.confirms_after
+      } else {
+        until
+      }
   }
 }
 

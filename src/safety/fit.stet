@@ -118,7 +118,10 @@ pub spec fn is_move(past: History, before: Controller, after: Controller) -> Boo
 pub spec fn may_send(past: History, node: Controller, packet: Packet) -> Bool {
   packet.from == :controller(node.me) and match packet.message {
     :header(_) | :page(_, _, _) => node.role is :leading(leader) and leader.is_sending(packet)
-    :ack(id) => id == node.standby.saved_id and not past.at(id).is_full
+    :ack(id) => id == node.standby.saved_id
+      and id.term == node.term
+      and not past.at(id).is_full
+      and past.at(id).holder == node.me
     :enlist(id) => id == node.standby.saved_id
       and id.number > 0
       and past.at(id).is_full

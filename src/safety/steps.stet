@@ -5,6 +5,7 @@ import ../herd { Memory }
 import ../protocol { CheckpointId, Machine, Packet, first_checkpoint }
 import ./fit { arbiter_fits, controller_fits, disk_of, is_move, is_true_packet, may_send }
 import ./history { Disk, History, Snapshot }
+import ./transit { is_fresh }
 
 pub spec fn first_history(memory: Memory) -> History {
   leader = protocol.first_view.primary
@@ -38,7 +39,9 @@ pub proof fn controller_keeps_sound(past: History, before: Controller, after: Co
   claim next.is_sound() and next.follows(past, after.me) and next.has_same_arbiter(past)
   claim controller_fits(next, after)
   claim every packet: Packet {
-    if may_send(past, after, packet) { is_true_packet(next, packet) }
+    if may_send(past, after, packet) {
+      is_true_packet(next, packet) and is_fresh(next, packet.message)
+    }
   }
 
   if after.role is :leading(leader) {
