@@ -1005,3 +1005,148 @@ test "an ousted primary's milk for the tank doesn't follow its successor's confi
     expect before.contains(" A releases: milk cow 7 into the tank ")
   })
 }
+
+test "treated milk is reported, though its order was lost with the primary" with scenarios {
+  lines = """
+    1.7s divert 7 4d
+    1.8s crash primary 1m
+    5s visit 7
+    """
+  expected = """
+    00:00:00.000  A has B as its standby
+    00:00:01.800  A crashes
+    00:00:01.800  A discards: divert cow 7's milk until 96:00:01.700
+    00:00:04.500  B takes over for term 1 from checkpoint 0.1, with 0 diversions in force
+    00:00:04.500  B has C as its standby
+    00:00:06.500  B releases: milk cow 7 into the tank (held 1.500s)
+    00:00:06.500  barn puts cow 7's treated milk into the tank
+    00:00:08.500  B releases: divert cow 7's milk until 96:00:01.700 (held 1.800s)
+    00:01:01.800  A is back
+
+    Summary at 00:01:10.800
+      requests     visits 1, orders 1, unanswered 0
+      checkpoints  saved 35, of them full 2, pages 32
+      faults       crashes 1, cuts 0, takeovers 1
+    Released commands: 2
+      milk into the tank   1
+      milk into the drain  0
+      turn away            0
+      divert               1
+    Discarded work
+      held commands        1
+      partial checkpoints  0, with 0 pages
+    Added delay
+      command held  mean 1.650s, median 1.500s, 99% 1.800s, longest 1.800s
+      barn waited   mean 4.150s, median 1.500s, 99% 6.800s, longest 6.800s
+    Treated milkings in the tank: 1
+
+    """
+  expect_report(lines, expected)
+}
+
+test "a lift that no controller has yet frees her milk, unless it's sent after she arrives"
+    with scenarios {
+  lines = """
+    1.7s divert 7 4d
+    1.7s divert 20 until-lifted
+    1.8s crash primary 1m
+    4.4s lift 7
+    5s visit 7
+    5.2s visit 20
+    5.201s lift 20
+    """
+  expected = """
+    00:00:00.000  A has B as its standby
+    00:00:01.800  A crashes
+    00:00:01.800  A discards: divert cow 7's milk until 96:00:01.700
+    00:00:01.800  A discards: divert cow 20's milk until lifted
+    00:00:04.500  B takes over for term 1 from checkpoint 0.1, with 0 diversions in force
+    00:00:04.500  B has C as its standby
+    00:00:06.500  B releases: milk cow 7 into the tank (held 1.500s)
+    00:00:06.500  B releases: milk cow 20 into the tank (held 1.300s)
+    00:00:06.500  B releases: lift cow 20's orders sent before 00:00:05.201 (held 1.299s)
+    00:00:06.500  barn puts cow 20's treated milk into the tank
+    00:00:08.500  B releases: divert cow 7's milk until 96:00:01.700 (held 1.800s)
+    00:00:08.500  B releases: divert cow 20's milk until lifted (held 1.800s)
+    00:00:08.500  B releases: lift cow 7's orders sent before 00:00:04.400 (held 1.600s)
+    00:01:01.800  A is back
+
+    Summary at 00:01:10.800
+      requests     visits 2, orders 2, lifts 2, unanswered 0
+      checkpoints  saved 35, of them full 2, pages 34
+      faults       crashes 1, cuts 0, takeovers 1
+    Released commands: 6
+      milk into the tank   2
+      milk into the drain  0
+      turn away            0
+      divert               2
+      lift                 2
+    Discarded work
+      held commands        2
+      partial checkpoints  0, with 0 pages
+    Added delay
+      command held  mean 1.549s, median 1.500s, 99% 1.800s, longest 1.800s
+      barn waited   mean 3.633s, median 1.500s, 99% 6.800s, longest 6.800s
+    Treated milkings in the tank: 1
+
+    """
+  expect_report(lines, expected)
+}
+
+test "--summary counts each milking that's treated when the barn acts, once" with scenarios {
+  lines = """
+    1.8s crash primary 1m
+    2.1s visit 7
+    2.1s visit 20
+    2.1s visit 41
+    4.3s divert 7 1h
+    4.4s divert 7 4d
+    4.4s divert 20 0s
+    6.501s divert 41 4d
+    """
+  expected = """
+    Summary at 00:01:10.800
+      requests     visits 3, orders 4, unanswered 0
+      checkpoints  saved 35, of them full 2, pages 36
+      faults       crashes 1, cuts 0, takeovers 1
+    Released commands: 7
+      milk into the tank   3
+      milk into the drain  0
+      turn away            0
+      divert               4
+    Discarded work
+      held commands        0
+      partial checkpoints  0, with 0 pages
+    Added delay
+      command held  mean 1.799s, median 1.900s, 99% 1.999s, longest 1.999s
+      barn waited   mean 3.942s, median 4.200s, 99% 4.400s, longest 4.400s
+    Treated milkings in the tank: 2
+
+    """
+  expect_report(lines, expected, "--summary")
+}
+
+test "treated milk is reported on the default network, and with a long interval" with scenarios {
+  (lines, options) = each(
+    ("1.7s divert 7 4d\n1.8s crash primary 1m\n5s visit 7\n", "--loss 0"),
+    ("1s divert 7 4d\n30m visit 7\n", "--interval 1h --seed 2"),
+  )
+  with_tool(() => {
+    write_file("day.barn", lines)
+    ran = run_command("day.barn {options}")
+    expect ran.exit_code == 0 and ran.stdout.ends_with("\nTreated milkings in the tank: 1\n")
+    expect ran.stdout.count("  barn puts cow 7's treated milk into the tank\n") == 1
+  })
+}
+
+test "an order counts if it's sent at the moment that the barn acts, and no later" with scenarios {
+  // This seed loses the order, which would otherwise recall her answer.
+  (sent, options, count) = each(("2s", "--loss 10 --seed 13", 1), ("2s1us", "--loss 0", 0))
+  with_tool(() => {
+    write_file("day.barn", "1s visit 7\n{sent} divert 7 4d\n")
+    report = run_command("day.barn --latency 0s --cows 8 {options}").stdout
+    expect report.contains("00:00:02.000  A releases: milk cow 7 into the tank ")
+    expect report.count("00:00:02.000  barn puts cow 7's treated milk into the tank\n") == count
+    expect report.count("Treated milkings") == count
+  })
+}
