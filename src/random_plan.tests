@@ -3,7 +3,7 @@ import ./helpers { is_under }
 import ./herd { Command, Lift, Order, Request, Visit }
 import ./network { Conditions, Network }
 import ./protocol { Machine }
-import ./report_audit { audit_report }
+import ./report_audit { audit_report, treated_milkings }
 import ./simulation { Entry }
 
 fn play(
@@ -205,6 +205,37 @@ test "lifts keep the rules when they tie with orders and visits, or overtake the
   }
 
   expect freed >= 300
+}
+
+test "each treated milking is reported once, and no other, as orders and lifts race the answers" {
+  set_time_limit(120s)
+  at_once = each(false, true)
+  var treated = 0, freed = 0
+  for seed in 0..1000 {
+    var rng = random.new(seed)
+    incidents = List.filled_by(rng.below(30), _ => {
+      cow = Cow(rng.between(1, 4))
+      action: Action = match rng.below(12) {
+        0..=3 => :visit(cow)
+        4 | 5 => :divert(cow, 1s * rng.below(4))
+        6 => :divert_until_lifted(cow)
+        7 => :crash(:primary, 1s)
+        else => :lift(cow)
+      }
+
+      Incident { at: plan.start + 500ms * rng.below(20), action }
+    })
+
+    conditions = Conditions { latency: 200ms * (seed % 2), loss: 15 * (seed % 3), repeats: 30 }
+    the_plan = Plan { herd_size: 4, incidents, ends_at: plan.start + 10s }
+    entries = play_plan(the_plan, conditions, 2s, seed, at_once)
+    _ = audit(entries)
+    count = treated_milkings(entries).size
+    treated += count
+    freed += count_freed(entries) - count
+  }
+
+  expect treated >= 100 and freed >= 100
 }
 
 // For a run whose crashes are all mid-copy. Returns how many there were.

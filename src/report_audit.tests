@@ -1,6 +1,6 @@
 // Checks a run's report against its timeline, with none of the summary's own arithmetic or words.
 import ./helpers { is_under }
-import ./herd { Command, Request, Visit }
+import ./herd { Command, Lift, Order, Request, Visit }
 import ./plan
 import ./simulation { Entry }
 import ./summary { Summary }
@@ -48,6 +48,10 @@ fn expected_report(entries: [Entry]) -> Text {
   expect releases.size == holds.size
   for index, line in releases { expect line.ends_with("(held {in_seconds(holds[index])})") }
 
+  treated = treated_milkings(entries)
+  expect having(lines, "treated") == treated
+  warning = if treated.is_empty() { "" } else { "\nTreated milkings in the tank: {treated.size}" }
+
   """
     Summary at {timeline.clock(entries.last()?.at else plan.start)}
       requests     {requests}, unanswered {unanswered}
@@ -63,8 +67,27 @@ fn expected_report(entries: [Entry]) -> Text {
       partial checkpoints  {partials.size}, with {lost_pages.with_noun("page", "pages")}
     Added delay
       command held  {figures(holds)}
-      barn waited   {figures(waits)}
+      barn waited   {figures(waits)}{warning}
     """
+}
+
+// The line that's due for each answer that the barn obeys by putting treated milk into the tank.
+// An order goes by when it was sent, and not by the barn's date.
+pub fn treated_milkings(entries: [Entry]) -> List<Text> {
+  var orders = List<Order>(), lifts = List<Lift>(), lines = List<Text>()
+  for entry in entries {
+    if entry.fact is :asked(:divert(order)) { orders.push(Order { ..order, dated: entry.at }) }
+    if entry.fact is :asked(:lift(lift)) { lifts.push(lift) }
+  }
+
+  for entry in entries {
+    :answered(:milk(visit, :tank), _) = entry.fact else continue
+    if orders.any(order => order.dated <= entry.at and is_under(visit, order, lifts)) {
+      lines.push("{timeline.clock(entry.at)}  barn puts cow {visit.cow}'s treated milk into the tank")
+    }
+  }
+
+  lines
 }
 
 // Returns each hold and each wait in microseconds, and how many requests got no answer.
