@@ -34,6 +34,7 @@
 15. Once an order's confirmation is released, no controller releases milk that it covers into the
     tank, unless a lift frees that visit. This rests on no packet taking more than three times
     `--latency`.
+16. Every treated milking that the barn puts into the tank is reported, once, and no other is.
 
 ## Other rules that a user would notice
 - An order that reaches a primary recalls each "into the tank" that it holds for a visit that the

@@ -211,7 +211,7 @@ test "each treated milking is reported once, and no other, as orders and lifts r
   set_time_limit(120s)
   at_once = each(false, true)
   var treated = 0, freed = 0
-  for seed in 0..1000 {
+  for seed in 0..2000 {
     var rng = random.new(seed)
     incidents = List.filled_by(rng.below(30), _ => {
       cow = Cow(rng.between(1, 4))

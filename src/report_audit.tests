@@ -83,7 +83,9 @@ pub fn treated_milkings(entries: [Entry]) -> List<Text> {
   for entry in entries {
     :answered(:milk(visit, :tank), _) = entry.fact else continue
     if orders.any(order => order.dated <= entry.at and is_under(visit, order, lifts)) {
-      lines.push("{timeline.clock(entry.at)}  barn puts cow {visit.cow}'s treated milk into the tank")
+      lines.push(
+        "{timeline.clock(entry.at)}  barn puts cow {visit.cow}'s treated milk into the tank"
+      )
     }
   }
 

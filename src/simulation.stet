@@ -6,6 +6,7 @@ import ./network { Network }
 import ./plan { Action, Incident, Plan, Target }
 import ./primary { Release }
 import ./protocol { Machine, Node, Timing, machine_count }
+import ./treatments { Treatments }
 
 pub data Entry { at: Moment, fact: Fact }
 
@@ -13,6 +14,7 @@ pub type Fact =
   | asked(Request)
   | released(Machine, Release)
   | answered(Command, waited: Duration)  // The barn acts on the first answer that reaches it.
+  | treated_in_tank(Visit)               // That answer put treated milk into the tank.
   | controller(Machine, Event)
   | cut_off(Node, lasting: Duration)
   | ended
@@ -42,6 +44,7 @@ type Simulation {
   scheduled_count: Int = 0,
   waiting: Map<Request, Moment> = Map(),  // since when
   waiting_cows: Set<Cow> = Set(),
+  treatments: Treatments = Treatments(),
   lift_times: Map<Cow, List<Moment>>,  // all that the plan has
   down_until: [Moment; machine_count] = [plan.start; machine_count],
   lost_before: [Ticket; machine_count] = [0; machine_count],  // what it sent before its last crash
@@ -197,6 +200,7 @@ fn Simulation.divert(edit self, cow: Cow, until: End) {
 fn Simulation.begin(edit self, request: Request) {
   if @waiting.has(request) { return }
   @waiting[request] = @now
+  @treatments.add(request)
   @facts.push(:asked(request))
   @ask(request)
 }
@@ -214,6 +218,11 @@ fn Simulation.obey(edit self, command: Command) {
   asked_at = @waiting.swap_remove(command.request()) else return
   if command.request() is :visit(visit) { @waiting_cows.swap_remove(visit.cow) }
   @facts.push(:answered(command, @now - asked_at))
+
+  // Incidents go before other tasks, so this counts an order that's sent at this very moment.
+  if command is :milk(visit, :tank) and @treatments.covers(visit) {
+    @facts.push(:treated_in_tank(visit))
+  }
 }
 
 // Takes a step of the cluster, and sends on what the node sent or released.

@@ -22,6 +22,7 @@ pub type Summary {
   turned_away: Int = 0,
   confirmed: Int = 0,
   lifted: Int = 0,
+  treated_in_tank: Int = 0,
   dropped_commands: Int = 0,
   dropped_partials: Int = 0,
   dropped_pages: Int = 0,
@@ -50,6 +51,7 @@ pub fn Summary.add(edit self, entry: Entry) {
       @unanswered -= 1
       @waits.push(waited)
     }
+    :treated_in_tank(_) => @treated_in_tank += 1
     :controller(_, event) => @add_event(event)
     :cut_off(_, _) => @cuts += 1
     :ended => @ended_at = entry.at
@@ -87,6 +89,12 @@ fn Summary.add_event(edit self, event: Event) {
 pub fn Summary.report(self) -> Text {
   lifts = if @lifts > 0 { ", lifts {@lifts}" } else { "" }
   lift_row = if @lifts > 0 { "\n  lift                 {@lifted}" } else { "" }
+  warning = if @treated_in_tank > 0 {
+    "\nTreated milkings in the tank: {@treated_in_tank}"
+  } else {
+    ""
+  }
+
   """
     Summary at {timeline.clock(@ended_at)}
       requests     visits {@visits}, orders {@orders}{lifts}, unanswered {@unanswered}
@@ -102,7 +110,7 @@ pub fn Summary.report(self) -> Text {
       partial checkpoints  {@dropped_partials}, with {@dropped_pages.with_noun("page", "pages")}
     Added delay
       command held  {spread(@holds)}
-      barn waited   {spread(@waits)}
+      barn waited   {spread(@waits)}{warning}
     """
 }
 

@@ -7,17 +7,18 @@ import ./simulation { Entry }
 
 // Returns none for what's only counted, such as a routine checkpoint.
 pub fn line(entry: Entry) -> Text? {
-  (node, what) = match entry.fact {
+  (who, what) = match entry.fact {
     :released(machine, release) => (
-      Node.controller(machine),
+      Node.controller(machine).label(),
       "releases: {describe(release.command)} (held {seconds(release.held_for)})",
     )
-    :controller(machine, event) => (Node.controller(machine), try describe_event(event))
-    :cut_off(node, lasting) => (node, "is cut off for {lasting}")
+    :controller(machine, event) => (Node.controller(machine).label(), try describe_event(event))
+    :cut_off(node, lasting) => (node.label(), "is cut off for {lasting}")
+    :treated_in_tank(visit) => ("barn", "puts cow {visit.cow}'s treated milk into the tank")
     :asked(_) | :answered(_, _) | :ended => return none
   }
 
-  "{clock(entry.at)}  {node.label()} {what}"
+  "{clock(entry.at)}  {who} {what}"
 }
 
 fn describe_event(event: Event) -> Text? {
