@@ -1150,3 +1150,81 @@ test "an order counts if it's sent at the moment that the barn acts, and no late
     expect report.count("Treated milkings") == count
   })
 }
+
+test "an order that's sent three times is confirmed three times" with scenarios {
+  lines = """
+    1s divert 7 until-lifted
+    5s divert 7 until-lifted
+    7.5s divert 7 until-lifted
+    """
+  expected = """
+    00:00:00.000  A has B as its standby
+    00:00:02.000  A releases: divert cow 7's milk until lifted (held 1.000s)
+    00:00:05.000  A releases: divert cow 7's milk until lifted (held 0.000s)
+    00:00:07.500  A releases: divert cow 7's milk until lifted (held 0.000s)
+
+    Summary at 00:00:16.500
+      requests     visits 0, orders 3, unanswered 0
+      checkpoints  saved 9, of them full 1, pages 16
+      faults       crashes 0, cuts 0, takeovers 0
+    Released commands: 3
+      milk into the tank   0
+      milk into the drain  0
+      turn away            0
+      divert               3
+    Discarded work
+      held commands        0
+      partial checkpoints  0, with 0 pages
+    Added delay
+      command held  mean 0.333s, median 0.000s, 99% 1.000s, longest 1.000s
+      barn waited   mean 0.333s, median 0.000s, 99% 1.000s, longest 1.000s
+
+    """
+  expect_report(lines, expected, "--at-once")
+}
+
+test "an order isn't repeated early because the same one was sent before" with scenarios {
+  lines = """
+    1.9s divert 7 until-lifted
+    2.5s crash primary 1m
+    3s divert 7 until-lifted
+    """
+  expected = """
+    00:00:00.000  A has B as its standby
+    00:00:02.000  A releases: divert cow 7's milk until lifted (held 0.100s)
+    00:00:02.500  A crashes
+    00:00:06.500  B takes over for term 1 from checkpoint 0.2, with 1 diversion in force
+    00:00:06.500  B has C as its standby
+    00:00:08.500  B releases: divert cow 7's milk until lifted (held 0.500s)
+    00:01:02.500  A is back
+
+    Summary at 00:01:11.500
+      requests     visits 0, orders 2, unanswered 0
+      checkpoints  saved 35, of them full 2, pages 32
+      faults       crashes 1, cuts 0, takeovers 1
+    Released commands: 2
+      milk into the tank   0
+      milk into the drain  0
+      turn away            0
+      divert               2
+    Discarded work
+      held commands        0
+      partial checkpoints  0, with 0 pages
+    Added delay
+      command held  mean 0.300s, median 0.100s, 99% 0.500s, longest 0.500s
+      barn waited   mean 2.800s, median 0.100s, 99% 5.500s, longest 5.500s
+
+    """
+  expect_report(lines, expected)
+}
+
+test "sixty of the same order release sixty commands" with scenarios {
+  with_tool(() => {
+    write_file(
+      "day.barn",
+      List.filled_by(60, index => "{index + 1}s divert 7 until-lifted\n").join(""),
+    )
+    ran = run_command("day.barn --interval 500ms --at-once --latency 0s --loss 0 --repeats 0")
+    expect ran.stdout.contains("\nReleased commands: 60\n")
+  })
+}

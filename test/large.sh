@@ -27,6 +27,11 @@ expect_text recalls '^  held commands  *[1-9][0-9]\{4\}$'
 "$PROGRAM" --cows 1 --for 10d --orders 1000000 --lifts 1000000 --summary > lifts
 expect_text lifts 'lifts 99[0-9]\{4\}, unanswered 0$'
 
+# This would take minutes if each order kept the repeats of those before it going.
+seq -f '%.0fms divert 7 until-lifted' 2500 2500 86400000 > same.barn
+timeout 30 "$PROGRAM" same.barn --summary > same
+expect_text same 'orders 3[0-9]\{4\}, unanswered 0$'
+
 "$PROGRAM" --for 30d --orders 500 --crashes 500 --cuts 500 --loss 10 > month
 expect_text month 'unanswered 0$'
 
