@@ -62,6 +62,21 @@ pub fn run<E>(
   at_once: Bool,
   tell: fn(Entry) fails E,
 ) {
+  var simulation = Simulation(the_plan, network, timing, at_once)
+  loop {
+    next = simulation.advance()
+    if simulation.now >= plan.clock_end { fail OutOfTime {} }
+    task = next else break
+
+    simulation.perform(task)
+    for fact in simulation.facts { tell(Entry { at: simulation.now, fact }) }
+    simulation.facts.clear()
+  }
+
+  tell(Entry { at: simulation.now, fact: :ended })
+}
+
+fn Simulation.new(the_plan: Plan, network: Network, timing: Timing, at_once: Bool) -> Simulation {
   var planned = copy the_plan.incidents
   planned.sort_by_int(incident => incident.at.micros())
   planned.reverse()
@@ -76,18 +91,7 @@ pub fn run<E>(
   }
 
   simulation.schedule_next_incident()
-
-  loop {
-    next = simulation.advance()
-    if simulation.now >= plan.clock_end { fail OutOfTime {} }
-    task = next else break
-
-    simulation.perform(task)
-    for fact in simulation.facts { tell(Entry { at: simulation.now, fact }) }
-    simulation.facts.clear()
-  }
-
-  tell(Entry { at: simulation.now, fact: :ended })
+  simulation
 }
 
 fn lift_times(the_plan: Plan) -> Map<Cow, List<Moment>> {

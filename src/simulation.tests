@@ -174,3 +174,61 @@ test "an order at the moment of a lift is a new order, whichever line comes firs
   expect released.count(command => command is :confirm(_)) == 2
   expect released.last() == Command.milk(visit(7, 5s), :drain)
 }
+
+// Each request is due when it's sent, and then at this pace until it's answered. It has to go out
+// just then, on a network that loses and doubles nothing. Returns how many repeats there were.
+fn expect_pace(take simulation: Simulation, pace: Duration) -> Int {
+  var due = Map<Request, Moment>(), repeats = 0
+  while simulation.advance() is some(task) {
+    first_new = simulation.scheduled_count
+    simulation.perform(task)
+    for fact in replace(edit simulation.facts, []) {
+      if fact is :asked(request) { due[request] = simulation.now }
+      if fact is :answered(command, _) { due.swap_remove(command.request()) }
+    }
+
+    expect due.all((_, time) => time >= simulation.now)
+    for scheduled in simulation.agenda.unordered() {
+      if scheduled.order >= first_new and scheduled.task is :bring_request(0, request) {
+        expect due.get(request) == simulation.now
+        due[request] = simulation.now + pace
+        if task is not :act(_) { repeats += 1 }
+      }
+    }
+  }
+
+  repeats
+}
+
+test "the barn repeats each request at its own pace until it's answered, whatever came before" {
+  set_time_limit(120s)
+  var repeats = 0
+  for seed in 0..500 {
+    var rng = random.new(seed)
+    incidents = List.filled_by(rng.below(40), _ => {
+      time = 250ms * rng.below(120)
+      cow = Cow(rng.between(1, 2))
+      action: Action = match rng.below(12) {
+        0 => :crash(:primary, 1s * rng.below(10))
+        1 => :lift(cow)
+        2 | 3 => :visit(cow)
+        4..=7 => :divert(cow, 1h - time)
+        else => :divert_until_lifted(cow)
+      }
+
+      Incident { at: at(time), action }
+    })
+
+    conditions = Conditions { latency: 20ms * rng.below(2), loss: 0, repeats: 0 }
+    interval = 500ms * rng.between(1, 4)
+    simulation = Simulation(
+      Plan { herd_size: 2, incidents, ends_at: at(30s) },
+      Network(conditions, rng),
+      conditions.timing(interval),
+      at_once: seed % 2 == 0,
+    )
+    repeats += expect_pace(simulation, interval + 500ms)
+  }
+
+  expect repeats >= 1000
+}
