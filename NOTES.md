@@ -35,6 +35,9 @@
     tank, unless a lift frees that visit. This rests on no packet taking more than three times
     `--latency`.
 16. Every treated milking that the barn puts into the tank is reported, once, and no other is.
+17. The barn repeats a request every `--interval` and two of a node's waits, which is 2.5 s by
+    default. That's counted from when it was sent, and goes on only until it's answered, whatever
+    requests came before it.
 
 ## Other rules that a user would notice
 - An order that reaches a primary recalls each "into the tank" that it holds for a visit that the

@@ -24,7 +24,7 @@ pub data OutOfTime {}
 
 type Task =
   | act(Action)
-  | ask_again(Request)
+  | ask_again(Request, first_sent: Moment)
   | bring_request(Machine, Request)
   | bring_command(Command)
   | bring_packet(Ticket, is_last_copy: Bool)
@@ -169,7 +169,10 @@ fn Simulation.perform(edit self, task: Task) {
       @act(action)
       @schedule_next_incident()
     }
-    :ask_again(request) => if @waiting.has(request) { @ask(request) }
+    // If the same order has been answered and sent anew, that one has its own repeats.
+    :ask_again(request, first_sent) => if @waiting.get(request) == first_sent {
+      @ask(request, first_sent)
+    }
     :bring_request(machine, request) => @step(:controller(machine), :request(machine, request))
     :bring_command(command) => @obey(command)
     :bring_packet(ticket, is_last_copy) => {
@@ -206,16 +209,16 @@ fn Simulation.begin(edit self, request: Request) {
   @waiting[request] = @now
   @treatments.add(request)
   @facts.push(:asked(request))
-  @ask(request)
+  @ask(request, @now)
 }
 
 // The barn doesn't know which controller leads, so it asks them all.
-fn Simulation.ask(edit self, request: Request) {
+fn Simulation.ask(edit self, request: Request, first_sent: Moment) {
   for machine in 0..machine_count {
     for delay in @network.delays() { @schedule(@now + delay, :bring_request(machine, request)) }
   }
 
-  @schedule(@now + @timing.interval + @timing.resend * 2, :ask_again(request))
+  @schedule(@now + @timing.interval + @timing.resend * 2, :ask_again(request, first_sent))
 }
 
 fn Simulation.obey(edit self, command: Command) {
