@@ -1228,3 +1228,41 @@ test "sixty of the same order release sixty commands" with scenarios {
     expect ran.stdout.contains("\nReleased commands: 60\n")
   })
 }
+
+test "a lone CR ends a line and a comment" with scenarios {
+  lines = "# a day\r1s divert 7 4d # treated\r\r5s visit 7\r\n5.5s visit 20\n"
+  expected = """
+    00:00:00.000  A has B as its standby
+    00:00:02.000  A releases: divert cow 7's milk until 96:00:01.000 (held 1.000s)
+    00:00:06.000  A releases: milk cow 7 into the drain (held 1.000s)
+    00:00:06.000  A releases: milk cow 20 into the tank (held 0.500s)
+
+    Summary at 00:00:14.500
+      requests     visits 2, orders 1, unanswered 0
+      checkpoints  saved 8, of them full 1, pages 18
+      faults       crashes 0, cuts 0, takeovers 0
+    Released commands: 3
+      milk into the tank   1
+      milk into the drain  1
+      turn away            0
+      divert               1
+    Discarded work
+      held commands        0
+      partial checkpoints  0, with 0 pages
+    Added delay
+      command held  mean 0.833s, median 1.000s, 99% 1.000s, longest 1.000s
+      barn waited   mean 0.833s, median 1.000s, 99% 1.000s, longest 1.000s
+
+    """
+  expect_report(lines, expected)
+}
+
+test "an error's line number counts each CR, LF and CRLF once" with scenarios {
+  with_tool(() => {
+    write_file("day.barn", "# a day\r1s visit 7\r\n\r2s visit 0\n")
+    expect run_command("day.barn") == CommandResult {
+      exit_code: 2,
+      stderr: "barn: line 4: expected the number of a cow in the herd (see --cows)\n",
+    }
+  })
+}
