@@ -49,3 +49,27 @@ expect parse("1s cut mid-copy 1s", 9) fails BadLine { number: 1, problem: :bad_t
 test "no text makes the reader panic" (text: Text) {
   _ = parse(text, 9) catch _ { return }
 }
+
+// With how many lines it ends.
+fn each_line_end() -> (Text, Int) {
+  each(("\n", 1), ("\r", 1), ("\r\n", 1), ("\n\r", 2), ("\r\r", 2), ("\r\r\n", 2))
+}
+
+test "however lines end, every incident is read, and an error has its line's number" {
+  var text = each("", "\u{feff}"), line_count = 0, visits = List<Action>()
+  for cow in 1..=2 {
+    (line, is_visit) = each(
+      (" ", false),
+      ("# 1s visit 9", false),
+      ("1s visit {cow}", true),
+      ("1s visit {cow} #", true),
+    )
+    (end, lines) = each_line_end()
+    text += line + end
+    line_count += lines
+    if is_visit { visits.push(:visit(cow)) }
+  }
+
+  expect parse(text, 9).incidents.map(incident => incident.action) == visits
+  expect parse(text + "1s", 9) fails BadLine { number: line_count + 1, problem: :bad_action }
+}
