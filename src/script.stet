@@ -18,7 +18,7 @@ pub fn parse(text: Str, herd_size: Cow) -> Plan {
   claim never panics
 
   var incidents = List<Incident>()
-  for index, line in text.lines() {
+  for index, line in text.replace("\r\n", "\n").replace("\r", "\n").lines() {
     (code, _) = line.cut('#')
     words = code.words().list()
     if words.is_empty() { continue }
