@@ -1266,3 +1266,13 @@ test "an error's line number counts each CR, LF and CRLF once" with scenarios {
     }
   })
 }
+
+test "a huge time is called too long" with scenarios {
+  line =
+    each("300000y visit 7", "99999999999999999999d visit 7", "1s divert 7 99999999999999999999d")
+  with_tool(() => {
+    write_file("day.barn", "{line}\n")
+    expect run_command("day.barn")
+      == CommandResult { exit_code: 2, stderr: "barn: line 1: expected a time of at most 100y\n" }
+  })
+}
