@@ -73,3 +73,43 @@ test "however lines end, every incident is read, and an error has its line's num
   expect parse(text, 9).incidents.map(incident => incident.action) == visits
   expect parse(text + "1s", 9) fails BadLine { number: line_count + 1, problem: :bad_action }
 }
+
+// Returns what's wrong with the word, in each place that a script has a time.
+fn problem_with_time(word: Str) -> Problem? {
+  line = each(
+    "{word} visit 1",
+    "1s divert 1 {word}",
+    "1s crash A {word}",
+    "1s crash mid-copy {word}",
+    "1s cut A {word}",
+  )
+  _ = parse(line, 9) catch bad { return bad.problem }
+  none
+}
+
+test "a time of any size is too long just if it's over 100y, unless it's negative" {
+  // Each form comes with the most zeros that can follow a 1 in it.
+  (form, most_zeros) = each(
+    ("Ny", 2),
+    ("+Nd", 4),
+    ("N.5hours", 5),
+    ("1yNm0.25s", 7),
+    ("000Nms", 12),
+    ("Nµs", 15),
+    ("Nns", 18),
+    ("PNW", 3),
+    ("P1DTNS", 9),
+  )
+  zeros = each(0..45)
+  word = form.replace("N", "1" + "0".repeat(zeros))
+  if each(false, true) {
+    expect problem_with_time("-{word}") == :bad_time
+  } else {
+    expect problem_with_time(word) == if zeros > most_zeros { :long_time } else { none }
+  }
+}
+
+test "a word that isn't a time is never called too long" {
+  form = each("N", "Nx", "yN", "Ny1", "NyNy", "1sNy", "N.N.Ny", "Ny-1s", "1eNs", "PNY")
+  expect problem_with_time(form.replace("N", "9".repeat(each(1, 6, 20, 45)))) == :bad_time
+}
