@@ -53,10 +53,28 @@ fn parse_incident(words: [Str], herd_size: Cow) -> Incident {
 }
 
 fn parse_time(word: Str) -> Duration {
-  length = time.parse_duration(word) else fail Problem.bad_time
+  length = time.parse_duration(word) else {
+    fail if looks_like_time(word) { Problem.long_time } else { Problem.bad_time }
+  }
+
   if length < 0s { fail Problem.bad_time }
   if length > plan.longest_time { fail Problem.long_time }
   length
+}
+
+// Whether the word would be a time, and not negative, if each of its numbers were 1. parse_duration
+// doesn't tell a time that's too long for a Duration from a word that isn't one.
+fn looks_like_time(word: Str) -> Bool {
+  var shape = ""
+  for char in word.chars {
+    if not char.is_digit() {
+      shape.push_char(char)
+    } else if not shape.ends_with("1") {
+      shape.push('1')
+    }
+  }
+
+  time.parse_duration(shape) is some(length) and length >= 0s
 }
 
 fn parse_cow(word: Str, herd_size: Cow) -> Cow {
