@@ -142,10 +142,6 @@ proof fn closed_terms_stay(past: History, next: History, mover: Int, term: Int) 
       and next.is_acked(last)
       and (term == past.term() or next.acked_in(term) == last)
   }
-
-  if 0 <= term < past.term() {
-    prove next.is_acked(next.acked_in(term)) and past.is_acked(past.acked_in(term))
-  }
 }
 
 pub proof fn moves_do_no_harm(
@@ -180,18 +176,7 @@ pub proof fn moves_do_no_harm(
       prove past.is_acked(id) and deadline <= transit.deadline()
       closed_terms_stay(past, next, machine, id.term)
       if id == next.acked_in(id.term) {
-        prove id == past.acked_in(id.term)
         prove has_every_order(past, nodes, earlier, id, deadline)
-        prove every term in 0..id.term {
-          next.at(id).memory.includes(next.at(next.acked_in(term)).memory)
-        } by {
-          closed_terms_stay(past, next, machine, term)
-        }
-
-        prove every release in released {
-          release.command is not :confirm(_) or past.at(id).memory.backs(release.command)
-        }
-
         prove has_every_order(next, moved, all, id, deadline)
       }
     }
