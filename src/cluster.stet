@@ -29,6 +29,8 @@ pub type Cluster {
   asked: ProofOnly<Requests> = proof_only(requests.no_requests()),
   arrivals: ProofOnly<List<Arrival>> = proof_only([]),  // every order that has reached a primary
   drained: ProofOnly<List<Drain>> = proof_only([]),     // every release of a drain so far
+
+  // Whether every packet has come in time, and when each one has to.
   travel: ProofOnly<Transit>,
   deadlines: ProofOnly<SpecMap<Ticket, Moment>> = proof_only(SpecMap<Ticket, Moment>()),
 }

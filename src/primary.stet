@@ -291,6 +291,13 @@ pub fn in_order(held: Map<Command, Hold>) -> List<(Command, Hold)> {
 // An acknowledgment that would confirm an order too soon is treated as lost. The checkpoint is sent
 // again, and that brings another.
 pub fn Primary.accepts(self, id: CheckpointId, now: Moment) -> Bool {
+  // Nothing else is a reason to ignore the one that it's waiting for.
+  claim if id == @latest and @link is :copying(_) and not result {
+    @confirms_after is some(time)
+      and now <= time
+      and any order: Order { @lets_go(id, :confirm(order)) }
+  }
+
   id == @latest
     and @link is :copying(_)
     and (@may_confirm(now)
