@@ -1,11 +1,7 @@
 # Notes
 
 ## Open questions
-- `--at-once` asks for two kinds of answer "as soon as the request reaches" a primary. That breaks
-  rules 1 and 3 if the milking, order or lift behind the answer isn't acknowledged yet, and rule 1
-  if a new primary has had no standby yet. For now the rules win, and such a request is handled just
-  as it is without the switch. So an order still adds its page, and the answer waits for the next
-  checkpoint even if its cause is in the one on its way. Should it leave with that one?
+None.
 
 ## Rules that must always hold
 1. No command leaves before the standby holds the state that caused it. That includes the drain that
@@ -51,6 +47,9 @@
   cow away, or has an order that ends no sooner, the answer leaves, whatever else of hers is being
   copied. That goes on while its standby is down or being replaced, or it's ousted and doesn't know
   it, since the keeper's disk still has the cause.
+- With `--at-once`, an answer whose cause isn't acknowledged yet is handled as it is without the
+  switch. So an order still adds its page, and the answer waits for the next checkpoint even if its
+  cause is in the one on its way.
 - A new primary confirms no order until more than three times `--latency` after its takeover. In
   that time it ignores an acknowledgment that would release a confirmation, so all of that
   checkpoint's commands wait for another. With `--at-once`, it holds every order that comes then.
@@ -76,7 +75,8 @@
 - A lift recalls nothing, and doesn't change the six hours. While a primary holds a drain for a
   visit, a repeat of that visit adds no "into the tank".
 - Two lifts for one cow at the same moment are one lift. Two orders for one cow are the same order
-  if they name the same end, or are both until lifted, and no lift ends just the first.
+  if they name the same end, or are both until lifted, and no lift ends just the first. A
+  confirmation of either answers the one that's waiting.
 - A takeover's diversions in force are the cows that have an order which hasn't ended, going by the
   orders and lifts in its checkpoint.
 - Only the keeper can take over. If it's down along with the primary, the barn waits for it, even

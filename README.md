@@ -34,6 +34,18 @@ tank`, and "into the drain" is held in its place. An answer that left before the
 primary can't be recalled, so that milk can still go into the tank. The same goes for a new primary,
 if the order was lost with the old one and the barn hasn't yet sent it again.
 
+The report says when that happens. Milk is *treated* if the barn acts on "into the tank", and by
+that moment, or at it, has sent an order that covers the visit and that no lift frees it from.
+Neither order nor lift need have reached a controller. The timeline says `barn puts cow 7's treated
+milk into the tank`, once for the visit, and the summary gains a last line, `Treated milkings in the
+tank: 1`. The exit code is still 0.
+
+Once an order's confirmation is released, no controller releases milk that it covers into the tank,
+unless a lift frees that visit. **This rests on how long a packet can take,** which on the simulated
+network is at most three times `--latency`, even for a second copy. An acknowledgment may still be
+on its way to an ousted primary, so a new primary confirms no order for that long after it takes
+over. An answer that was released before the confirmation can still reach the barn after it.
+
 A *lift* ends each of a cow's orders that the barn first sent before it, as of when the barn first
 sent the lift. Those orders still cover a visit that began before then. An order that's sent at the
 same moment, or later, is untouched, so a lift and a new order of one hour leave just that hour. A
@@ -50,12 +62,14 @@ sooner. A lifted order counts only up to its lift. These show `(held 0.000s)`, c
 and both delays, add no page, and go ahead of held commands. So do their repeats. But no command may
 leave before the standby holds its cause. So such an answer is held as usual if the milking, order
 or lift behind it isn't acknowledged yet, or if no standby has enlisted since the primary took over.
+An order is also held if it comes while a new primary can't yet confirm one.
 
 The exit code is 0 after a run, and 2 for a wrong option or script. It's 1, with no summary, if a
 long chain of `mid-copy` crashes outlasts the clock's 18,000 years. It's 101 if the report can't be
 written, or 141 if that's because a pipe was closed.
 
-Each line of a script is a time since the start and one incident. `#` begins a comment.
+Each line of a script is a time since the start and one incident. `#` begins a comment. A line, and
+its comment, ends with LF, CRLF or a lone CR, in any mix.
 
 | Line | What happens |
 |-|-|
@@ -72,7 +86,7 @@ days of `--for` up to 2,000,000. `--interval` and `--latency` go up to `1y`, and
 `100y`.
 
 A day of 100,000 cows takes about a second and 75 MB, and two days of a million about 40 seconds
-and 1.4 GB (slow/largest.sh). Every checkpoint and every resend is simulated, so a long run takes
+and 1.5 GB (slow/largest.sh). Every checkpoint and every resend is simulated, so a long run takes
 long even if little happens, and so does a big herd in a long outage. A year of 120 cows with 10,000
 faults takes about 10 seconds, and so does a cut that lasts 30 days.
 
@@ -90,7 +104,8 @@ There are three controllers (a primary, its standby and a spare) and an arbiter.
 - **The arbiter** (src/arbiter.stet) acknowledges a new standby's first checkpoint on its behalf. So
   it always knows the *keeper*, the controller that has everything acknowledged, and lets only that
   one take over. Each takeover begins a new *term*, and the new primary acknowledges nothing more
-  from the old one.
+  from the old one. No new standby can enlist while the arbiter is away, so the barn may wait for
+  it, even with all three controllers up.
 
 src/cluster.stet joins these up, and src/simulation.stet drives it.
 
@@ -121,8 +136,12 @@ Cows and their milk:
 - If an order was confirmed before any controller heard of a visit that it covers, no controller
   ever releases that milk into the tank, unless a lift frees it.
 - Once an order has reached a primary, that primary releases nothing more in its term that puts milk
-  under that order into the tank, unless a lift frees it. That says nothing of another primary. So
-  if the cow arrived before the order was confirmed, her milk can still go into the tank.
+  under that order into the tank, unless a lift frees it.
+- Once an order is confirmed, no controller releases milk that it covers into the tank, unless a
+  lift frees it, even if the cow was already waiting. This rule alone has conditions: that time
+  never goes back, and that no packet takes longer than a new primary waits to confirm
+  (src/safety/transit.stet). Milk that's released before the confirmation can still go into the
+  tank.
 - Milk goes into the tank only once the keeper has a checkpoint in which no order covers it, or a
   later one. So if a lift decided that, the keeper has the lift.
 - Milk is drained only under an order that the barn sent, confirmed or not, and only if the primary
@@ -142,13 +161,15 @@ Holding and releasing:
 - With it, two answers leave with no delay, and change no page and nothing that's held: turning a
   cow away, and confirming an order when she has one that ends no sooner, whatever lifts are to
   come. Both go by the latest checkpoint that's acknowledged in the primary's own term. Every other
-  answer is held, so a milking, a lift and an order that adds something always are.
+  answer is held, so a milking, a lift and an order that adds something always are. So is any order
+  while a new primary waits to confirm.
 - Each held command stays held until it's either released or reported as discarded, once. If the
   barn asks again after that, the new answer counts as another command.
 - A primary never holds both the tank and the drain for one visit. But a repeat of the visit can be
   answered differently, so both may be released, one after the other.
 - A primary's next checkpoint covers all that it holds. If the acknowledgment arrives while it's
-  still waiting for it, those commands are released.
+  still waiting for it, those commands are released, unless one is an order's confirmation and a new
+  primary is still waiting to confirm.
 
 Of the parts, it's proved that:
 
@@ -160,6 +181,10 @@ Of the parts, it's proved that:
   that arrives late covers just the visits that no lift so far frees (src/diversion.stet).
 - Given a cow's lifts, the barn dates an order so that only those that are sent after it end it, and
   all of those do (src/simulation.stet).
+- Given the orders and lifts that the barn has sent, a visit counts as treated just if one of those
+  orders covers it and none of those lifts frees it from that order (src/treatments.stet).
+- The network gives no copy of a packet a delay of more than the longest trip that it states
+  (src/network.stet), and a new primary waits just the trip that it's given (src/controller.stet).
 - An order recalls just the held "into the tank" answers that it covers. For each one, a drain for
   the same visit is held from then, and waits for a checkpoint that has the order
   (src/primary.stet).
@@ -195,9 +220,10 @@ The program panics if one of these is false. None of them is about the size of a
   really been milked.
 - The report's words, its counts, and which delays go into its figures. In each of those runs, the
   summary is worked out again from the timeline and the barn's requests and answers.
-- That milk for the tank is never released after the confirmation of an order that covers it, when
-  the cow was already waiting and the two come from different primaries. The tests pass, but a rare
-  race breaks this rule (see REVIEWS.md).
+- That the simulator gives the cluster the network's longest trip, and delivers each packet on time.
+  The same audit looks for milk that's released into the tank after its order's confirmation.
+- That each treated milking is reported once, and no other is. The audit works those out again too.
+- That the barn repeats each request at its own pace, and only until it's answered.
 - That commands which are released or discarded together are in the order of their decisions, with
   a recall's drain just after the confirmation. A primary is compared with a plain list.
 - That `--at-once` reaches the cluster, and that reports without it are as they were.
