@@ -61,5 +61,19 @@ pub proof fn primary_forgets_no_order(
     }
   }
 
+  // An order that's confirmed at once was in its memory already, and any other is written down.
+  prove if (after.role, input) is (:leading(leader), :request(:divert(order)))
+      and after.term == before.term {
+    leader.memory.backs(:confirm(order))
+  }
+
+  // Nothing that it writes down takes an order away.
+  prove if (before.role, after.role) is (:leading(earlier), :leading(leader))
+      and after.term == before.term {
+    every order: Order {
+      if earlier.memory.backs(:confirm(order)) { leader.memory.backs(:confirm(order)) }
+    }
+  }
+
   remembered_orders_are_obeyed(asked, before)
 }
