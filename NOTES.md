@@ -11,29 +11,26 @@ None.
 3. After a takeover, every acknowledged order to divert a cow's milk is still in force until it
    ends.
 4. Nobody takes over without the arbiter's leave, and no term has two primaries.
-5. If a cow arrives after an order for her was acknowledged, and before it ends, her milk never
-   goes into the tank.
-6. No cow is milked at two visits that are less than six hours apart.
-7. Once the faults stop, every waiting cow and order gets an answer.
+5. Milk that an order covers is kept out of the tank, unless a lift frees that visit from it.
+   - (a) If the cow arrives after the order was acknowledged, her milk never goes into the tank.
+   - (b) Once the order has reached a primary, that primary releases none of that milk into the tank
+     for the rest of its term.
+   - (c) Once the order's confirmation is released, no controller releases that milk into the tank.
+     **Of all these rules, only this one rests on how long a packet takes,** which has to be at most
+     three times `--latency`.
+6. A lift ends only that cow's orders that were sent before it, and only for visits that begin once
+   it's sent. An acknowledged lift survives every takeover, and a cow that arrives after it's
+   acknowledged is never drained under an order that it ended.
+7. No cow is milked at two visits that are less than six hours apart.
 8. No milk is drained without an order, and no cow is turned away unless she was milked.
-9. Each held command is released or reported as discarded, once, unless the run ends first. A
-   primary that keeps its job discards only what an order recalls.
-10. The summary's counts and delays agree with the timeline.
-11. Once an order has reached a primary, that primary releases nothing more in its term that puts
-    milk under that order into the tank.
-12. A lift ends only that cow's orders that were sent before it, and only for visits that begin once
-    it's sent. For all other milk, rules 3, 5 and 11 hold as if there were no lift.
-13. An acknowledged lift survives every takeover. A cow that arrives after it's acknowledged is
-    never drained under an order that it ended.
-14. Without `--at-once`, every command is held. With it, a command to milk a cow, a lift's
-    confirmation and the confirmation of an order that adds something are still held.
-15. Once an order's confirmation is released, no controller releases milk that it covers into the
-    tank, unless a lift frees that visit. This rests on no packet taking more than three times
-    `--latency`.
-16. Every treated milking that the barn puts into the tank is reported, once, and no other is.
-17. The barn repeats a request every `--interval` and two of a node's waits, which is 2.5 s by
+9. Every command is held, except that `--at-once` may turn a cow away, or confirm an order that adds
+   nothing, with no hold. Each held command is released or reported as discarded, once, unless the
+   run ends first. A primary that keeps its job discards only what an order recalls.
+10. The barn repeats a request every `--interval` and two of a node's waits, which is 2.5 s by
     default. That's counted from when it was sent, and goes on only until it's answered, whatever
-    requests came before it.
+    requests came before it. Once the faults stop, every waiting cow and order gets an answer.
+11. The summary's counts and delays agree with the timeline. Every treated milking that the barn
+    puts into the tank is reported, once, and no other is.
 
 ## Other rules that a user would notice
 - An order that reaches a primary recalls each "into the tank" that it holds for a visit that the
