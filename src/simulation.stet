@@ -1,4 +1,5 @@
 // Plays a plan against the cluster, on a simulated clock and network, and tells what happened.
+import ./agenda { Agenda, Task }
 import ./cluster { Cluster, Step, Ticket }
 import ./controller { Event }
 import ./herd { Command, Cow, End, Lift, Request, Order, Visit }
@@ -22,26 +23,12 @@ pub type Fact =
 // The run wasn't over at plan.clock_end.
 pub data OutOfTime {}
 
-type Task =
-  | act(Action)
-  | ask_again(Request, first_sent: Moment)
-  | bring_request(Machine, Request)
-  | bring_command(Command)
-  | bring_packet(Ticket, is_last_copy: Bool)
-  | wake(Machine)
-  | boot(Machine)
-
-// Tasks that are due at the same time run in the order in which they were scheduled.
-data Scheduled { at: Moment, order: Int, task: Task }
-
 type Simulation {
   cluster: Cluster,
   network: Network,
   timing: Timing,
   now: Moment = plan.start,
-  planned: List<Incident>,  // those that aren't on the agenda yet, with the next one last
-  agenda: Heap<Scheduled> = Heap(),
-  scheduled_count: Int = 0,
+  agenda: Agenda,
   waiting: Map<Request, Moment> = Map(),  // since when
   waiting_cows: Set<Cow> = Set(),
   treatments: Treatments = Treatments(),
@@ -77,21 +64,14 @@ pub fn run<E>(
 }
 
 fn Simulation.new(the_plan: Plan, network: Network, timing: Timing, at_once: Bool) -> Simulation {
-  var planned = copy the_plan.incidents
-  planned.sort_by_int(incident => incident.at.micros())
-  planned.reverse()
-
-  var simulation = Simulation {
+  Simulation {
     cluster: Cluster(the_plan.herd_size, plan.start, timing, at_once),
     network,
     timing,
-    planned,
+    agenda: Agenda(the_plan.incidents),
     lift_times: lift_times(the_plan),
     calm_from: the_plan.ends_at,
   }
-
-  simulation.schedule_next_incident()
-  simulation
 }
 
 fn lift_times(the_plan: Plan) -> Map<Cow, List<Moment>> {
@@ -119,20 +99,6 @@ fn order_date(lifts: [Moment], sent: Moment) -> Moment {
   lifts[..lifts.partition_point(lift => lift <= sent)].last() else plan.start
 }
 
-fn runs_before(a: Scheduled, b: Scheduled) -> Bool { (a.at, a.order) < (b.at, b.order) }
-
-fn Simulation.schedule(edit self, at: Moment, task: Task) {
-  @agenda.push(Scheduled { at, order: @scheduled_count, task }, runs_before)
-  @scheduled_count += 1
-}
-
-// The agenda has one incident at a time, since every packet would have to pass the rest. It goes
-// before any other task that's due then.
-fn Simulation.schedule_next_incident(edit self) {
-  incident = @planned.pop() else return
-  @agenda.push(Scheduled { at: incident.at, order: -1, task: :act(incident.action) }, runs_before)
-}
-
 // Moves the clock on to the next task, or returns none if the run is over.
 fn Simulation.advance(edit self) -> Task? {
   // The last takeover gets time to finish. Unfinished work gets much longer, but not forever, since
@@ -147,9 +113,9 @@ fn Simulation.advance(edit self) -> Task? {
     }
   }
 
-  if @agenda.peek() is some(first) and first.at <= next_at and first.at < stop_at {
-    @now = first.at
-    return @agenda.pop(runs_before)?.task
+  if @agenda.next_due() is some(due) and due <= next_at and due < stop_at {
+    @now = due
+    return @agenda.pop()
   }
 
   @now = max(@now, next_at)
@@ -165,10 +131,7 @@ fn Simulation.has_unfinished_work(self) -> Bool {
 
 fn Simulation.perform(edit self, task: Task) {
   match task {
-    :act(action) => {
-      @act(action)
-      @schedule_next_incident()
-    }
+    :act(action) => @act(action)
     // If the same order has been answered and sent anew, that one has its own repeats.
     :ask_again(request, first_sent) => if @waiting.get(request) == first_sent {
       @ask(request, first_sent)
@@ -215,10 +178,10 @@ fn Simulation.begin(edit self, request: Request) {
 // The barn doesn't know which controller leads, so it asks them all.
 fn Simulation.ask(edit self, request: Request, first_sent: Moment) {
   for machine in 0..machine_count {
-    for delay in @network.delays() { @schedule(@now + delay, :bring_request(machine, request)) }
+    for delay in @network.delays() { @agenda.add(@now + delay, :bring_request(machine, request)) }
   }
 
-  @schedule(@now + @timing.interval + @timing.resend * 2, :ask_again(request, first_sent))
+  @agenda.add(@now + @timing.interval + @timing.resend * 2, :ask_again(request, first_sent))
 }
 
 fn Simulation.obey(edit self, command: Command) {
@@ -241,7 +204,7 @@ fn Simulation.step(edit self, node: Node, step: Step) {
     delays.retain(delay => @can_arrive(ticket, @now + delay))
     if delays.is_empty() { _ = @cluster.step(:discard(ticket), @now) }
     for index, delay in delays {
-      @schedule(@now + delay, :bring_packet(ticket, index == delays.size - 1))
+      @agenda.add(@now + delay, :bring_packet(ticket, index == delays.size - 1))
     }
   }
 
@@ -249,7 +212,7 @@ fn Simulation.step(edit self, node: Node, step: Step) {
   for event in outcome.events { @facts.push(:controller(machine, event)) }
   for release in outcome.released {
     @facts.push(:released(machine, release))
-    for delay in @network.delays() { @schedule(@now + delay, :bring_command(release.command)) }
+    for delay in @network.delays() { @agenda.add(@now + delay, :bring_command(release.command)) }
   }
 }
 
@@ -311,7 +274,7 @@ fn Simulation.crash(edit self, node: Node, lasting: Duration) {
   @calm_from = max(@calm_from, @now + lasting)
   @lost_before[machine] = @cluster.next_ticket
   @step(node, :crash(machine))
-  @schedule(@now + lasting, :boot(machine))
+  @agenda.add(@now + lasting, :boot(machine))
 }
 
 fn Simulation.cut(edit self, node: Node, lasting: Duration) {

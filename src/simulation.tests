@@ -180,7 +180,7 @@ test "an order at the moment of a lift is a new order, whichever line comes firs
 fn expect_pace(take simulation: Simulation, pace: Duration) -> Int {
   var due = Map<Request, Moment>(), repeats = 0
   while simulation.advance() is some(task) {
-    first_new = simulation.scheduled_count
+    count_before = agenda.count_added(simulation.agenda)
     simulation.perform(task)
     for fact in replace(edit simulation.facts, []) {
       if fact is :asked(request) { due[request] = simulation.now }
@@ -188,8 +188,8 @@ fn expect_pace(take simulation: Simulation, pace: Duration) -> Int {
     }
 
     expect due.all((_, time) => time >= simulation.now)
-    for scheduled in simulation.agenda.unordered() {
-      if scheduled.order >= first_new and scheduled.task is :bring_request(0, request) {
+    for added in agenda.added_after(simulation.agenda, count_before) {
+      if added is :bring_request(0, request) {
         expect due.get(request) == simulation.now
         due[request] = simulation.now + pace
         if task is not :act(_) { repeats += 1 }
