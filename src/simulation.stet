@@ -2,6 +2,7 @@
 import ./agenda { Agenda, Task }
 import ./cluster { Cluster, Step, Ticket }
 import ./controller { Event }
+import ./faults { Faults }
 import ./herd { Command, Cow, End, Lift, Request, Order, Visit }
 import ./network { Network }
 import ./plan { Action, Incident, Plan, Target }
@@ -33,11 +34,8 @@ type Simulation {
   waiting_cows: Set<Cow> = Set(),
   treatments: Treatments = Treatments(),
   lift_times: Map<Cow, List<Moment>>,  // all that the plan has
-  down_until: [Moment; machine_count] = [plan.start; machine_count],
-  lost_before: [Ticket; machine_count] = [0; machine_count],  // what it sent before its last crash
-  cut_until: Map<Node, Moment> = Map(),
-  mid_copy_crashes: Deque<Duration> = Deque(),
-  calm_from: Moment,  // when the plan and all its faults are over
+  faults: Faults = Faults(),
+  plan_ends_at: Moment,
   facts: List<Fact> = [],
 }
   claim every _, times in @lift_times { times.is_sorted() }
@@ -70,7 +68,7 @@ fn Simulation.new(the_plan: Plan, network: Network, timing: Timing, at_once: Boo
     timing,
     agenda: Agenda(the_plan.incidents),
     lift_times: lift_times(the_plan),
-    calm_from: the_plan.ends_at,
+    plan_ends_at: the_plan.ends_at,
   }
 }
 
@@ -103,7 +101,8 @@ fn order_date(lifts: [Moment], sent: Moment) -> Moment {
 fn Simulation.advance(edit self) -> Task? {
   // The last takeover gets time to finish. Unfinished work gets much longer, but not forever, since
   // the network may lose everything.
-  stop_at = @calm_from + @timing.patience * (if @has_unfinished_work() { 100 } else { 2 })
+  calm_from = max(@plan_ends_at, @faults.over_at)
+  stop_at = calm_from + @timing.patience * (if @has_unfinished_work() { 100 } else { 2 })
 
   var next_at = stop_at, sleeper: Machine? = none
   for machine, each_controller in @cluster.controllers {
@@ -143,7 +142,7 @@ fn Simulation.perform(edit self, task: Task) {
       if is_last_copy { _ = @cluster.step(:discard(ticket), @now) }
     }
     :wake(machine) => @step(:controller(machine), :wake(machine))
-    :boot(machine) => if @now >= @down_until[machine] {
+    :boot(machine) => if not @faults.is_down(machine, @now) {
       @step(:controller(machine), :boot(machine))
     }
   }
@@ -157,7 +156,7 @@ fn Simulation.act(edit self, action: Action) {
     :divert_until_lifted(cow) => @divert(cow, :lifted)
     :lift(cow) => @begin(:lift(Lift { cow, at: @now }))
     :crash(target, lasting) => @crash(@find(target), lasting)
-    :crash_mid_copy(lasting) => @mid_copy_crashes.push_back(lasting)
+    :crash_mid_copy(lasting) => @faults.add_mid_copy_crash(lasting)
     :cut(target, lasting) => @cut(@find(target), lasting)
   }
 }
@@ -216,12 +215,8 @@ fn Simulation.step(edit self, node: Node, step: Step) {
   }
 }
 
-// A packet is lost if either end is unreachable when it's due, or if its sender has crashed since,
-// however briefly. So a fault can tear a checkpoint.
 fn Simulation.can_arrive(self, ticket: Ticket, at: Moment) -> Bool {
-  packet = @cluster.packet(ticket)
-  if packet.from is :controller(sender) and ticket < @lost_before[sender] { return false }
-  @is_reachable(packet.from, at) and @is_reachable(packet.to, at)
+  not @faults.lose(ticket, @cluster.packet(ticket), at)
 }
 
 fn Simulation.bring_packet(edit self, ticket: Ticket) {
@@ -230,7 +225,7 @@ fn Simulation.bring_packet(edit self, ticket: Ticket) {
   from = @cluster.packet(ticket).from
   to = @cluster.packet(ticket).to
   @step(to, :deliver(ticket))
-  if @is_mid_copy(from, to) and @mid_copy_crashes.pop_front() is some(lasting) {
+  if @is_mid_copy(from, to) and @faults.take_mid_copy_crash() is some(lasting) {
     @crash(from, lasting)
   }
 }
@@ -241,11 +236,6 @@ fn Simulation.is_mid_copy(self, from: Node, to: Node) -> Bool {
     and sender == @cluster.arbiter.view.primary
     and @cluster.controllers[sender].role is :leading(leader)
     and @cluster.controllers[receiver].standby.partial?.id == leader.latest
-}
-
-fn Simulation.is_reachable(self, node: Node, at: Moment) -> Bool {
-  if node is :controller(machine) and at < @down_until[machine] { return false }
-  not (@cut_until.get(node) is some(until) and at < until)
 }
 
 fn Simulation.find(self, target: Target) -> Node {
@@ -270,16 +260,12 @@ fn Simulation.crash(edit self, node: Node, lasting: Duration) {
   // All that the arbiter knows is on its disk, so its crash only makes it unreachable.
   :controller(machine) = node else return @cut(node, lasting)
 
-  @down_until[machine] = max(@down_until[machine], @now + lasting)
-  @calm_from = max(@calm_from, @now + lasting)
-  @lost_before[machine] = @cluster.next_ticket
+  @faults.crash(machine, @now + lasting, @cluster.next_ticket)
   @step(node, :crash(machine))
   @agenda.add(@now + lasting, :boot(machine))
 }
 
 fn Simulation.cut(edit self, node: Node, lasting: Duration) {
-  edit until = @cut_until.get_or_insert(node, @now)
-  until = max(until, @now + lasting)
-  @calm_from = max(@calm_from, @now + lasting)
+  @faults.cut(node, @now + lasting)
   @facts.push(:cut_off(node, lasting))
 }
