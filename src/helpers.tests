@@ -2,7 +2,13 @@
 import ./herd { Cow, Lift, Order, Visit }
 import ./protocol { CheckpointId, Term, Timing }
 
-pub const timing = Timing { interval: 2s, resend: 250ms, patience: 5s, longest_trip: 100ms }
+pub const timing = Timing {
+  interval: 2s,
+  resend: 250ms,
+  ask_again: 2500ms,
+  patience: 5s,
+  longest_trip: 100ms,
+}
 
 pub fn at(time: Duration) -> Moment { Moment.epoch() + time }
 

@@ -31,8 +31,15 @@ fn Network.delay(edit self) -> Duration {
 pub fn Conditions.longest_trip(self) -> Duration { @latency * 3 }
 
 // Returns waits that suit this network. The longest exchange, by way of the arbiter, has three
-// legs, and a healthy controller gets ten tries before it's given up on.
+// legs, and a healthy controller gets ten tries before it's given up on. The barn allows for a
+// command to wait a whole interval for its checkpoint.
 pub fn Conditions.timing(self, interval: Duration) -> Timing {
   resend = max(250ms, @latency * 5)
-  Timing { interval, resend, patience: interval + resend * 10, longest_trip: @longest_trip() }
+  Timing {
+    interval,
+    resend,
+    ask_again: interval + resend * 2,
+    patience: interval + resend * 10,
+    longest_trip: @longest_trip(),
+  }
 }

@@ -18,8 +18,14 @@ test "packets are lost and repeated at the given rates" {
 }
 
 test "a slow network gets longer waits" {
-  expect Conditions { latency: 20ms, loss: 0, repeats: 0 }.timing(2s)
-    == Timing { interval: 2s, resend: 250ms, patience: 4500ms, longest_trip: 60ms }
+  expect Conditions { latency: 20ms, loss: 0, repeats: 0 }.timing(2s) == Timing {
+    interval: 2s,
+    resend: 250ms,
+    ask_again: 2500ms,
+    patience: 4500ms,
+    longest_trip: 60ms,
+  }
+
   expect Conditions { latency: 1s, loss: 0, repeats: 0 }.timing(2s)
-    == Timing { interval: 2s, resend: 5s, patience: 52s, longest_trip: 3s }
+    == Timing { interval: 2s, resend: 5s, ask_again: 12s, patience: 52s, longest_trip: 3s }
 }

@@ -34,7 +34,8 @@ pub data Packet { from: Node, to: Node, message: Message }
 
 pub data Timing {
   interval: Duration,      // between one checkpoint and the next
-  resend: Duration,        // before an unanswered message is sent again
+  resend: Duration,        // before a node sends an unanswered message again
+  ask_again: Duration,     // before the barn repeats an unanswered request
   patience: Duration,      // before a silent controller is given up on
   longest_trip: Duration,  // that any copy of a packet can take
 }

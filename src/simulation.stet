@@ -180,7 +180,7 @@ fn Simulation.ask(edit self, request: Request, first_sent: Moment) {
     for delay in @network.delays() { @agenda.add(@now + delay, :bring_request(machine, request)) }
   }
 
-  @agenda.add(@now + @timing.interval + @timing.resend * 2, :ask_again(request, first_sent))
+  @agenda.add(@now + @timing.ask_again, :ask_again(request, first_sent))
 }
 
 fn Simulation.obey(edit self, command: Command) {
