@@ -18,6 +18,8 @@ pub type Diversion {
 
 pub fn Diversion.new() -> Diversion { Diversion {} }
 
+pub fn Diversion.of_lifts(lifts: [Moment]) -> Diversion { Diversion { lifts: TimeSet.of(lifts) } }
+
 // Whether a visit that begins at this time is under an order.
 pub fn Diversion.covers(self, at: Moment) -> Bool {
   claim result == any date: Moment { @covers_from(date, at) }
@@ -32,6 +34,8 @@ pub fn Diversion.end_of(self, order: Order) -> End {
   lift = @lifts.first_after(order.dated) else return order.until
   if order.until.is_after(lift) { :at(lift) } else { order.until }
 }
+
+pub fn Diversion.latest_lift(self, up_to: Moment) -> Moment? { @lifts.last_up_to(up_to) }
 
 // Whether it has an order that ends no sooner than this one, whatever lifts are to come.
 pub fn Diversion.outlasts(self, order: Order) -> Bool {

@@ -1,5 +1,6 @@
 // Plays a plan against the cluster, on a simulated clock and network, and tells what happened.
 import ./agenda { Agenda, Task }
+import ./barn { Barn }
 import ./cluster { Cluster, Step, Ticket }
 import ./controller { Event }
 import ./faults { Faults }
@@ -8,7 +9,6 @@ import ./network { Network }
 import ./plan { Action, Incident, Plan, Target }
 import ./primary { Release }
 import ./protocol { Machine, Node, Timing, machine_count }
-import ./treatments { Treatments }
 
 pub data Entry { at: Moment, fact: Fact }
 
@@ -25,20 +25,16 @@ pub type Fact =
 pub data OutOfTime {}
 
 type Simulation {
-  cluster: Cluster,
-  network: Network,
-  timing: Timing,
   now: Moment = plan.start,
   agenda: Agenda,
-  waiting: Map<Request, Moment> = Map(),  // since when
-  waiting_cows: Set<Cow> = Set(),
-  treatments: Treatments = Treatments(),
-  lift_times: Map<Cow, List<Moment>>,  // all that the plan has
+  barn: Barn,
+  cluster: Cluster,
+  network: Network,
   faults: Faults = Faults(),
+  timing: Timing,
   plan_ends_at: Moment,
-  facts: List<Fact> = [],
+  facts: List<Fact> = [],  // those that haven't been told yet
 }
-  claim every _, times in @lift_times { times.is_sorted() }
 
 pub fn run<E>(
   the_plan: Plan,
@@ -63,38 +59,13 @@ pub fn run<E>(
 
 fn Simulation.new(the_plan: Plan, network: Network, timing: Timing, at_once: Bool) -> Simulation {
   Simulation {
+    agenda: Agenda(the_plan.incidents),
+    barn: Barn(the_plan.incidents),
     cluster: Cluster(the_plan.herd_size, plan.start, timing, at_once),
     network,
     timing,
-    agenda: Agenda(the_plan.incidents),
-    lift_times: lift_times(the_plan),
     plan_ends_at: the_plan.ends_at,
   }
-}
-
-fn lift_times(the_plan: Plan) -> Map<Cow, List<Moment>> {
-  claim every _, times in result { times.is_sorted() }
-
-  var by_cow = Map<Cow, List<Moment>>()
-  for incident in the_plan.incidents {
-    if incident.action is :lift(cow) { by_cow.get_or_insert(cow, []).push(incident.at) }
-  }
-
-  for _, edit times in by_cow { times.sort() }
-  by_cow
-}
-
-// An order is dated back to the cow's latest lift, so that two orders with one end are the same
-// request unless a lift comes between them. A lift at this very moment counts, sent yet or not.
-fn order_date(lifts: [Moment], sent: Moment) -> Moment {
-  proved require lifts.is_sorted()
-
-  // The lifts that end it are just those that are sent after it.
-  claim if sent >= plan.start {
-    every lift in lifts { (result < lift) == (sent < lift) }
-  }
-
-  lifts[..lifts.partition_point(lift => lift <= sent)].last() else plan.start
 }
 
 // Moves the clock on to the next task, or returns none if the run is over.
@@ -122,7 +93,7 @@ fn Simulation.advance(edit self) -> Task? {
 }
 
 fn Simulation.has_unfinished_work(self) -> Bool {
-  not @waiting.is_empty()
+  @barn.is_waiting()
     or @cluster.controllers.any(
       node => node.role is :leading(leader) and not leader.held.is_empty()
     )
@@ -131,8 +102,7 @@ fn Simulation.has_unfinished_work(self) -> Bool {
 fn Simulation.perform(edit self, task: Task) {
   match task {
     :act(action) => @act(action)
-    // If the same order has been answered and sent anew, that one has its own repeats.
-    :ask_again(request, first_sent) => if @waiting.get(request) == first_sent {
+    :ask_again(request, first_sent) => if @barn.should_repeat(request, first_sent) {
       @ask(request, first_sent)
     }
     :bring_request(machine, request) => @step(:controller(machine), :request(machine, request))
@@ -150,10 +120,9 @@ fn Simulation.perform(edit self, task: Task) {
 
 fn Simulation.act(edit self, action: Action) {
   match action {
-    // A cow that's still waiting at the gate can't arrive again.
-    :visit(cow) => if @waiting_cows.add(cow) { @begin(:visit(Visit { cow, at: @now })) }
-    :divert(cow, lasting) => @divert(cow, :at(@now + lasting))
-    :divert_until_lifted(cow) => @divert(cow, :lifted)
+    :visit(cow) => @begin(:visit(Visit { cow, at: @now }))
+    :divert(cow, lasting) => @begin(:divert(@barn.make_order(cow, :at(@now + lasting), @now)))
+    :divert_until_lifted(cow) => @begin(:divert(@barn.make_order(cow, :lifted, @now)))
     :lift(cow) => @begin(:lift(Lift { cow, at: @now }))
     :crash(target, lasting) => @crash(@find(target), lasting)
     :crash_mid_copy(lasting) => @faults.add_mid_copy_crash(lasting)
@@ -161,15 +130,8 @@ fn Simulation.act(edit self, action: Action) {
   }
 }
 
-fn Simulation.divert(edit self, cow: Cow, until: End) {
-  dated = if @lift_times.get(cow) is some(lifts) { order_date(lifts, @now) } else { plan.start }
-  @begin(:divert(Order { cow, dated, until }))
-}
-
 fn Simulation.begin(edit self, request: Request) {
-  if @waiting.has(request) { return }
-  @waiting[request] = @now
-  @treatments.add(request)
+  if not @barn.begin(request, @now) { return }
   @facts.push(:asked(request))
   @ask(request, @now)
 }
@@ -184,12 +146,11 @@ fn Simulation.ask(edit self, request: Request, first_sent: Moment) {
 }
 
 fn Simulation.obey(edit self, command: Command) {
-  asked_at = @waiting.swap_remove(command.request()) else return
-  if command.request() is :visit(visit) { @waiting_cows.swap_remove(visit.cow) }
-  @facts.push(:answered(command, @now - asked_at))
+  waited = @barn.obey(command, @now) else return
+  @facts.push(:answered(command, waited))
 
   // Incidents go before other tasks, so this counts an order that's sent at this very moment.
-  if command is :milk(visit, :tank) and @treatments.covers(visit) {
+  if command is :milk(visit, :tank) and @barn.is_treated(visit) {
     @facts.push(:treated_in_tank(visit))
   }
 }

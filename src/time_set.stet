@@ -7,6 +7,12 @@ pub type TimeSet { runs: List<Frozen<List<Moment>>> = [] }
 
 pub fn TimeSet.new() -> TimeSet { TimeSet {} }
 
+pub fn TimeSet.of(times: [Moment]) -> TimeSet {
+  claim every time: Moment { result.has(time) == times.has(time) }
+
+  TimeSet { runs: [Frozen.of(times.sorted())] }
+}
+
 pub spec fn TimeSet.has(self, time: Moment) -> Bool {
   any run in @runs { run.value.has(time) }
 }
@@ -39,6 +45,19 @@ pub fn TimeSet.first_after(self, time: Moment) -> Moment? {
   @runs.filter_map(run => first_in(run.value, time)).min()
 }
 
+pub fn TimeSet.last_up_to(self, time: Moment) -> Moment? {
+  claim if result is some(last) { @has(last) and last <= time }
+  claim every other: Moment {
+    if @has(other) and other <= time { result is some(last) and other <= last }
+  }
+
+  @runs.filter_map(run => last_in(run.value, time)).max()
+}
+
 fn first_in(run: [Moment], after: Moment) -> Moment? {
   run.get(run.partition_point(time => time <= after))
+}
+
+fn last_in(run: [Moment], up_to: Moment) -> Moment? {
+  run[..run.partition_point(time => time <= up_to)].last()
 }
