@@ -239,11 +239,9 @@ fn Controller.receive_ack(
   edit out: Output,
 ) {
   if edit @role is :leading(leader) {
-    if leader.accepts(id, now) and leader.link is :copying(sent) and sent.header.is_full {
-      out.events.push(:enlisted(leader.standby))
-    }
-
-    out.released = leader.acknowledge(id, now, timing)
+    is_enlisting = leader.link is :copying(sent) and sent.header.is_full
+    out.released = leader.acknowledge(id, now, timing) else return
+    if is_enlisting { out.events.push(:enlisted(leader.standby)) }
   }
 }
 
@@ -338,12 +336,9 @@ pub spec fn Controller.begins_to_hold(self, input: Input, now: Moment, command: 
   @decides(input, now, command) and not @holds(command)
 }
 
-// Whether the command is waiting for just this message, and it hasn't come too soon.
+// Whether the command leaves if this message arrives now.
 pub spec fn Controller.lets_go(self, message: Message, now: Moment, command: Command) -> Bool {
-  message is :ack(id)
-    and @role is :leading(leader)
-    and leader.accepts(id, now)
-    and leader.lets_go(id, command)
+  message is :ack(id) and @role is :leading(leader) and leader.lets_go(id, now, command)
 }
 
 // Whether the partial checkpoint that it had is still being collected, or has been saved, or is
@@ -359,7 +354,7 @@ spec fn Controller.accounts_for_partial(self, before: Controller, events: [Event
 pub spec fn Controller.has_woken(self, before: Controller) -> Bool {
   if before.role is :leading(earlier) and earlier.link is not :copying(_) {
     @role is :leading(leader)
-      and every command, _ in earlier.held { leader.lets_go(leader.latest, command) }
+      and every command, _ in earlier.held { leader.waits_for(leader.latest, command) }
   }
 }
 

@@ -290,12 +290,12 @@ pub fn in_order(held: Map<Command, Hold>) -> List<(Command, Hold)> {
 
 // An acknowledgment that would confirm an order too soon is treated as lost. The checkpoint is sent
 // again, and that brings another.
-pub fn Primary.accepts(self, id: CheckpointId, now: Moment) -> Bool {
+fn Primary.accepts(self, id: CheckpointId, now: Moment) -> Bool {
   // Nothing else is a reason to ignore the one that it's waiting for.
   claim if id == @latest and @link is :copying(_) and not result {
     @confirms_after is some(time)
       and now <= time
-      and any order: Order { @lets_go(id, :confirm(order)) }
+      and any order: Order { @waits_for(id, :confirm(order)) }
   }
 
   id == @latest
@@ -304,34 +304,30 @@ pub fn Primary.accepts(self, id: CheckpointId, now: Moment) -> Bool {
       or not @held.any((command, hold) => command is :confirm(_) and hold.checkpoint <= id.number))
 }
 
-// Returns the commands that this acknowledgment lets go.
+// Returns the commands that this acknowledgment lets go, or none if it's ignored.
 pub fn Primary.acknowledge(
   edit self,
   id: CheckpointId,
   now: Moment,
   timing: Timing,
-) -> List<Release> {
-  claim @has_same_checkpoint(old self)
-  claim if (old self).accepts(id, now) {
-    @link is :caught_up and every release in result { @checkpointed.backs(release.command) }
-  } else {
-    @link == old @link
-      and result.is_empty()
-      and @acknowledged_id == old @acknowledged_id
-      and @acknowledged == old @acknowledged
+) -> List<Release>? {
+  claim (result is not none) == (old self).accepts(id, now)
+  claim if result is none { identical(self, old self) }
+  claim if result is some(released) {
+    @link is :caught_up and every release in released { @checkpointed.backs(release.command) }
   }
 
-  claim @has_released(old self, id, now, result)
+  claim @has_same_checkpoint(old self) and @has_released(old self, id, now, result else [])
 
   // Once it has confirmed an order, it holds no milk for the tank that's still under it.
-  claim every release in result {
+  claim every release in result else [] {
     if release.command is :confirm(order) {
       every command, _ in @held { not @memory.forbids(order, command) }
     }
   }
 
-  :copying(checkpoint) = @link else return []
-  if not @accepts(id, now) { return [] }
+  :copying(checkpoint) = @link else return none
+  if not @accepts(id, now) { return none }
 
   @wake_at = max(now, checkpoint.taken_at + timing.interval)
   checkpoint.write_to(edit @acknowledged)
@@ -354,7 +350,7 @@ pub fn Primary.wake(edit self, now: Moment, timing: Timing) -> List<Packet> {
 
   // With no checkpoint on its way, it takes one, which all that it holds will then be waiting for.
   claim if old @link is not :copying(_) {
-    @has_next_checkpoint(old self) and every command, _ in @held { @lets_go(@latest, command) }
+    @has_next_checkpoint(old self) and every command, _ in @held { @waits_for(@latest, command) }
   }
 
   claim every packet in result {
@@ -478,14 +474,19 @@ pub spec fn Primary.has_held_if(
 }
 
 // Whether the command is waiting for just this acknowledgment.
-pub spec fn Primary.lets_go(self, id: CheckpointId, command: Command) -> Bool {
+pub spec fn Primary.waits_for(self, id: CheckpointId, command: Command) -> Bool {
   id == @latest
     and @link is :copying(_)
     and @held.get(command) is some(hold)
     and hold.checkpoint <= id.number
 }
 
-// Whether it has released each command that was waiting for this acknowledgment, once and with its
+// Whether the command leaves if this acknowledgment arrives now.
+pub spec fn Primary.lets_go(self, id: CheckpointId, now: Moment, command: Command) -> Bool {
+  @accepts(id, now) and @waits_for(id, command)
+}
+
+// Whether it has released each command that this acknowledgment lets go, once and with its
 // true delay, and still holds the rest.
 pub spec fn Primary.has_released(
   self,
@@ -496,7 +497,7 @@ pub spec fn Primary.has_released(
 ) -> Bool {
   @memory == before.memory
     and every command: Command {
-      leaves = before.accepts(id, now) and before.lets_go(id, command)
+      leaves = before.lets_go(id, now, command)
       released.count(release => release.command == command) == Int(leaves)
         and @held.get(command) == if leaves { none } else { before.held.get(command) }
     }

@@ -33,11 +33,11 @@ test "a command waits for the checkpoint that was taken after it" {
   var primary = caught_up()
   _ = primary.decide(:divert(order(1, 24h)), at(1s))
   _ = primary.decide(:divert(order(1, 24h)), at(1500ms))
-  expect primary.acknowledge(id(0, 1), at(1600ms), timing).is_empty()
+  expect primary.acknowledge(id(0, 1), at(1600ms), timing) is none
 
   _ = primary.wake(at(2s), timing)
   _ = primary.decide(:visit(visit(1, 2s)), at(2s))
-  expect primary.acknowledge(each(id(0, 1), id(1, 2)), at(2100ms), timing).is_empty()
+  expect primary.acknowledge(each(id(0, 1), id(1, 2)), at(2100ms), timing) is none
   expect primary.acknowledge(id(0, 2), at(2100ms), timing)
     == [Release { command: :confirm(order(1, 24h)), held_for: 1100ms }]
 
@@ -59,7 +59,7 @@ test "a silent standby is replaced by the spare, and the commands wait for that 
   _ = primary.decide(:visit(visit(1, 1s)), at(1s))
   _ = primary.wake(at(2s), timing)
   expect primary.wake(at(7s), timing).map(packet => packet.message) == [Message.ask_view]
-  expect primary.acknowledge(id(0, 2), at(7s), timing).is_empty()
+  expect primary.acknowledge(id(0, 2), at(7s), timing) is none
 
   packets = primary.wake(at(7s), timing)
   expect header_in(packets).is_full and packets.all(packet => packet.to == :controller(2))
@@ -84,7 +84,8 @@ test "an order recalls each of her visits that it covers, and drains the earlier
 }
 
 fn Primary.released_by(edit self, number: Size) -> List<Command> {
-  @acknowledge(id(0, number), at(1m), timing).map(release => release.command)
+  released = @acknowledge(id(0, number), at(1m), timing) else panic("it was waiting for that one")
+  released.map(release => release.command)
 }
 
 test "a lift is obeyed at once, but that milk waits for the checkpoint that has the lift" {
