@@ -171,7 +171,7 @@ spec fn Outcome.answers_rightly(
   request: Request,
   now: Moment,
 ) -> Bool {
-  answer = before.instant_answer(:request(request), now) else return @released.is_empty()
+  answer = before.answer_at_once(:request(request), now) else return @released.is_empty()
   before.at_once
     and answer.request() == request
     and before.has_nothing_to_record(answer)
@@ -229,10 +229,10 @@ pub fn Cluster.step(edit self, step: Step, now: Moment) -> Outcome {
   claim every command: Command {
     is_new = step is :request(machine, request)
       and (old @controllers[machine]).begins_to_hold(:request(request), now, command)
-    is_instant = step is :request(machine, request)
-      and (old @controllers[machine]).instant_answer(:request(request), now) == command
+    is_at_once = step is :request(machine, request)
+      and (old @controllers[machine]).answer_at_once(:request(request), now) == command
     @holders(command) + result.endings(command)
-      == (old self).holders(command) + Int(is_new) + Int(is_instant)
+      == (old self).holders(command) + Int(is_new) + Int(is_at_once)
   }
 
   claim every machine, node in @controllers { node.at_once == (old @controllers)[machine].at_once }
@@ -311,9 +311,9 @@ fn Cluster.run(edit self, machine: Machine, input: Input, now: Moment) -> Outcom
   claim @past.safe().includes((old @past).safe())
   claim every command: Command {
     is_new = (old @controllers[machine]).begins_to_hold(input, now, command)
-    is_instant = (old @controllers[machine]).instant_answer(input, now) == command
+    is_at_once = (old @controllers[machine]).answer_at_once(input, now) == command
     @holders(command) + result.endings(command)
-      == (old self).holders(command) + Int(is_new) + Int(is_instant)
+      == (old self).holders(command) + Int(is_new) + Int(is_at_once)
   }
 
   claim every other, node in @controllers { node.at_once == (old @controllers)[other].at_once }
@@ -338,7 +338,7 @@ fn Cluster.run(edit self, machine: Machine, input: Input, now: Moment) -> Outcom
   // Milk goes into the tank only once a checkpoint that lets it is acknowledged. So if that's
   // because of a lift, the keeper has the lift.
   claim every release in result.released {
-    (old @controllers[machine]).instant_answer(input, now) == release.command
+    (old @controllers[machine]).answer_at_once(input, now) == release.command
       or pending.has_safe_cause(old @past, old @controllers[machine], release.command)
   }
 

@@ -18,7 +18,7 @@ type Trial {
   lifts: List<Lift> = [],                       // that have reached any primary
   partials_dropped: Int = 0,
   recalls: Int = 0,
-  instant_answers: Int = 0,
+  answers_at_once: Int = 0,
 }
 
 fn Trial.new(seed: Int, at_once: Bool) -> Trial {
@@ -187,7 +187,7 @@ fn Trial.take_and_check(edit self, step: Step) {
     :request(machine, _) = step else continue
     expect release.command is :turn_away(_) | :confirm(_)
     expect release.held_for == 0s and @cluster.arbiter.keeper != machine
-    @instant_answers += 1
+    @answers_at_once += 1
   }
 
   for event in outcome.events {
@@ -216,7 +216,7 @@ fn Trial.take_and_check(edit self, step: Step) {
 test "whatever the order of steps, nothing released is forgotten and no checkpoint is torn" {
   set_time_limit(120s)
   at_once = each(false, true)
-  var released = 0, takeovers = 0, partials_dropped = 0, recalls = 0, instant_answers = 0
+  var released = 0, takeovers = 0, partials_dropped = 0, recalls = 0, answers_at_once = 0
   for seed in 0..200 {
     var trial = Trial(seed, at_once)
     for _ in 0..1000 { trial.take_step() }
@@ -224,12 +224,12 @@ test "whatever the order of steps, nothing released is forgotten and no checkpoi
     takeovers += trial.leaders.size - 1
     partials_dropped += trial.partials_dropped
     recalls += trial.recalls
-    instant_answers += trial.instant_answers
+    answers_at_once += trial.answers_at_once
   }
 
   // The trials are worth something only if they get this far.
   expect released >= 500 and takeovers >= 500 and partials_dropped >= 500 and recalls >= 50
-  expect if at_once { instant_answers >= 50 } else { instant_answers == 0 }
+  expect if at_once { answers_at_once >= 50 } else { answers_at_once == 0 }
 }
 
 test "from wherever the faults leave it, the cluster recovers and answers the barn" {

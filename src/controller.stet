@@ -17,7 +17,7 @@ pub type Controller {
   pub readonly term: Term = protocol.first_view.term,
   pub readonly standby: Standby,
   pub readonly role: Role,
-  pub readonly at_once: Bool,  // whether it releases a safe answer without holding it
+  pub readonly at_once: Bool,  // whether it may answer with no hold (see answer_at_once)
 }
 
 pub type Input = request(Request) | message(from: Node, Message) | wake | crash | boot
@@ -82,7 +82,7 @@ pub fn Controller.handle(edit self, input: Input, now: Moment, timing: Timing) -
   claim every command: Command {
     Int(@holds(command)) + result.endings(command)
       == Int((old self).holds(command) or (old self).begins_to_hold(input, now, command))
-        + Int((old self).instant_answer(input, now) == command)
+        + Int((old self).answer_at_once(input, now) == command)
   }
 
   // Only the switch lets a request release anything, and then only what has nothing to record.
@@ -144,7 +144,7 @@ pub fn Controller.handle(edit self, input: Input, now: Moment, timing: Timing) -
 
   match input {
     :request(request) => if edit @role is :leading(leader) {
-      if @at_once and leader.safe_answer(request, now) is some(answer) {
+      if @at_once and leader.answer_at_once(request, now) is some(answer) {
         out.released = [Release { command: answer, held_for: 0s }]
       } else {
         out.events = leader.decide(request, now).map(command => Event.dropped_command(command))
@@ -304,10 +304,15 @@ pub spec fn Controller.holds(self, command: Command) -> Bool {
   @role is :leading(leader) and leader.held.has(command)
 }
 
-// The answer that it releases as soon as the request reaches it, if any.
-pub spec fn Controller.instant_answer(self, input: Input, now: Moment) -> Command? {
+// The answer that it releases as soon as the request reaches it, if any. Three layers have an
+// answer_at_once, and each adds a condition to the one before it:
+// - A Memory's is an answer that has nothing to record.
+// - A Primary's comes from a memory that a standby has acknowledged, and confirms no order too
+//   soon.
+// - A Controller's needs the --at-once switch.
+pub spec fn Controller.answer_at_once(self, input: Input, now: Moment) -> Command? {
   (:leading(leader), :request(request)) = (@role, input) else return none
-  if @at_once and leader.has_safe_answer(request, now) {
+  if @at_once and leader.may_answer_at_once(request, now) {
     leader.acknowledged.decision(request)
   } else {
     none
@@ -324,7 +329,7 @@ pub spec fn Controller.has_nothing_to_record(self, command: Command) -> Bool {
 // A primary decides every other request that reaches it.
 pub spec fn Controller.decides(self, input: Input, now: Moment, command: Command) -> Bool {
   (@role, input) is (:leading(leader), :request(request))
-    and @instant_answer(input, now) is none
+    and @answer_at_once(input, now) is none
     and leader.decides(request, command)
 }
 
@@ -378,7 +383,7 @@ pub spec fn Controller.has_handled(
   now: Moment,
   released: [Release],
 ) -> Bool {
-  if before.instant_answer(input, now) is some(command) {
+  if before.answer_at_once(input, now) is some(command) {
     return identical(self, before) and released == [Release { command, held_for: 0s }]
   }
 

@@ -202,7 +202,7 @@ fn Output.discards(self) -> List<Command> {
 test "a primary recalls, releases and discards what a plain list would, in the same order" {
   set_time_limit(120s)
   at_once = each(false, true)
-  var double_recalls = 0, instant_answers = 0
+  var double_recalls = 0, answers_at_once = 0
   for seed in 0..600 {
     var rng = random.new(seed)
     var leader = start(0, at_once)
@@ -223,7 +223,7 @@ test "a primary recalls, releases and discards what a plain list would, in the s
       output = leader.handle(:request(request), now, timing)
       if at_once and model.answer_at_once(request) is some(command) {
         expect output == Output { released: [Release { command, held_for: 0s }] }
-        instant_answers += 1
+        answers_at_once += 1
       } else {
         recalled = model.decide(request, now)
         expect output.discards() == recalled and output.released.is_empty()
@@ -247,5 +247,5 @@ test "a primary recalls, releases and discards what a plain list would, in the s
     expect leader.give(ending).discards() == model.held.map(waiting => waiting.command)
   }
 
-  expect double_recalls >= 100 and (instant_answers >= 1000 or not at_once)
+  expect double_recalls >= 100 and (answers_at_once >= 1000 or not at_once)
 }

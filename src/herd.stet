@@ -178,7 +178,7 @@ pub spec fn Memory.decision(self, request: Request) -> Command {
 }
 
 // Whether the request turns a cow away, or is an order that adds nothing.
-pub spec fn Memory.knows_answer(self, request: Request) -> Bool {
+pub spec fn Memory.may_answer_at_once(self, request: Request) -> Bool {
   match @decision(request) {
     :turn_away(_) => true
     :confirm(order) => @record(order.cow).diversion.outlasts(order)
@@ -227,11 +227,12 @@ pub fn Memory.answer(edit self, request: Request) -> Command {
   @pages[page_of(cow)].edit_value(page => page[slot_of(cow)].answer(request))
 }
 
-// Returns the answer if it turns a cow away, or confirms an order that adds nothing.
-pub fn Memory.known_answer(self, request: Request) -> Command? {
+// Returns the answer if it has nothing to record: it turns a cow away, or confirms an order that
+// adds nothing. Controller.answer_at_once lists what else it takes for that to leave with no hold.
+pub fn Memory.answer_at_once(self, request: Request) -> Command? {
   require page_of(request.cow()) < @pages.size
 
-  claim result == if @knows_answer(request) { @decision(request) } else { none }
+  claim result == if @may_answer_at_once(request) { @decision(request) } else { none }
   claim if result is some(command) { @backs(command) }
 
   record = @pages[page_of(request.cow())].value[slot_of(request.cow())]

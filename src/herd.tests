@@ -64,22 +64,22 @@ test "it knows a visit's answer only if that turns her away, and never a lift's"
   var memory = Memory.blank(2)
   for request in [Request.visit(visit(1, 1h)), Request.lift(lift(1, 2h))] {
     _ = memory.answer(request)
-    expect memory.known_answer(request) is none
+    expect memory.answer_at_once(request) is none
   }
 
-  expect memory.known_answer(:visit(visit(1, 7h - 1us))) == :turn_away(visit(1, 7h - 1us))
-  expect memory.known_answer(:visit(each(visit(1, 7h), visit(2, 2h)))) is none
+  expect memory.answer_at_once(:visit(visit(1, 7h - 1us))) == :turn_away(visit(1, 7h - 1us))
+  expect memory.answer_at_once(:visit(each(visit(1, 7h), visit(2, 2h)))) is none
 }
 
 test "an order adds nothing if one of hers ends no sooner, counting each up to its lift" {
   var memory = Memory.blank(2)
   _ = memory.answer(:divert(order(1, 24h)))
-  expect memory.known_answer(:divert(order(1, 24h))) == :confirm(order(1, 24h))
+  expect memory.answer_at_once(:divert(order(1, 24h))) == :confirm(order(1, 24h))
   for adding in [order(1, 24h + 1us), order(2, 0s), order(1, 3h, dated: 2h)] {
-    expect memory.known_answer(:divert(adding)) is none
+    expect memory.answer_at_once(:divert(adding)) is none
   }
 
   _ = memory.answer(:lift(lift(1, 2h)))
-  expect memory.known_answer(:divert(order(1, 96h))) == :confirm(order(1, 96h))
-  expect memory.known_answer(:divert(order(1, 3h, dated: 2h))) is none
+  expect memory.answer_at_once(:divert(order(1, 96h))) == :confirm(order(1, 96h))
+  expect memory.answer_at_once(:divert(order(1, 3h, dated: 2h))) is none
 }

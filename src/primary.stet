@@ -142,11 +142,11 @@ pub fn Primary.may_confirm(self, now: Moment) -> Bool {
   not (@confirms_after is some(time) and now <= time)
 }
 
-// Returns the answer if it has nothing to record, and a standby already holds its cause. The
-// running memory won't do for that, since a crash may lose the milking or the order.
-pub fn Primary.safe_answer(self, request: Request, now: Moment) -> Command? {
+// Returns the acknowledged memory's answer_at_once, since a standby already holds its cause. The
+// running memory won't do for that, as a crash may lose the milking or the order.
+pub fn Primary.answer_at_once(self, request: Request, now: Moment) -> Command? {
   claim result
-    == if @has_safe_answer(request, now) { @acknowledged.decision(request) } else { none }
+    == if @may_answer_at_once(request, now) { @acknowledged.decision(request) } else { none }
   claim if result is some(command) {
     command == @memory.decision(request) and @acknowledged.backs(command) and @memory.backs(command)
   }
@@ -156,7 +156,7 @@ pub fn Primary.safe_answer(self, request: Request, now: Moment) -> Command? {
   }
 
   if request is :divert(_) and not @may_confirm(now) { return none }
-  if @acknowledged_id.number == 0 { none } else { @acknowledged.known_answer(request) }
+  if @acknowledged_id.number == 0 { none } else { @acknowledged.answer_at_once(request) }
 }
 
 // Returns the commands that the request recalls.
@@ -419,9 +419,9 @@ fn Checkpoint.messages(self) -> List<Message> {
   messages
 }
 
-pub spec fn Primary.has_safe_answer(self, request: Request, now: Moment) -> Bool {
+pub spec fn Primary.may_answer_at_once(self, request: Request, now: Moment) -> Bool {
   @acknowledged_id.number > 0
-    and @acknowledged.knows_answer(request)
+    and @acknowledged.may_answer_at_once(request)
     and (request is not :divert(_) or @may_confirm(now))
 }
 

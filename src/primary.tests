@@ -139,12 +139,12 @@ test "an answer is safe only once the checkpoint with its cause is acknowledged"
   _ = primary.wake(at(2s), timing)
   _ = primary.decide(cause, at(2s))
   _ = primary.released_by(2)
-  expect primary.safe_answer(answer.request(), at(9s)) is none
+  expect primary.answer_at_once(answer.request(), at(9s)) is none
 
   _ = primary.wake(at(1m), timing)
-  expect primary.safe_answer(answer.request(), at(9s)) is none
+  expect primary.answer_at_once(answer.request(), at(9s)) is none
   _ = primary.released_by(3)
-  expect primary.safe_answer(answer.request(), at(9s)) == answer
+  expect primary.answer_at_once(answer.request(), at(9s)) == answer
 }
 
 test "an answer stays safe while her page changes, is copied, and goes to the spare" {
@@ -154,7 +154,7 @@ test "an answer stays safe while her page changes, is copied, and goes to the sp
   _ = primary.released_by(2)
   for cow in [1, 2] { _ = primary.decide(:divert(order(cow, 24h)), at(1m)) }
   for time in [2m, 3m, 4m, 5m] {
-    expect primary.safe_answer(:visit(visit(1, time)), at(9s)) == :turn_away(visit(1, time))
+    expect primary.answer_at_once(:visit(visit(1, time)), at(9s)) == :turn_away(visit(1, time))
     _ = primary.wake(at(time), timing)
   }
 }
@@ -165,11 +165,11 @@ test "an order that adds nothing only because of a lift waits for that lift" {
   _ = primary.wake(at(2s), timing)
   _ = primary.released_by(2)
   _ = primary.decide(:lift(lift(1, 1m)), at(1m))
-  expect primary.safe_answer(:divert(order(1, 24h)), at(9s)) is none
+  expect primary.answer_at_once(:divert(order(1, 24h)), at(9s)) is none
 
   _ = primary.wake(at(1m), timing)
   _ = primary.released_by(3)
-  expect primary.safe_answer(:divert(order(1, 24h)), at(9s)) == :confirm(order(1, 24h))
+  expect primary.answer_at_once(:divert(order(1, 24h)), at(9s)) == :confirm(order(1, 24h))
 }
 
 test "a new primary has no safe answer until a standby has enlisted" {
@@ -177,8 +177,8 @@ test "a new primary has no safe answer until a standby has enlisted" {
   _ = memory.answer(:visit(visit(1, 1s)))
   var primary = Primary(1, 2, 1, memory, at(9s))
   _ = primary.wake(at(9s), timing)
-  expect primary.safe_answer(:visit(visit(1, 9s)), at(9s)) is none
+  expect primary.answer_at_once(:visit(visit(1, 9s)), at(9s)) is none
 
   _ = primary.acknowledge(id(1, 1), at(10s), timing)
-  expect primary.safe_answer(:visit(visit(1, 9s)), at(9s)) == :turn_away(visit(1, 9s))
+  expect primary.answer_at_once(:visit(visit(1, 9s)), at(9s)) == :turn_away(visit(1, 9s))
 }

@@ -63,7 +63,7 @@ pub proof fn releases_wait_for_their_cause(
   require is_true_input(past, before, input) and after.has_handled(before, input, now, released)
 
   claim every release in released {
-    before.instant_answer(input, now) == release.command
+    before.answer_at_once(input, now) == release.command
       or has_safe_cause(past, before, release.command)
   }
 }
@@ -96,7 +96,7 @@ pub proof fn mover_gains_only_a_decision(
   require is_true_input(past, before, input) and after.has_handled(before, input, now, released)
 
   claim every release in released {
-    before.instant_answer(input, now) == release.command
+    before.answer_at_once(input, now) == release.command
       or may_release(past, before, release.command)
   }
 
@@ -121,18 +121,18 @@ pub spec fn may_leave_after(
 ) -> Bool {
   opaque
   may_leave(past, nodes, released, command)
-    or mover.instant_answer(input, now) == command
+    or mover.answer_at_once(input, now) == command
     or (mover.term == past.term() and mover.decides(input, now, command))
 }
 
-proof fn instant_answer_is_allowed(asked: Requests, node: Controller, input: Input, now: Moment) {
+proof fn answer_at_once_is_allowed(asked: Requests, node: Controller, input: Input, now: Moment) {
   require asked.explains_primary(node) and if input is :request(request) { asked.has(request) }
 
-  claim if node.instant_answer(input, now) is some(command) {
+  claim if node.answer_at_once(input, now) is some(command) {
     asked.allows(command) and node.has_nothing_to_record(command)
   }
 
-  if node.role is :leading(leader) and node.instant_answer(input, now) is some(command) {
+  if node.role is :leading(leader) and node.answer_at_once(input, now) is some(command) {
     prove leader.memory.backs(command)
   }
 }
@@ -178,7 +178,7 @@ pub proof fn decisions_keep_the_rules(
     }
   }
 
-  instant_answer_is_allowed(asked, mover, input, now)
+  answer_at_once_is_allowed(asked, mover, input, now)
   if mover.term == past.term() and mover.role is :leading(leader) and input is :request(request) {
     current_primary_knows(past, mover, nodes[0])
     current_primary_knows(past, mover, nodes[1])
