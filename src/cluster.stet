@@ -186,7 +186,7 @@ spec fn Cluster.holders(self, command: Command) -> Int {
     + Int(@controllers[2].holds(command))
 }
 
-pub fn Cluster.new(herd_size: Cow, now: Moment, timing: Timing, at_once: Bool = false) -> Cluster {
+pub fn Cluster.new(herd_size: Cow, now: Moment, timing: Timing, at_once: Bool) -> Cluster {
   claim every node in result.controllers { node.at_once == at_once }
   claim result.travel == Transit { longest_trip: timing.longest_trip, now, is_timely: true }
 

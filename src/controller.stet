@@ -44,7 +44,7 @@ pub fn Controller.new(
   memory: Memory,
   now: Moment,
   timing: Timing,
-  at_once: Bool = false,
+  at_once: Bool,
 ) -> Controller {
   role: Role = if me == protocol.first_view.primary {
     :leading(lead(protocol.first_view, memory, now, confirms_after: none))

@@ -120,7 +120,7 @@ pub fn Primary.new(
   term: Term,
   memory: Memory,
   now: Moment,
-  confirms_after: Moment? = none,
+  confirms_after: Moment?,
 ) -> Primary {
   require standby != me
 

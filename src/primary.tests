@@ -1,8 +1,13 @@
 import ./helpers { at, id, lift, order, timing, visit }
 
-// A primary of three pages whose standby has acknowledged the first checkpoint.
+// It has three pages, and has ousted nobody.
+fn first_primary() -> Primary {
+  Primary(0, 1, 0, Memory.blank(24), at(0s), confirms_after: none)
+}
+
+// A primary whose standby has acknowledged the first checkpoint.
 fn caught_up() -> Primary {
-  var primary = Primary(0, 1, 0, Memory.blank(24), at(0s))
+  var primary = first_primary()
   _ = primary.wake(at(0s), timing)
   _ = primary.acknowledge(id(0, 1), at(10ms), timing)
   primary
@@ -14,7 +19,7 @@ fn header_in(packets: [Packet]) -> Header {
 }
 
 test "the first checkpoint has every page, and later ones only those that changed" {
-  var primary = Primary(0, 1, 0, Memory.blank(24), at(0s))
+  var primary = first_primary()
   first = primary.wake(at(0s), timing)
   expect header_in(first) == Header { id: id(0, 1), is_full: true, pages: [0, 1, 2] }
   expect first.size == 4 and first.all(packet => packet.to == :controller(1))
@@ -175,7 +180,7 @@ test "an order that adds nothing only because of a lift waits for that lift" {
 test "a new primary has no safe answer until a standby has enlisted" {
   var memory = Memory.blank(24)
   _ = memory.answer(:visit(visit(1, 1s)))
-  var primary = Primary(1, 2, 1, memory, at(9s))
+  var primary = Primary(1, 2, 1, memory, at(9s), confirms_after: at(9s) + timing.longest_trip)
   _ = primary.wake(at(9s), timing)
   expect primary.answer_at_once(:visit(visit(1, 9s)), at(9s)) is none
 
