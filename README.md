@@ -209,7 +209,7 @@ inside a library other than those that the script's reader calls.
 The program panics if one of these is false. None of them is about the size of a time.
 
 - The barn asks only about cows in the herd, and a page that's saved fits the standby's memory.
-- The simulator delivers no packet that it has discarded, and the arbiter sends none to itself.
+- The simulator delivers no packet that it has forgotten, and the arbiter sends none to itself.
 - There are fewer than 2^56 terms, 2^56 checkpoints in a term, and 2^63 discarded pages.
 
 ## What's only tested

@@ -31,7 +31,7 @@ pub type Cluster {
   drained: ProofOnly<List<Drain>> = proof_only([]),     // every release of a drain so far
 
   // Whether every packet has come in time, and when each one has to.
-  travel: ProofOnly<Transit>,
+  transit: ProofOnly<Transit>,
   deadlines: ProofOnly<SpecMap<Ticket, Moment>> = proof_only(SpecMap<Ticket, Moment>()),
 }
   // The keeper's disk holds the state that caused each released command.
@@ -109,10 +109,10 @@ pub type Cluster {
   claim @past.is_sound() and arbiter_fits(@past, @arbiter)
   claim every machine, node in @controllers { node.me == machine and controller_fits(@past, node) }
   claim every _, packet in @in_flight { is_true_packet(@past, packet) }
-  claim @travel.longest_trip == @timing.longest_trip
+  claim @transit.longest_trip == @timing.longest_trip
   claim every ticket, packet in @in_flight {
     @deadlines.get(ticket) is some(deadline)
-      and @travel.is_harmless(@past, @controllers, @released, packet.message, deadline)
+      and @transit.is_harmless(@past, @controllers, @released, packet.message, deadline)
   }
   claim every command in @released { @past.safe().backs(command) }
   claim every drain in @drained { drain.has_orders_in(@past.safe()) }
@@ -138,7 +138,7 @@ pub type Step =
   | crash(Machine)
   | boot(Machine)
   | deliver(Ticket)  // The packet stays in flight, so it can be delivered again.
-  | discard(Ticket)
+  | forget(Ticket)   // No more copies of the packet will arrive.
 
 // What one controller, or the arbiter, did in a step.
 pub data Outcome { sent: List<Ticket> = [], released: List<Release> = [], events: List<Event> = [] }
@@ -148,7 +148,7 @@ spec fn Outcome.commands(self) -> [Command] { @released.map(release => release.c
 // How many times this says that the command was released or discarded.
 spec fn Outcome.endings(self, command: Command) -> Int {
   @released.count(release => release.command == command)
-    + @events.count(event => event == :dropped_command(command))
+    + @events.count(event => event == :discarded_command(command))
 }
 
 spec fn Outcome.has_all_that_waited(self, before: Cluster, packet: Packet, now: Moment) -> Bool {
@@ -188,7 +188,7 @@ spec fn Cluster.holders(self, command: Command) -> Int {
 
 pub fn Cluster.new(herd_size: Cow, now: Moment, timing: Timing, at_once: Bool) -> Cluster {
   claim every node in result.controllers { node.at_once == at_once }
-  claim result.travel == Transit { longest_trip: timing.longest_trip, now, is_timely: true }
+  claim result.transit == Transit { longest_trip: timing.longest_trip, now, is_timely: true }
 
   memory = Memory.blank(herd_size)
   controllers = [
@@ -202,7 +202,7 @@ pub fn Cluster.new(herd_size: Cow, now: Moment, timing: Timing, at_once: Bool) -
     arbiter: Arbiter(),
     timing,
     past: proof_only(steps.first_history(memory)),
-    travel: proof_only(Transit { longest_trip: timing.longest_trip, now }),
+    transit: proof_only(Transit { longest_trip: timing.longest_trip, now }),
   }
 }
 
@@ -218,8 +218,8 @@ pub fn Cluster.step(edit self, step: Step, now: Moment) -> Outcome {
   // Once an order's confirmation is released, no controller releases milk that it covers into the
   // tank, unless a lift frees it. This alone needs each packet to arrive within the longest trip.
   spec deadline = if step is :deliver(ticket) { (old @deadlines).get(ticket) } else { none }
-  claim @travel == (old @travel).advanced(now, deadline)
-  claim if @travel.is_timely { keeps_tank_clean(@asked, old @released, result.released) }
+  claim @transit == (old @transit).advanced(now, deadline)
+  claim if @transit.is_timely { keeps_tank_clean(@asked, old @released, result.released) }
 
   // Nothing that's acknowledged is ever forgotten.
   claim @past.safe().includes((old @past).safe())
@@ -247,8 +247,8 @@ pub fn Cluster.step(edit self, step: Step, now: Moment) -> Outcome {
     result.has_all_that_waited(old self, packet, now)
   }
 
-  @travel = proof_only(@travel.advanced(now, deadline))
-  proof transit.time_does_no_harm(old @travel, @travel, @past, @controllers, @released)
+  @transit = proof_only(@transit.advanced(now, deadline))
+  proof transit.time_does_no_harm(old @transit, @transit, @past, @controllers, @released)
   match step {
     :request(machine, request) => {
       @asked = proof_only(@asked.with_request(request, @released))
@@ -258,7 +258,7 @@ pub fn Cluster.step(edit self, step: Step, now: Moment) -> Outcome {
     :crash(machine) => @run(machine, :crash, now)
     :boot(machine) => @run(machine, :boot, now)
     :deliver(ticket) => @deliver(@packet(ticket), now)
-    :discard(ticket) => {
+    :forget(ticket) => {
       @in_flight.swap_remove(ticket)
       Outcome {}
     }
@@ -266,17 +266,17 @@ pub fn Cluster.step(edit self, step: Step, now: Moment) -> Outcome {
 }
 
 pub fn Cluster.packet(self, ticket: Ticket) -> read Packet {
-  @in_flight.get(ticket) else panic("a packet is discarded only after its last copy has arrived")
+  @in_flight.get(ticket) else panic("a packet is forgotten only after its last copy has arrived")
 }
 
 fn Cluster.deliver(edit self, packet: Packet, now: Moment) -> Outcome {
   proved require is_true_packet(@past, packet)
-  proved require @travel.now == now
-  proved require @travel.is_harmless(@past, @controllers, @released, packet.message, now)
+  proved require @transit.now == now
+  proved require @transit.is_harmless(@past, @controllers, @released, packet.message, now)
 
   claim @released == old @released + result.commands() and @asked == old @asked
-  claim @travel == old @travel
-  claim if @travel.is_timely { keeps_tank_clean(@asked, old @released, result.released) }
+  claim @transit == old @transit
+  claim if @transit.is_timely { keeps_tank_clean(@asked, old @released, result.released) }
   claim @past.safe().includes((old @past).safe())
   claim every command: Command {
     @holders(command) + result.endings(command) == (old self).holders(command)
@@ -300,14 +300,14 @@ fn Cluster.deliver(edit self, packet: Packet, now: Moment) -> Outcome {
 fn Cluster.run(edit self, machine: Machine, input: Input, now: Moment) -> Outcome {
   proved require fit.is_true_input(@past, @controllers[machine], input)
   proved require if input is :request(request) { @asked.has(request) }
-  proved require @travel.now == now
+  proved require @transit.now == now
   proved require if input is :message(_, message) {
-    @travel.is_harmless(@past, @controllers, @released, message, now)
+    @transit.is_harmless(@past, @controllers, @released, message, now)
   }
 
   claim @released == old @released + result.commands() and @asked == old @asked
-  claim @travel == old @travel
-  claim if @travel.is_timely { keeps_tank_clean(@asked, old @released, result.released) }
+  claim @transit == old @transit
+  claim if @transit.is_timely { keeps_tank_clean(@asked, old @released, result.released) }
   claim @past.safe().includes((old @past).safe())
   claim every command: Command {
     is_new = (old @controllers[machine]).begins_to_hold(input, now, command)
@@ -449,7 +449,7 @@ fn Cluster.run(edit self, machine: Machine, input: Input, now: Moment) -> Outcom
   proof drains.safe_orders_are_known(@past, @controllers[1])
   proof drains.safe_orders_are_known(@past, @controllers[2])
   proof transit.harmless_input_keeps_tank_clean(
-    @travel,
+    @transit,
     @asked,
     old @past,
     old @controllers,
@@ -460,7 +460,7 @@ fn Cluster.run(edit self, machine: Machine, input: Input, now: Moment) -> Outcom
     output.released,
   )
   proof transit.moves_do_no_harm(
-    @travel,
+    @transit,
     old @past,
     @past,
     old @controllers,
@@ -480,13 +480,15 @@ fn Cluster.send(edit self, packets: [Packet]) -> List<Ticket> {
     is_true_packet(@past, packet) and is_fresh(@past, packet.message)
   }
 
-  claim every ticket in result { @deadlines.get(ticket) == @travel.now + @timing.longest_trip }
+  claim every ticket in result {
+    @deadlines.get(ticket) == @transit.now + @timing.longest_trip
+  }
 
-  proof transit.fresh_messages_are_harmless(@travel, @past, @controllers, @released)
+  proof transit.fresh_messages_are_harmless(@transit, @past, @controllers, @released)
   var tickets = List<Ticket>()
   for packet in packets {
     @in_flight[@next_ticket] = packet
-    @deadlines = proof_only(@deadlines.with_entry(@next_ticket, @travel.deadline()))
+    @deadlines = proof_only(@deadlines.with_entry(@next_ticket, @transit.deadline()))
     tickets.push(@next_ticket)
     @next_ticket += 1
   }

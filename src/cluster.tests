@@ -16,7 +16,7 @@ type Trial {
   leaders: List<Machine> = [0],                 // by term
   orders_heard: List<(Term, Order)> = [],       // by that term's primary
   lifts: List<Lift> = [],                       // that have reached any primary
-  partials_dropped: Int = 0,
+  partials_discarded: Int = 0,
   recalls: Int = 0,
   answers_at_once: Int = 0,
 }
@@ -49,7 +49,7 @@ fn Trial.choose_step(edit self) -> Step {
 
   tickets = @cluster.in_flight.keys().sorted()
   if roll < 36 or tickets.is_empty() { return :wake(machine) }
-  if roll < 42 { return :discard(tickets[@rng.below(tickets.size)]) }
+  if roll < 42 { return :forget(tickets[@rng.below(tickets.size)]) }
 
   // Mostly a recent packet, so that the cluster gets somewhere.
   candidates = if roll < 55 { tickets[..] } else { tickets.last_items(5) }
@@ -87,7 +87,7 @@ fn Trial.all_held(self) -> List<Command> {
 fn check_endings(before: [Command], step: Step, outcome: Outcome, after: [Command]) {
   var rest = after + outcome.released.map(release => release.command)
   for event in outcome.events {
-    if event is :dropped_command(command) { rest.push(command) }
+    if event is :discarded_command(command) { rest.push(command) }
   }
 
   for command in before {
@@ -96,7 +96,7 @@ fn check_endings(before: [Command], step: Step, outcome: Outcome, after: [Comman
 
   if step is :request(_, asked) {
     for event in outcome.events {
-      (:divert(given), :dropped_command(:milk(arrival, :tank))) =
+      (:divert(given), :discarded_command(:milk(arrival, :tank))) =
         (asked, event) else panic("only an order recalls, and only milk for the tank")
       expect is_under(arrival, given, [])
       rest.remove(rest.find(:milk(arrival, :drain)) else panic("no drain took its place"))
@@ -166,7 +166,7 @@ fn Trial.run_calmly(edit self) {
   @now += 250ms
   for ticket in @cluster.in_flight.keys().sorted() {
     @take_and_check(:deliver(ticket))
-    @take_and_check(:discard(ticket))
+    @take_and_check(:forget(ticket))
   }
 
   for machine in 0..3 {
@@ -191,8 +191,8 @@ fn Trial.take_and_check(edit self, step: Step) {
   }
 
   for event in outcome.events {
-    if event is :dropped_partial(_, _) { @partials_dropped += 1 }
-    if event is :dropped_command(_) and step is :request(_, _) { @recalls += 1 }
+    if event is :discarded_partial(_, _) { @partials_discarded += 1 }
+    if event is :discarded_command(_) and step is :request(_, _) { @recalls += 1 }
     if event is :took_over(term, _, _) {
       expect term == @leaders.size and term == @cluster.arbiter.view.term
       @leaders.push(@cluster.arbiter.keeper)
@@ -216,19 +216,19 @@ fn Trial.take_and_check(edit self, step: Step) {
 test "whatever the order of steps, nothing released is forgotten and no checkpoint is torn" {
   set_time_limit(120s)
   at_once = each(false, true)
-  var released = 0, takeovers = 0, partials_dropped = 0, recalls = 0, answers_at_once = 0
+  var released = 0, takeovers = 0, partials_discarded = 0, recalls = 0, answers_at_once = 0
   for seed in 0..200 {
     var trial = Trial(seed, at_once)
     for _ in 0..1000 { trial.take_step() }
     released += trial.released.size
     takeovers += trial.leaders.size - 1
-    partials_dropped += trial.partials_dropped
+    partials_discarded += trial.partials_discarded
     recalls += trial.recalls
     answers_at_once += trial.answers_at_once
   }
 
   // The trials are worth something only if they get this far.
-  expect released >= 500 and takeovers >= 500 and partials_dropped >= 500 and recalls >= 50
+  expect released >= 500 and takeovers >= 500 and partials_discarded >= 500 and recalls >= 50
   expect if at_once { answers_at_once >= 50 } else { answers_at_once == 0 }
 }
 
@@ -304,7 +304,7 @@ test "if no packet outlasts the longest trip, no milk for the tank follows its o
         late_milkings += outcome.released.count(release => release.command is :milk(_, :tank))
       }
 
-      _ = trial.cluster.step(:discard(ticket), trial.now)
+      _ = trial.cluster.step(:forget(ticket), trial.now)
     }
 
     confirmations += confirmed.size

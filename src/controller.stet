@@ -30,8 +30,8 @@ pub type Event =
   | enlisted(standby: Machine)
   | took_over(Term, loaded: CheckpointId, diversions: Int)
   | stepped_down
-  | dropped_command(Command)
-  | dropped_partial(CheckpointId, pages: Size)
+  | discarded_command(Command)
+  | discarded_partial(CheckpointId, pages: Size)
 
 pub data Output {
   packets: List<Packet> = [],
@@ -115,7 +115,7 @@ pub fn Controller.handle(edit self, input: Input, now: Moment, timing: Timing) -
 
   claim if @role is :leading(_) and @term == old @term {
     every command: Command {
-      result.events.has(:dropped_command(command)) == (old self).recalls(input, command)
+      result.events.has(:discarded_command(command)) == (old self).recalls(input, command)
     }
   }
 
@@ -147,14 +147,14 @@ pub fn Controller.handle(edit self, input: Input, now: Moment, timing: Timing) -
       if @at_once and leader.answer_at_once(request, now) is some(answer) {
         out.released = [Release { command: answer, held_for: 0s }]
       } else {
-        out.events = leader.decide(request, now).map(command => Event.dropped_command(command))
+        out.events = leader.decide(request, now).map(command => Event.discarded_command(command))
       }
     }
     :message(from, message) => @receive(from, message, now, timing, edit out)
     :wake => @wake(now, timing, edit out)
     :crash => {
       out.events.push(:crashed)
-      @drop_work(edit out)
+      @discard_work(edit out)
       @role = :off
     }
     :boot => {}
@@ -170,7 +170,7 @@ fn Controller.wake(edit self, now: Moment, timing: Timing, edit out: Output) {
   }
 
   // The rest of its checkpoint won't come: the primary has stopped, or has turned to the spare.
-  @drop_partial(edit out)
+  @discard_partial(edit out)
   @role = :following(now + timing.resend)
   out.packets.push(@packet_to(:arbiter, :take_over(@term, @standby.saved_id)))
 }
@@ -212,7 +212,7 @@ fn Controller.receive_checkpoint(
   claim @accounts_for_partial(old self, out.events)
   claim every command: Command { out.endings(command) == (old out).endings(command) }
 
-  if @standby.partial is some(partial) and partial.id.is_before(id) { @drop_partial(edit out) }
+  if @standby.partial is some(partial) and partial.id.is_before(id) { @discard_partial(edit out) }
 
   was_saved = id == @standby.saved_id
   complete = match message {
@@ -263,31 +263,31 @@ fn Controller.receive_view(edit self, view: View, now: Moment, timing: Timing, e
 // nothing that its successor doesn't have.
 fn Controller.follow(edit self, term: Term, wake_at: Moment, edit out: Output) {
   if @role is :leading(_) { out.events.push(:stepped_down) }
-  if term > @term or @role is :leading(_) { @drop_work(edit out) }
+  if term > @term or @role is :leading(_) { @discard_work(edit out) }
   @term = term
   @role = :following(wake_at)
 }
 
-fn Controller.drop_work(edit self, edit out: Output) {
+fn Controller.discard_work(edit self, edit out: Output) {
   claim every command: Command {
     out.endings(command) == (old out).endings(command) + Int((old self).holds(command))
   }
 
   if @role is :leading(leader) {
     out.events.append(
-      primary.in_order(leader.held).map(((command, _)) => Event.dropped_command(command))
+      primary.in_order(leader.held).map(((command, _)) => Event.discarded_command(command))
     )
   }
 
-  @drop_partial(edit out)
+  @discard_partial(edit out)
 }
 
-fn Controller.drop_partial(edit self, edit out: Output) {
+fn Controller.discard_partial(edit self, edit out: Output) {
   if @standby.partial is some(partial) {
-    out.events.push(:dropped_partial(partial.id, partial.pages.size))
+    out.events.push(:discarded_partial(partial.id, partial.pages.size))
   }
 
-  @standby.drop_partial()
+  @standby.discard_partial()
 }
 
 fn Controller.packet_to(self, to: Node, message: Message) -> Packet {
@@ -297,7 +297,7 @@ fn Controller.packet_to(self, to: Node, message: Message) -> Packet {
 // How many times this says that the command was released or discarded.
 spec fn Output.endings(self, command: Command) -> Int {
   @released.count(release => release.command == command)
-    + @events.count(event => event == :dropped_command(command))
+    + @events.count(event => event == :discarded_command(command))
 }
 
 pub spec fn Controller.holds(self, command: Command) -> Bool {
@@ -352,7 +352,7 @@ spec fn Controller.accounts_for_partial(self, before: Controller, events: [Event
   if before.standby.partial is some(had) {
     @standby.partial?.id == had.id
       or @standby.saved_id == had.id
-      or events.has(:dropped_partial(had.id, had.pages.size))
+      or events.has(:discarded_partial(had.id, had.pages.size))
   }
 }
 

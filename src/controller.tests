@@ -24,7 +24,7 @@ fn pair() -> (Controller, Controller) {
   (leader, follower)
 }
 
-test "a standby resumes from its last complete checkpoint, and drops the partial one" {
+test "a standby resumes from its last complete checkpoint, and discards the partial one" {
   var (leader, follower) = pair()
   _ = leader.give(:request(:divert(order(1, 24h))))
   _ = leader.deliver(follower.deliver(leader.give(:wake).packets))
@@ -33,22 +33,22 @@ test "a standby resumes from its last complete checkpoint, and drops the partial
   expect follower.deliver(packets[..2]).is_empty()
   expect follower.give(:wake) == Output {
     packets: [follower.packet_to(:arbiter, :take_over(0, id(0, 2)))],
-    events: [:dropped_partial(id(0, 3), 1)],
+    events: [:discarded_partial(id(0, 3), 1)],
   }
 
   // The same pieces come again while it waits for the arbiter.
   expect follower.deliver(packets[..2]).is_empty()
   expect follower.give(:message(:arbiter, granted)).events
-    == [Event.dropped_partial(id(0, 3), 1), Event.took_over(1, id(0, 2), 1)]
+    == [Event.discarded_partial(id(0, 3), 1), Event.took_over(1, id(0, 2), 1)]
 }
 
-test "an ousted primary gets no acknowledgment, and drops what it holds when it finds out" {
+test "an ousted primary gets no acknowledgment, and discards what it holds when it finds out" {
   var (leader, follower) = pair()
   _ = follower.give(:message(:arbiter, granted))
   _ = leader.give(:request(:divert(order(1, 24h))))
   expect follower.deliver(leader.give(:wake).packets).is_empty()
   expect leader.give(:message(:arbiter, granted))
-    == Output { events: [:stepped_down, :dropped_command(:confirm(order(1, 24h)))] }
+    == Output { events: [:stepped_down, :discarded_command(:confirm(order(1, 24h)))] }
 }
 
 test "a lost acknowledgment is sent again" {
@@ -196,7 +196,7 @@ fn Model.acknowledge(edit self, now: Moment) -> List<Release> {
 }
 
 fn Output.discards(self) -> List<Command> {
-  @events.filter_map(event => if event is :dropped_command(command) { command } else { none })
+  @events.filter_map(event => if event is :discarded_command(command) { command } else { none })
 }
 
 test "a primary recalls, releases and discards what a plain list would, in the same order" {

@@ -254,7 +254,7 @@ fn audit_tears(entries: [Entry]) -> Int {
     tears += 1
 
     later = entries[index..].map(other => other.fact)
-    expect later.any(fact => fact is :controller(_, :dropped_partial(id, _)) and id.term == term)
+    expect later.any(fact => fact is :controller(_, :discarded_partial(id, _)) and id.term == term)
     expect not later.any(fact => fact is :controller(_, :saved(header)) and header.id.term == term)
   }
 

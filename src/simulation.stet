@@ -109,7 +109,7 @@ fn Simulation.perform(edit self, task: Task) {
     :bring_command(command) => @obey(command)
     :bring_packet(ticket, is_last_copy) => {
       @bring_packet(ticket)
-      if is_last_copy { _ = @cluster.step(:discard(ticket), @now) }
+      if is_last_copy { _ = @cluster.step(:forget(ticket), @now) }
     }
     :wake(machine) => @step(:controller(machine), :wake(machine))
     :boot(machine) => if not @faults.is_down(machine, @now) {
@@ -162,7 +162,7 @@ fn Simulation.step(edit self, node: Node, step: Step) {
     // No fault ends early, so what's sure to be lost needn't crowd the agenda.
     var delays = @network.delays()
     delays.retain(delay => @can_arrive(ticket, @now + delay))
-    if delays.is_empty() { _ = @cluster.step(:discard(ticket), @now) }
+    if delays.is_empty() { _ = @cluster.step(:forget(ticket), @now) }
     for index, delay in delays {
       @agenda.add(@now + delay, :bring_packet(ticket, index == delays.size - 1))
     }

@@ -47,7 +47,7 @@ test "an acknowledged order outlives the primary, and a held one is asked for ag
     (3s, each(Action.crash(:primary, 1m), Action.crash_mid_copy(1m), Action.cut(:primary, 1m))),
     (20s, :visit(1)),
   ])
-  expect has_fact(entries, :controller(0, :dropped_command(:confirm(order(2, 1h + 2500ms)))))
+  expect has_fact(entries, :controller(0, :discarded_command(:confirm(order(2, 1h + 2500ms)))))
   expect has_fact(entries, :controller(1, :took_over(1, helpers.id(0, 2), 1)))
   expect answers(entries).map(answer => answer.0) == [
     Command.confirm(order(1, 1h + 1s)),
@@ -95,20 +95,20 @@ test "the run waits for an ousted primary to find out, so that its discarded wor
   var actions: List<(Duration, Action)> = [(3s, :cut(:node(:controller(0)), 30s))]
   for cow in 1..=20 { actions.push((4s, :visit(cow))) }
   entries = play(actions, Conditions { ..instant, loss: each(20..40) })
-  expect entries.any(entry => entry.fact is :controller(0, :dropped_command(_)))
+  expect entries.any(entry => entry.fact is :controller(0, :discarded_command(_)))
 }
 
 test "a standby that's cut off partway through a checkpoint discards it, though nobody takes over" {
   var actions: List<(Duration, Action)> = [(4020ms, :cut(:standby, 1m))]
   for cow in [1, 9, 17] { actions.push((3s, :visit(cow))) }
   entries = play(actions, Conditions { ..instant, latency: 20ms })
-  discards = entries.filter(entry => entry.fact is :controller(1, :dropped_partial(_, _)))
+  discards = entries.filter(entry => entry.fact is :controller(1, :discarded_partial(_, _)))
   expect discards is [discard] and at(8500ms) < discard.at < at(8520ms)
 }
 
 test "a mid-copy crash tears the checkpoint, however soon the primary is back" {
   entries = play([(3s, :visit(1)), (3s, :crash_mid_copy(0s))])
-  expect has_fact(entries, :controller(1, :dropped_partial(helpers.id(0, 3), 0)))
+  expect has_fact(entries, :controller(1, :discarded_partial(helpers.id(0, 3), 0)))
   expect has_fact(entries, :controller(1, :took_over(1, helpers.id(0, 2), 0)))
 }
 

@@ -59,7 +59,7 @@ pub fn Standby.receive_page(edit self, id: CheckpointId, number: Size, page: Pag
   @save_if_complete(partial)
 }
 
-pub fn Standby.drop_partial(edit self) { @partial = none }
+pub fn Standby.discard_partial(edit self) { @partial = none }
 
 fn Standby.is_wanted(self, id: CheckpointId) -> Bool {
   @saved_id.is_before(id) and not (@partial is some(partial) and id.is_before(partial.id))

@@ -23,9 +23,9 @@ pub type Summary {
   confirmed: Int = 0,
   lifted: Int = 0,
   treated_in_tank: Int = 0,
-  dropped_commands: Int = 0,
-  dropped_partials: Int = 0,
-  dropped_pages: Int = 0,
+  discarded_commands: Int = 0,
+  discarded_partials: Int = 0,
+  discarded_pages: Int = 0,
   holds: List<Duration> = [],  // one for each released command
   waits: List<Duration> = [],  // one for each answered request
 }
@@ -77,10 +77,10 @@ fn Summary.add_event(edit self, event: Event) {
       @pages += header.pages.size
       if header.is_full { @full_checkpoints += 1 }
     }
-    :dropped_command(_) => @dropped_commands += 1
-    :dropped_partial(_, pages) => {
-      @dropped_partials += 1
-      @dropped_pages = @dropped_pages.checked_add(pages) else panic("no run sends 2^63 pages")
+    :discarded_command(_) => @discarded_commands += 1
+    :discarded_partial(_, pages) => {
+      @discarded_partials += 1
+      @discarded_pages = @discarded_pages.checked_add(pages) else panic("no run sends 2^63 pages")
     }
     :booted | :enlisted(_) | :stepped_down => {}
   }
@@ -106,8 +106,8 @@ pub fn Summary.report(self) -> Text {
       turn away            {@turned_away}
       divert               {@confirmed}{lift_row}
     Discarded work
-      held commands        {@dropped_commands}
-      partial checkpoints  {@dropped_partials}, with {@dropped_pages.with_noun("page", "pages")}
+      held commands        {@discarded_commands}
+      partial checkpoints  {@discarded_partials}, with {@discarded_pages.with_noun("page", "pages")}
     Added delay
       command held  {spread(@holds)}
       barn waited   {spread(@waits)}{warning}

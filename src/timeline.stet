@@ -32,8 +32,8 @@ fn describe_event(event: Event) -> Text? {
       "takes over for term {term} from checkpoint {label(loaded)}, with {in_force} in force"
     }
     :stepped_down => "finds that it was replaced, and steps down"
-    :dropped_command(command) => "discards: {describe(command)}"
-    :dropped_partial(id, pages) =>
+    :discarded_command(command) => "discards: {describe(command)}"
+    :discarded_partial(id, pages) =>
       "discards partial checkpoint {label(id)} ({pages.with_noun("page", "pages")} had arrived)"
   }
 }
