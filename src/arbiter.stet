@@ -35,7 +35,7 @@ pub fn Arbiter.receive(edit self, from: Machine, message: Message) -> Packet? {
         and is_true_packet(past, Packet { from: :controller(from), to: :arbiter, message }) {
       next = after_arbiter(past, self)
       next.is_sound()
-        and next.follows(past, -1)
+        and next.follows(past, :arbiter)
         and arbiter_fits(next, self)
         and if result is some(answer) { is_true_packet(next, answer) }
     }

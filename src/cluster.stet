@@ -292,8 +292,8 @@ fn Cluster.deliver(edit self, packet: Packet, now: Moment) -> Outcome {
   :controller(from) = packet.from else panic("the arbiter sends nothing to itself")
   answer = @arbiter.receive(from, packet.message)
   @past = proof_only(steps.after_arbiter(@past, @arbiter))
-  proof steps.others_still_agree(old @past, @past, -1)
-  proof pending.others_gain_nothing(old @past, @past, -1)
+  proof steps.others_still_agree(old @past, @past, :arbiter)
+  proof pending.others_gain_nothing(old @past, @past, :arbiter)
   if answer is some(reply) { Outcome { sent: @send([reply]) } } else { Outcome {} }
 }
 
@@ -371,8 +371,8 @@ fn Cluster.run(edit self, machine: Machine, input: Input, now: Moment) -> Outcom
   output = @controllers[machine].handle(input, now, @timing)
   proof steps.controller_keeps_sound(@past, old @controllers[machine], @controllers[machine])
   @past = proof_only(steps.after_controller(@past, @controllers[machine]))
-  proof steps.others_still_agree(old @past, @past, machine)
-  proof pending.others_gain_nothing(old @past, @past, machine)
+  proof steps.others_still_agree(old @past, @past, :controller(machine))
+  proof pending.others_gain_nothing(old @past, @past, :controller(machine))
   proof pending.mover_gains_only_a_decision(
     old @past,
     @past,

@@ -1,7 +1,7 @@
 // The protocol in the abstract, for the proof alone. A History has every checkpoint that was ever
 // taken, whole, and how far each term got. It changes by five moves, and each keeps it sound.
 import ../herd { Memory }
-import ../protocol { CheckpointId, Machine }
+import ../protocol { CheckpointId, Machine, Node }
 
 // holder is the standby that it's sent to. A term's checkpoint 0 is held by its own primary.
 pub spec data Snapshot { memory: Memory, holder: Machine, is_full: Bool }
@@ -131,22 +131,24 @@ pub spec fn History.has_sound_keeper(self) -> Bool {
     and (@keeper_since.term < @term() or @at(@keeper_since).holder == @keeper())
 }
 
-// What stays true for everyone else when one node moves. The arbiter moves as no machine.
-pub spec fn History.follows(self, earlier: History, mover: Int) -> Bool {
+// What stays true for everyone else when one node moves.
+pub spec fn History.follows(self, earlier: History, mover: Node) -> Bool {
   @page_count == earlier.page_count
     and @term() >= earlier.term()
     and @safe().includes(earlier.safe())
     and earlier.leaders.is_prefix_of(@leaders)
     and every id: CheckpointId {
       (if earlier.taken.has(id) { @taken.has(id) and @at(id) == earlier.at(id) })
-        and (if @taken.has(id) { earlier.taken.has(id) or @leads(mover, id.term) })
+        and (if @taken.has(id) {
+          earlier.taken.has(id) or (mover is :controller(taker) and @leads(taker, id.term))
+        })
         and (if earlier.is_acked(id) { @is_acked(id) })
         // Nothing more is acknowledged in a term once a later one has begun.
         and (if @is_acked(id) and id.term < earlier.term() { earlier.is_acked(id) })
     }
     and every machine in 0..protocol.machine_count {
       not @disk(machine).saved.is_before(earlier.disk(machine).saved)
-        and (machine == mover or @disk(machine) == earlier.disk(machine))
+        and (mover == :controller(machine) or @disk(machine) == earlier.disk(machine))
     }
 }
 
@@ -184,7 +186,9 @@ pub proof fn storing_is_sound(history: History, machine: Machine, disk: Disk) {
   require history.is_sound() and history.may_store(machine, disk)
 
   spec next = history.stored(machine, disk)
-  claim next.is_sound() and next.follows(history, machine) and next.has_same_arbiter(history)
+  claim next.is_sound()
+    and next.follows(history, :controller(machine))
+    and next.has_same_arbiter(history)
   claim next.disk(machine) == disk and next.taken == history.taken
 }
 
@@ -211,7 +215,7 @@ pub proof fn beginning_is_sound(history: History, id: CheckpointId) {
 
   spec next = history.begun(id)
   claim next.is_sound()
-    and next.follows(history, history.keeper())
+    and next.follows(history, :controller(history.keeper()))
     and next.has_same_arbiter(history)
 }
 
@@ -240,7 +244,9 @@ pub proof fn checkpointing_is_sound(
     or (history.is_acked(latest) and snapshot.holder == history.at(latest).holder)
 
   spec next = history.with_checkpoint(id, snapshot)
-  claim next.is_sound() and next.follows(history, primary) and next.has_same_arbiter(history)
+  claim next.is_sound()
+    and next.follows(history, :controller(primary))
+    and next.has_same_arbiter(history)
   claim next.is_latest(id) and next.at(id) == snapshot
 }
 
@@ -263,7 +269,7 @@ pub proof fn enlisting_is_sound(history: History, machine: Machine, id: Checkpoi
   require id.term == history.leaders.size - 1 and history.keeper_since.is_before(id)
 
   spec next = history.enlisted(id)
-  claim next.is_sound() and next.follows(history, -1)
+  claim next.is_sound() and next.follows(history, :arbiter)
   claim next.keeper() == machine and next.is_acked(id)
 }
 
@@ -273,5 +279,5 @@ pub spec fn History.granted(self) -> History { History { ..self, leaders: @leade
 pub proof fn granting_is_sound(history: History) {
   require history.is_sound() and history.may_know(history.keeper(), history.leaders.size - 1)
 
-  claim history.granted().is_sound() and history.granted().follows(history, -1)
+  claim history.granted().is_sound() and history.granted().follows(history, :arbiter)
 }

@@ -4,6 +4,7 @@
 import ../controller { Controller, Input }
 import ../herd { Command, overmilks }
 import ../primary { Release }
+import ../protocol { Node }
 import ./fit { controller_fits, is_move, is_true_input }
 import ./history { History }
 import ./requests { Requests }
@@ -69,7 +70,7 @@ pub proof fn releases_wait_for_their_cause(
 }
 
 // Nothing becomes releasable when another node moves.
-pub proof fn others_gain_nothing(past: History, next: History, mover: Int) {
+pub proof fn others_gain_nothing(past: History, next: History, mover: Node) {
   require past.is_sound() and next.is_sound() and next.follows(past, mover)
 
   claim every node: Controller {
@@ -91,7 +92,7 @@ pub proof fn mover_gains_only_a_decision(
   now: Moment,
   released: [Release],
 ) {
-  require past.is_sound() and next.is_sound() and next.follows(past, after.me)
+  require past.is_sound() and next.is_sound() and next.follows(past, :controller(after.me))
   require controller_fits(past, before) and controller_fits(next, after)
   require is_true_input(past, before, input) and after.has_handled(before, input, now, released)
 

@@ -2,7 +2,7 @@
 import ../arbiter { Arbiter }
 import ../controller { Controller }
 import ../herd { Memory }
-import ../protocol { CheckpointId, Machine, Packet, first_checkpoint }
+import ../protocol { CheckpointId, Machine, Node, Packet, first_checkpoint }
 import ./fit { arbiter_fits, controller_fits, disk_of, is_move, is_true_packet, may_send }
 import ./history { Disk, History, Snapshot }
 import ./transit { is_fresh }
@@ -36,7 +36,9 @@ pub proof fn controller_keeps_sound(past: History, before: Controller, after: Co
   require past.is_sound() and controller_fits(past, before) and is_move(past, before, after)
 
   spec next = after_controller(past, after)
-  claim next.is_sound() and next.follows(past, after.me) and next.has_same_arbiter(past)
+  claim next.is_sound()
+    and next.follows(past, :controller(after.me))
+    and next.has_same_arbiter(past)
   claim controller_fits(next, after)
   claim every packet: Packet {
     if may_send(past, after, packet) {
@@ -68,7 +70,7 @@ pub spec fn after_arbiter(past: History, judge: Arbiter) -> History {
   if judge.keeper_since == past.keeper_since { past } else { past.enlisted(judge.keeper_since) }
 }
 
-pub proof fn others_still_agree(past: History, next: History, mover: Int) {
+pub proof fn others_still_agree(past: History, next: History, mover: Node) {
   require past.is_sound() and next.is_sound() and next.follows(past, mover)
 
   claim every packet: Packet {
@@ -76,6 +78,6 @@ pub proof fn others_still_agree(past: History, next: History, mover: Int) {
   }
 
   claim every node: Controller {
-    if node.me != mover and controller_fits(past, node) { controller_fits(next, node) }
+    if mover != :controller(node.me) and controller_fits(past, node) { controller_fits(next, node) }
   }
 }

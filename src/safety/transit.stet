@@ -3,7 +3,7 @@
 import ../controller { Controller, Input }
 import ../herd { Command, Order }
 import ../primary { Release }
-import ../protocol { CheckpointId, Machine, Message }
+import ../protocol { CheckpointId, Machine, Node, Message }
 import ./fit { controller_fits, is_true_input, may_send }
 import ./history { History }
 import ./requests { Requests }
@@ -131,7 +131,7 @@ proof fn confirmations_wait(
   }
 }
 
-proof fn closed_terms_stay(past: History, next: History, mover: Int, term: Int) {
+proof fn closed_terms_stay(past: History, next: History, mover: Node, term: Int) {
   require past.is_sound() and next.is_sound() and next.follows(past, mover)
 
   claim if 0 <= term <= past.term() {
@@ -158,7 +158,7 @@ pub proof fn moves_do_no_harm(
   spec before = nodes[machine]
   spec after = moved[machine]
 
-  require past.is_sound() and next.is_sound() and next.follows(past, machine)
+  require past.is_sound() and next.is_sound() and next.follows(past, :controller(machine))
   require controller_fits(past, before) and is_true_input(past, before, input)
   require after.has_handled(before, input, transit.now, released)
   require after.waits_to_confirm(before, transit.deadline())
@@ -174,7 +174,7 @@ pub proof fn moves_do_no_harm(
   } by {
     if message is :ack(id) and transit.is_timely and transit.now <= deadline {
       prove past.is_acked(id) and deadline <= transit.deadline()
-      closed_terms_stay(past, next, machine, id.term)
+      closed_terms_stay(past, next, :controller(machine), id.term)
       if id == next.acked_in(id.term) {
         prove has_every_order(past, nodes, earlier, id, deadline)
         prove has_every_order(next, moved, all, id, deadline)
