@@ -10,9 +10,9 @@ import ./safety/drains { Drain }
 import ./safety/fit { arbiter_fits, controller_fits, is_true_packet }
 import ./safety/history { History }
 import ./safety/orders { Arrival }
-import ./safety/pending { may_leave }
+import ./safety/pending
 import ./safety/requests { Requests }
-import ./safety/steps
+import ./safety/steps { Turn }
 import ./safety/transit { Transit, is_fresh, keeps_tank_clean }
 
 // Numbers the packets in the order that they're sent. The caller can't make one up or alter one.
@@ -120,17 +120,7 @@ pub type Cluster {
   claim @asked.is_within(@released) and @asked.explains_checkpoints(@past)
   claim every arrival in @arrivals { arrival.is_remembered(@controllers[arrival.machine]) }
   claim every node in @controllers { @asked.explains_primary(node) }
-  claim every command: Command {
-    if may_leave(@past, @controllers, @released, command) { @asked.allows(command) }
-  }
-  claim every first: Command {
-    every second: Command {
-      if may_leave(@past, @controllers, @released, first)
-          and may_leave(@past, @controllers, @released, second) {
-        not overmilks(first, second)
-      }
-    }
-  }
+  claim pending.keeps_the_rules(@asked, @past, @controllers, @released)
 
 pub type Step =
   | request(Machine, Request)
@@ -358,120 +348,50 @@ fn Cluster.run(edit self, machine: Machine, input: Input, now: Moment) -> Outcom
       and leader.memory == @controllers[machine].standby.saved
   }
 
-  proof pending.decisions_keep_the_rules(
-    @asked,
-    @past,
-    @controllers,
-    @released,
-    @controllers[machine],
-    input,
-    now,
-  )
-  @arrivals = proof_only(@arrivals + orders.arriving(@controllers[machine], input))
   output = @controllers[machine].handle(input, now, @timing)
-  proof steps.controller_keeps_sound(@past, old @controllers[machine], @controllers[machine])
-  @past = proof_only(steps.after_controller(@past, @controllers[machine]))
-  proof steps.others_still_agree(old @past, @past, :controller(machine))
-  proof pending.others_gain_nothing(old @past, @past, :controller(machine))
-  proof pending.mover_gains_only_a_decision(
-    old @past,
-    @past,
-    old @controllers[machine],
-    @controllers[machine],
+
+  // All but the last line of the rest is for the proof. First it brings its records up to date.
+  spec past = @past
+  spec nodes = old @controllers
+  spec earlier = @released
+  spec turn = Turn {
+    before: nodes[machine],
     input,
     now,
-    output.released,
-  )
-  prove every command: Command {
-    if may_leave(
-      @past,
-      @controllers,
-      @released + output.released.map(release => release.command),
-      command,
-    ) {
-      pending.may_leave_after(
-        old @past,
-        old @controllers,
-        @released,
-        old @controllers[machine],
-        input,
-        now,
-        command,
-      )
-    }
+    after: @controllers[machine],
+    released: output.released,
   }
 
-  proof requests.controller_invents_nothing(
-    @asked,
-    old @past,
-    old @controllers[machine],
-    @controllers[machine],
-    input,
-    now,
-    output.released,
-  )
-  proof orders.primary_forgets_no_order(
-    @asked,
-    old @controllers[machine],
-    @controllers[machine],
-    input,
-    now,
-    output.released,
-  )
-  proof orders.remembered_orders_are_obeyed(@asked, @controllers[machine])
-  proof pending.releases_wait_for_their_cause(
-    old @past,
-    old @controllers[machine],
-    @controllers[machine],
-    input,
-    now,
-    output.released,
-  )
-  proof drains.new_drains_have_orders(
-    @asked,
-    old @controllers[machine],
-    @controllers[machine],
-    input,
-    now,
-    output.released,
-  )
-  proof drains.drains_wait_for_their_orders(
-    @asked,
-    old @past,
-    old @controllers[machine],
-    @controllers[machine],
-    input,
-    now,
-    output.released,
-  )
-  proof drains.orders_are_kept((old @past).safe(), @past.safe())
-  proof drains.safe_orders_are_known(@past, @controllers[0])
-  proof drains.safe_orders_are_known(@past, @controllers[1])
-  proof drains.safe_orders_are_known(@past, @controllers[2])
-  proof transit.harmless_input_keeps_tank_clean(
-    @transit,
-    @asked,
-    old @past,
-    old @controllers,
-    old @controllers[machine],
-    @controllers[machine],
-    input,
-    @released,
-    output.released,
-  )
-  proof transit.moves_do_no_harm(
-    @transit,
-    old @past,
-    @past,
-    old @controllers,
-    @controllers,
-    machine,
-    input,
-    @released,
-    output.released,
-  )
-  @drained = proof_only(@drained + drains.leaving(old @controllers[machine], output.released))
-  @released = proof_only(@released + output.released.map(release => release.command))
+  @past = proof_only(steps.after_controller(past, turn.after))
+  @released = proof_only(earlier + turn.commands())
+  @arrivals = proof_only(@arrivals + orders.arriving(turn.before, input))
+  @drained = proof_only(@drained + drains.leaving(turn.before, turn.released))
+
+  // The keeper has each command's cause, each disk has a whole checkpoint, and a term has one
+  // primary.
+  proof steps.controller_keeps_sound(past, turn.before, turn.after)
+  proof steps.others_still_agree(past, @past, :controller(machine))
+  proof pending.releases_wait_for_their_cause(past, turn)
+
+  // Each command answers a request and obeys what was confirmed before it, and no cow is
+  // overmilked.
+  proof requests.controller_invents_nothing(@asked, past, turn)
+  proof pending.turn_keeps_the_rules(@asked, past, @past, nodes, @controllers, earlier, turn)
+
+  // An order binds the primary that it has reached.
+  proof orders.primary_forgets_no_order(@asked, turn)
+  proof orders.remembered_orders_are_obeyed(@asked, turn.after)
+
+  // Milk is drained only under an order, which the keeper and the current primary then keep.
+  proof drains.new_drains_have_orders(@asked, turn)
+  proof drains.drains_wait_for_their_orders(@asked, past, turn)
+  proof drains.orders_are_kept(past.safe(), @past.safe())
+  proof drains.safe_orders_are_known(@past, @controllers)
+
+  // If packets come in time, no milk for the tank follows its order's confirmation.
+  proof transit.harmless_input_keeps_tank_clean(@transit, @asked, past, nodes, earlier, turn)
+  proof transit.moves_do_no_harm(@transit, past, @past, nodes, @controllers, earlier, turn)
+
   Outcome { sent: @send(output.packets), released: output.released, events: output.events }
 }
 

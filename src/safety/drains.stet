@@ -7,6 +7,7 @@ import ../protocol { CheckpointId }
 import ./fit { controller_fits, is_true_input }
 import ./history { History }
 import ./requests { Requests }
+import ./steps { Turn }
 
 pub spec data Drain { visit: Visit, cause: Memory }
 
@@ -52,23 +53,16 @@ proof fn covered_drain_has_an_order(asked: Requests, drain: Drain) {
   claim drain.has_an_order(asked)
 }
 
-pub proof fn new_drains_have_orders(
-  asked: Requests,
-  before: Controller,
-  after: Controller,
-  input: Input,
-  now: Moment,
-  released: [Release],
-) {
-  require holds_ordered_drains(asked, before) and asked.explains_primary(after)
-  require after.has_handled(before, input, now, released)
+pub proof fn new_drains_have_orders(asked: Requests, turn: Turn) {
+  require holds_ordered_drains(asked, turn.before) and asked.explains_primary(turn.after)
+  require turn.is_handled()
 
-  claim holds_ordered_drains(asked, after)
+  claim holds_ordered_drains(asked, turn.after)
 
   prove every command: Command {
-    if held_drain(after, command) is some(drain) { drain.has_an_order(asked) }
+    if held_drain(turn.after, command) is some(drain) { drain.has_an_order(asked) }
   } by {
-    if held_drain(after, command) is some(drain) and not before.holds(command) {
+    if held_drain(turn.after, command) is some(drain) and not turn.before.holds(command) {
       covered_drain_has_an_order(asked, drain)
     }
   }
@@ -83,20 +77,32 @@ pub proof fn orders_are_kept(earlier: Memory, later: Memory) {
 }
 
 // The keeper's disk and the current term's primary have all that's safe.
-pub proof fn safe_orders_are_known(past: History, node: Controller) {
-  require past.is_sound() and controller_fits(past, node)
-
-  claim if node.role is :leading(leader) and node.term >= past.term() {
-    leader.memory.includes(past.safe())
-  }
-
-  claim every drain: Drain {
+pub spec fn knows_safe_orders(past: History, node: Controller) -> Bool {
+  every drain: Drain {
     if drain.has_orders_in(past.safe()) {
       (if node.me == past.keeper() { drain.has_orders_in(node.standby.saved) })
         and if node.role is :leading(leader) and node.term >= past.term() {
           drain.has_orders_in(leader.memory)
         }
     }
+  }
+}
+
+proof fn controller_knows_safe_orders(past: History, node: Controller) {
+  require past.is_sound() and controller_fits(past, node)
+
+  claim if node.role is :leading(leader) and node.term >= past.term() {
+    leader.memory.includes(past.safe())
+  }
+
+  claim knows_safe_orders(past, node)
+}
+
+pub proof fn safe_orders_are_known(past: History, nodes: [Controller; 3]) {
+  require past.is_sound() and every node in nodes { controller_fits(past, node) }
+
+  claim every node in nodes { knows_safe_orders(past, node) } by {
+    controller_knows_safe_orders(past, node)
   }
 }
 
@@ -118,33 +124,24 @@ proof fn drain_waits_for_its_orders(
   }
 }
 
-pub proof fn drains_wait_for_their_orders(
-  asked: Requests,
-  past: History,
-  before: Controller,
-  after: Controller,
-  input: Input,
-  now: Moment,
-  released: [Release],
-) {
-  require past.is_sound() and controller_fits(past, before) and holds_ordered_drains(asked, before)
-  require is_true_input(past, before, input) and after.has_handled(before, input, now, released)
+pub proof fn drains_wait_for_their_orders(asked: Requests, past: History, turn: Turn) {
+  require turn.starts_from(past) and holds_ordered_drains(asked, turn.before)
 
-  claim every release in released {
+  claim every release in turn.released {
     if release.command is :milk(visit, :drain) {
-      any drain in leaving(before, released) { drain.visit == visit }
+      any drain in leaving(turn.before, turn.released) { drain.visit == visit }
     }
   }
 
-  claim every drain in leaving(before, released) {
+  claim every drain in leaving(turn.before, turn.released) {
     drain.has_an_order(asked) and drain.has_orders_in(past.safe())
   }
 
-  prove every release in released {
-    if held_drain(before, release.command) is some(drain) { drain.has_orders_in(past.safe()) }
+  prove every release in turn.released {
+    if held_drain(turn.before, release.command) is some(drain) { drain.has_orders_in(past.safe()) }
   } by {
-    if input is :message(_, :ack(id)) {
-      drain_waits_for_its_orders(past, before, id, now, release.command)
+    if turn.input is :message(_, :ack(id)) {
+      drain_waits_for_its_orders(past, turn.before, id, turn.now, release.command)
     }
   }
 }

@@ -1,9 +1,9 @@
 // Which orders have reached which primaries, for the proof alone.
 import ../controller { Controller, Input }
 import ../herd { Command, Order }
-import ../primary { Release }
 import ../protocol { Machine, Term }
 import ./requests { Requests }
+import ./steps { Turn }
 
 // The order reached this controller while it led this term.
 pub spec data Arrival { order: Order, machine: Machine, term: Term }
@@ -43,37 +43,31 @@ pub proof fn remembered_orders_are_obeyed(asked: Requests, node: Controller) {
   }
 }
 
-pub proof fn primary_forgets_no_order(
-  asked: Requests,
-  before: Controller,
-  after: Controller,
-  input: Input,
-  now: Moment,
-  released: [Release],
-) {
-  require after.term >= before.term and after.has_handled(before, input, now, released)
-  require asked.explains_primary(before)
+pub proof fn primary_forgets_no_order(asked: Requests, turn: Turn) {
+  require turn.after.term >= turn.before.term and turn.is_handled()
+  require asked.explains_primary(turn.before)
 
   claim every arrival: Arrival {
-    if arrival.is_remembered(before) or arriving(before, input).has(arrival) {
-      arrival.is_remembered(after)
-        and every release in released { not arrival.forbids(asked, after, release.command) }
+    if arrival.is_remembered(turn.before) or arriving(turn.before, turn.input).has(arrival) {
+      arrival.is_remembered(turn.after) and every release in turn.released {
+        not arrival.forbids(asked, turn.after, release.command)
+      }
     }
   }
 
   // An order that's confirmed at once was in its memory already, and any other is written down.
-  prove if (after.role, input) is (:leading(leader), :request(:divert(order)))
-      and after.term == before.term {
+  prove if (turn.after.role, turn.input) is (:leading(leader), :request(:divert(order)))
+      and turn.after.term == turn.before.term {
     leader.memory.backs(:confirm(order))
   }
 
   // Nothing that it writes down takes an order away.
-  prove if (before.role, after.role) is (:leading(earlier), :leading(leader))
-      and after.term == before.term {
+  prove if (turn.before.role, turn.after.role) is (:leading(earlier), :leading(leader))
+      and turn.after.term == turn.before.term {
     every order: Order {
       if earlier.memory.backs(:confirm(order)) { leader.memory.backs(:confirm(order)) }
     }
   }
 
-  remembered_orders_are_obeyed(asked, before)
+  remembered_orders_are_obeyed(asked, turn.before)
 }

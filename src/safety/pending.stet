@@ -3,12 +3,11 @@
 // answer at once, since no later memory takes back what an acknowledged one says.
 import ../controller { Controller, Input }
 import ../herd { Command, overmilks }
-import ../primary { Release }
 import ../protocol { Node }
 import ./fit { controller_fits, is_move, is_true_input }
 import ./history { History }
 import ./requests { Requests }
-import ./steps { after_controller }
+import ./steps { Turn, after_controller }
 
 // Whether the controller holds the command, and an acknowledgment could still let it go.
 pub spec fn may_release(past: History, node: Controller, command: Command) -> Bool {
@@ -29,6 +28,25 @@ pub spec fn may_leave(
     or may_release(past, nodes[0], command)
     or may_release(past, nodes[1], command)
     or may_release(past, nodes[2], command)
+}
+
+// Whether each command that may leave is allowed by the barn's requests, and no two overmilk a cow.
+pub spec fn keeps_the_rules(
+  asked: Requests,
+  past: History,
+  nodes: [Controller; 3],
+  released: [Command],
+) -> Bool {
+  every command: Command {
+    if may_leave(past, nodes, released, command) { asked.allows(command) }
+  }
+    and every first: Command {
+      every second: Command {
+        if may_leave(past, nodes, released, first) and may_leave(past, nodes, released, second) {
+          not overmilks(first, second)
+        }
+      }
+    }
 }
 
 // The current term's primary knows of everything that any controller might release.
@@ -52,20 +70,12 @@ pub spec fn has_safe_cause(past: History, node: Controller, command: Command) ->
     and leader.checkpointed.spares_tank(command)
 }
 
-pub proof fn releases_wait_for_their_cause(
-  past: History,
-  before: Controller,
-  after: Controller,
-  input: Input,
-  now: Moment,
-  released: [Release],
-) {
-  require past.is_sound() and controller_fits(past, before)
-  require is_true_input(past, before, input) and after.has_handled(before, input, now, released)
+pub proof fn releases_wait_for_their_cause(past: History, turn: Turn) {
+  require turn.starts_from(past)
 
-  claim every release in released {
-    before.answer_at_once(input, now) == release.command
-      or has_safe_cause(past, before, release.command)
+  claim every release in turn.released {
+    turn.before.answer_at_once(turn.input, turn.now) == release.command
+      or has_safe_cause(past, turn.before, release.command)
   }
 }
 
@@ -83,35 +93,26 @@ pub proof fn others_gain_nothing(past: History, next: History, mover: Node) {
 }
 
 // A command becomes releasable only when the current term's primary decides it.
-pub proof fn mover_gains_only_a_decision(
-  past: History,
-  next: History,
-  before: Controller,
-  after: Controller,
-  input: Input,
-  now: Moment,
-  released: [Release],
-) {
-  require past.is_sound() and next.is_sound() and next.follows(past, :controller(after.me))
-  require controller_fits(past, before) and controller_fits(next, after)
-  require is_true_input(past, before, input) and after.has_handled(before, input, now, released)
+proof fn mover_gains_only_a_decision(past: History, next: History, turn: Turn) {
+  require turn.starts_from(past) and controller_fits(next, turn.after)
+  require next.is_sound() and next.follows(past, :controller(turn.after.me))
 
-  claim every release in released {
-    before.answer_at_once(input, now) == release.command
-      or may_release(past, before, release.command)
+  claim every release in turn.released {
+    turn.before.answer_at_once(turn.input, turn.now) == release.command
+      or may_release(past, turn.before, release.command)
   }
 
   claim every command: Command {
-    if may_release(next, after, command) {
-      may_release(past, before, command)
-        or (before.term == past.term() and before.decides(input, now, command))
+    if may_release(next, turn.after, command) {
+      may_release(past, turn.before, command)
+        or (turn.before.term == past.term() and turn.before.decides(turn.input, turn.now, command))
     }
   }
 }
 
 // Whether the command might leave already, or is about to be given at once, or the current term's
 // primary is about to decide it.
-pub spec fn may_leave_after(
+spec fn may_leave_after(
   past: History,
   nodes: [Controller; 3],
   released: [Command],
@@ -140,7 +141,7 @@ proof fn answer_at_once_is_allowed(asked: Requests, node: Controller, input: Inp
 
 // An answer keeps the barn's rules because the primary knows of all that may leave. A drain keeps
 // them because it's for the same visit as the answer that it replaces.
-pub proof fn decisions_keep_the_rules(
+proof fn decisions_keep_the_rules(
   asked: Requests,
   past: History,
   nodes: [Controller; 3],
@@ -154,17 +155,7 @@ pub proof fn decisions_keep_the_rules(
   require controller_fits(past, mover) and asked.explains_primary(mover)
   require every command in released { past.safe().backs(command) }
   require asked.is_within(released) and if input is :request(request) { asked.has(request) }
-  require every command: Command {
-    if may_leave(past, nodes, released, command) { asked.allows(command) }
-  }
-
-  require every first: Command {
-    every second: Command {
-      if may_leave(past, nodes, released, first) and may_leave(past, nodes, released, second) {
-        not overmilks(first, second)
-      }
-    }
-  }
+  require keeps_the_rules(asked, past, nodes, released)
 
   claim every command: Command {
     if may_leave_after(past, nodes, released, mover, input, now, command) { asked.allows(command) }
@@ -203,6 +194,38 @@ pub proof fn decisions_keep_the_rules(
             and command is :milk(visit, :drain)
             and may_leave(past, nodes, released, :milk(visit, :tank)))
       }
+    }
+  }
+}
+
+// A turn adds only its own decisions to what may leave.
+pub proof fn turn_keeps_the_rules(
+  asked: Requests,
+  past: History,
+  next: History,
+  nodes: [Controller; 3],
+  moved: [Controller; 3],
+  earlier: [Command],
+  turn: Turn,
+) {
+  require turn.starts_from(past)
+    and turn.changes(nodes, moved)
+    and controller_fits(next, turn.after)
+  require next.is_sound() and next.follows(past, :controller(turn.after.me))
+  require every machine, node in nodes { node.me == machine and controller_fits(past, node) }
+  require every command in earlier { past.safe().backs(command) }
+  require asked.explains_primary(turn.before) and asked.is_within(earlier)
+  require if turn.input is :request(request) { asked.has(request) }
+  require keeps_the_rules(asked, past, nodes, earlier)
+
+  claim keeps_the_rules(asked, next, moved, earlier + turn.commands())
+
+  decisions_keep_the_rules(asked, past, nodes, earlier, turn.before, turn.input, turn.now)
+  others_gain_nothing(past, next, :controller(turn.after.me))
+  mover_gains_only_a_decision(past, next, turn)
+  prove every command: Command {
+    if may_leave(next, moved, earlier + turn.commands(), command) {
+      may_leave_after(past, nodes, earlier, turn.before, turn.input, turn.now, command)
     }
   }
 }

@@ -5,7 +5,7 @@ import ../primary { Primary, Release }
 import ../protocol { CheckpointId }
 import ./fit { controller_fits, is_move }
 import ./history { History }
-import ./steps { after_controller }
+import ./steps { Turn, after_controller }
 
 pub spec data Released { commands: List<Command> }
 
@@ -185,24 +185,20 @@ proof fn noting_invents_nothing(asked: Requests, before: Memory, after: Memory, 
   prove asked.explains_record(cow, after.record(cow)) by { cases request }
 }
 
-pub proof fn controller_invents_nothing(
-  asked: Requests,
-  past: History,
-  before: Controller,
-  after: Controller,
-  input: Input,
-  now: Moment,
-  released: [Release],
-) {
-  require past.is_sound() and controller_fits(past, before) and is_move(past, before, after)
-  require after.has_handled(before, input, now, released)
-  require asked.explains_checkpoints(past) and asked.explains_primary(before)
-  require if input is :request(request) { asked.has(request) }
+pub proof fn controller_invents_nothing(asked: Requests, past: History, turn: Turn) {
+  require past.is_sound()
+    and controller_fits(past, turn.before)
+    and is_move(past, turn.before, turn.after)
+  require turn.is_handled()
+  require asked.explains_checkpoints(past) and asked.explains_primary(turn.before)
+  require if turn.input is :request(request) { asked.has(request) }
 
-  claim asked.explains_primary(after) and asked.explains_checkpoints(after_controller(past, after))
+  claim asked.explains_primary(turn.after)
+    and asked.explains_checkpoints(after_controller(past, turn.after))
 
-  if (before.role, after.role, input) is (:leading(earlier), :leading(leader), :request(request))
-      and after.term == before.term {
+  if (turn.before.role, turn.after.role, turn.input)
+        is (:leading(earlier), :leading(leader), :request(request))
+      and turn.after.term == turn.before.term {
     noting_invents_nothing(asked, earlier.memory, leader.memory, request)
   }
 }

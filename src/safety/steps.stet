@@ -1,11 +1,40 @@
 // Carries the History along with the real nodes, and shows that they go on agreeing with it.
 import ../arbiter { Arbiter }
-import ../controller { Controller }
-import ../herd { Memory }
+import ../controller { Controller, Input }
+import ../herd { Command, Memory }
+import ../primary { Release }
 import ../protocol { CheckpointId, Machine, Node, Packet, first_checkpoint }
 import ./fit { arbiter_fits, controller_fits, disk_of, is_move, is_true_packet, may_send }
 import ./history { Disk, History, Snapshot }
 import ./transit { is_fresh }
+
+// What one controller did with one input.
+pub spec data Turn {
+  before: Controller,
+  input: Input,
+  now: Moment,
+  after: Controller,
+  released: List<Release>,
+}
+
+pub spec fn Turn.commands(self) -> [Command] { @released.map(release => release.command) }
+
+pub spec fn Turn.is_handled(self) -> Bool { @after.has_handled(@before, @input, @now, @released) }
+
+// Whether the controller and its input agreed with this history, and it did what that called for.
+pub spec fn Turn.starts_from(self, past: History) -> Bool {
+  past.is_sound()
+    and controller_fits(past, @before)
+    and fit.is_true_input(past, @before, @input)
+    and @is_handled()
+}
+
+// Whether this turn is all that differs between the controllers as they were and as they are.
+pub spec fn Turn.changes(self, nodes: [Controller; 3], moved: [Controller; 3]) -> Bool {
+  identical(nodes[@before.me], @before) and every machine, node in moved {
+    identical(node, if machine == @before.me { @after } else { nodes[machine] })
+  }
+}
 
 pub spec fn first_history(memory: Memory) -> History {
   leader = protocol.first_view.primary

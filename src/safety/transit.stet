@@ -7,6 +7,7 @@ import ../protocol { CheckpointId, Machine, Node, Message }
 import ./fit { controller_fits, is_true_input, may_send }
 import ./history { History }
 import ./requests { Requests }
+import ./steps { Turn }
 
 pub spec data Transit {
   longest_trip: Duration,
@@ -111,22 +112,14 @@ pub proof fn fresh_messages_are_harmless(
   }
 }
 
-proof fn confirmations_wait(
-  past: History,
-  before: Controller,
-  after: Controller,
-  input: Input,
-  now: Moment,
-  released: [Release],
-) {
-  require past.is_sound() and controller_fits(past, before)
-  require is_true_input(past, before, input) and after.has_handled(before, input, now, released)
+proof fn confirmations_wait(past: History, turn: Turn) {
+  require turn.starts_from(past)
 
-  claim every release in released {
+  claim every release in turn.released {
     if release.command is :confirm(_) {
-      before.role is :leading(leader)
-        and leader.may_confirm(now)
-        and past.at(past.acked_in(before.term)).memory.backs(release.command)
+      turn.before.role is :leading(leader)
+        and leader.may_confirm(turn.now)
+        and past.at(past.acked_in(turn.before.term)).memory.backs(release.command)
     }
   }
 }
@@ -150,21 +143,14 @@ pub proof fn moves_do_no_harm(
   next: History,
   nodes: [Controller; 3],
   moved: [Controller; 3],
-  machine: Machine,
-  input: Input,
   earlier: [Command],
-  released: [Release],
+  turn: Turn,
 ) {
-  spec before = nodes[machine]
-  spec after = moved[machine]
+  require turn.starts_from(past) and turn.changes(nodes, moved) and turn.now == transit.now
+  require next.is_sound() and next.follows(past, :controller(turn.before.me))
+  require turn.after.waits_to_confirm(turn.before, transit.deadline())
 
-  require past.is_sound() and next.is_sound() and next.follows(past, :controller(machine))
-  require controller_fits(past, before) and is_true_input(past, before, input)
-  require after.has_handled(before, input, transit.now, released)
-  require after.waits_to_confirm(before, transit.deadline())
-  require every other, node in moved { other == machine or identical(node, nodes[other]) }
-
-  spec all = earlier + released.map(release => release.command)
+  spec all = earlier + turn.commands()
   claim every message: Message {
     every deadline: Moment {
       if transit.is_harmless(past, nodes, earlier, message, deadline) {
@@ -174,7 +160,7 @@ pub proof fn moves_do_no_harm(
   } by {
     if message is :ack(id) and transit.is_timely and transit.now <= deadline {
       prove past.is_acked(id) and deadline <= transit.deadline()
-      closed_terms_stay(past, next, :controller(machine), id.term)
+      closed_terms_stay(past, next, :controller(turn.before.me), id.term)
       if id == next.acked_in(id.term) {
         prove has_every_order(past, nodes, earlier, id, deadline)
         prove has_every_order(next, moved, all, id, deadline)
@@ -182,7 +168,7 @@ pub proof fn moves_do_no_harm(
     }
   }
 
-  confirmations_wait(past, before, after, input, transit.now, released)
+  confirmations_wait(past, turn)
 }
 
 pub proof fn harmless_input_keeps_tank_clean(
@@ -190,35 +176,34 @@ pub proof fn harmless_input_keeps_tank_clean(
   asked: Requests,
   past: History,
   nodes: [Controller; 3],
-  before: Controller,
-  after: Controller,
-  input: Input,
   earlier: [Command],
-  released: [Release],
+  turn: Turn,
 ) {
-  require past.is_sound() and controller_fits(past, before) and asked.explains_primary(before)
-  require after.has_handled(before, input, transit.now, released)
-  require if input is :message(_, message) {
+  require past.is_sound()
+    and controller_fits(past, turn.before)
+    and asked.explains_primary(turn.before)
+  require turn.is_handled() and turn.now == transit.now
+  require if turn.input is :message(_, message) {
     transit.is_harmless(past, nodes, earlier, message, transit.now)
   }
 
-  claim if transit.is_timely { keeps_tank_clean(asked, earlier, released) }
+  claim if transit.is_timely { keeps_tank_clean(asked, earlier, turn.released) }
 
   if transit.is_timely
-      and (before.role, input) is (:leading(leader), :message(_, :ack(id)))
+      and (turn.before.role, turn.input) is (:leading(leader), :message(_, :ack(id)))
       and id == leader.latest {
     prove past.is_acked(id)
     prove id == past.acked_in(id.term)
     prove has_every_order(past, nodes, earlier, id, transit.now)
     prove every order: Order {
       if earlier.has(:confirm(order))
-          or released.any(release => release.command == :confirm(order)) {
+          or turn.released.any(release => release.command == :confirm(order)) {
         leader.memory.backs(:confirm(order))
       }
     }
 
     prove every order: Order {
-      every release in released {
+      every release in turn.released {
         not (leader.memory.backs(:confirm(order)) and asked.taints_tank(order, release.command))
       }
     } by {
