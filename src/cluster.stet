@@ -82,9 +82,10 @@ pub type Cluster {
     }
   }
 
-  // Each released command answers a request. If that's a visit, and an order that covers it was
-  // confirmed before any controller heard of it, her milk doesn't go into the tank unless a lift
-  // frees it. If a lift was confirmed by then, she isn't drained under an order that it ended.
+  // Each released command answers a request. Milk is drained only under an order that the barn
+  // sent, and a cow is turned away only for another visit of hers. If an order that covers a visit
+  // was confirmed before any controller heard of it, her milk doesn't go into the tank unless a
+  // lift frees it. If a lift was confirmed by then, she isn't drained under an order that it ended.
   claim every command in @released { @asked.allows(command) }
 
   // Once an order has reached a primary, it holds none of that milk for the tank in that term,
@@ -95,10 +96,6 @@ pub type Cluster {
       not (node.holds(command) and arrival.forbids(@asked, node, command))
     }
   }
-
-  // Milk is drained only under an order that the barn sent, and a cow is turned away only for
-  // another visit of hers.
-  claim every command in @released { @asked.gives_cause(command) }
 
   // No cow is milked at two visits that are less than six hours apart, whoever decided them.
   claim every first in @released {
@@ -133,49 +130,6 @@ pub type Step =
 // What one controller, or the arbiter, did in a step.
 pub data Outcome { sent: List<Ticket> = [], released: List<Release> = [], events: List<Event> = [] }
 
-spec fn Outcome.commands(self) -> [Command] { @released.map(release => release.command) }
-
-// How many times this says that the command was released or discarded.
-spec fn Outcome.endings(self, command: Command) -> Int {
-  @released.count(release => release.command == command)
-    + @events.count(event => event == :discarded_command(command))
-}
-
-spec fn Outcome.has_all_that_waited(self, before: Cluster, packet: Packet, now: Moment) -> Bool {
-  if packet.to is :controller(machine) {
-    every command: Command {
-      if before.controllers[machine].lets_go(packet.message, now, command) {
-        @commands().has(command)
-      }
-    }
-  }
-}
-
-// Whether a request released just what it should. Without the switch that's nothing, and it's never
-// a milking, a lift or an order that adds something. With the switch, an answer that the
-// acknowledged memory has leaves with no delay, and changes no page and nothing that's held.
-spec fn Outcome.answers_rightly(
-  self,
-  before: Controller,
-  after: Controller,
-  request: Request,
-  now: Moment,
-) -> Bool {
-  answer = before.answer_at_once(:request(request), now) else return @released.is_empty()
-  before.at_once
-    and answer.request() == request
-    and before.has_nothing_to_record(answer)
-    and @released == [Release { command: answer, held_for: 0s }]
-    and identical(after, before)
-}
-
-// An ousted primary may hold the same command as its successor.
-spec fn Cluster.holders(self, command: Command) -> Int {
-  Int(@controllers[0].holds(command))
-    + Int(@controllers[1].holds(command))
-    + Int(@controllers[2].holds(command))
-}
-
 pub fn Cluster.new(herd_size: Cow, now: Moment, timing: Timing, at_once: Bool) -> Cluster {
   claim every node in result.controllers { node.at_once == at_once }
   claim result.transit == Transit { longest_trip: timing.longest_trip, now, is_timely: true }
@@ -197,7 +151,14 @@ pub fn Cluster.new(herd_size: Cow, now: Moment, timing: Timing, at_once: Bool) -
 }
 
 pub fn Cluster.step(edit self, step: Step, now: Moment) -> Outcome {
-  claim @released == old @released + result.commands()
+  claim @has_stepped(old self, result)
+  claim if (old self).input_from(step) is some((machine, input)) {
+    @has_run(old self, machine, input, now, result)
+  } else {
+    @has_run_no_controller(old self, result)
+  }
+
+  // Each request is recorded, and so is whether each packet came in time.
   claim @asked
     == if step is :request(_, request) {
       (old @asked).with_request(request, old @released)
@@ -205,37 +166,8 @@ pub fn Cluster.step(edit self, step: Step, now: Moment) -> Outcome {
       old @asked
     }
 
-  // Once an order's confirmation is released, no controller releases milk that it covers into the
-  // tank, unless a lift frees it. This alone needs each packet to arrive within the longest trip.
   spec deadline = if step is :deliver(ticket) { (old @deadlines).get(ticket) } else { none }
   claim @transit == (old @transit).advanced(now, deadline)
-  claim if @transit.is_timely { keeps_tank_clean(@asked, old @released, result.released) }
-
-  // Nothing that's acknowledged is ever forgotten.
-  claim @past.safe().includes((old @past).safe())
-
-  // Unless it's given at once, a command is held from its decision until it's released or reported
-  // as discarded, once.
-  claim every command: Command {
-    is_new = step is :request(machine, request)
-      and (old @controllers[machine]).begins_to_hold(:request(request), now, command)
-    is_at_once = step is :request(machine, request)
-      and (old @controllers[machine]).answer_at_once(:request(request), now) == command
-    @holders(command) + result.endings(command)
-      == (old self).holders(command) + Int(is_new) + Int(is_at_once)
-  }
-
-  claim every machine, node in @controllers { node.at_once == (old @controllers)[machine].at_once }
-  claim if step is :request(machine, request) {
-    result.answers_rightly(old @controllers[machine], @controllers[machine], request, now)
-  }
-
-  // Releasing nothing won't do. The next checkpoint covers all that a primary holds, and when its
-  // acknowledgment is delivered, those commands leave.
-  claim if step is :wake(machine) { @controllers[machine].has_woken(old @controllers[machine]) }
-  claim if step is :deliver(ticket) and (old @in_flight).get(ticket) is some(packet) {
-    result.has_all_that_waited(old self, packet, now)
-  }
 
   @transit = proof_only(@transit.advanced(now, deadline))
   proof transit.time_does_no_harm(old @transit, @transit, @past, @controllers, @released)
@@ -247,7 +179,13 @@ pub fn Cluster.step(edit self, step: Step, now: Moment) -> Outcome {
     :wake(machine) => @run(machine, :wake, now)
     :crash(machine) => @run(machine, :crash, now)
     :boot(machine) => @run(machine, :boot, now)
-    :deliver(ticket) => @deliver(@packet(ticket), now)
+    :deliver(ticket) => {
+      packet = @packet(ticket)
+      match packet.to {
+        :controller(machine) => @run(machine, :message(packet.from, packet.message), now)
+        :arbiter => @run_arbiter(packet)
+      }
+    }
     :forget(ticket) => {
       @in_flight.swap_remove(ticket)
       Outcome {}
@@ -259,25 +197,11 @@ pub fn Cluster.packet(self, ticket: Ticket) -> read Packet {
   @in_flight.get(ticket) else panic("a packet is forgotten only after its last copy has arrived")
 }
 
-fn Cluster.deliver(edit self, packet: Packet, now: Moment) -> Outcome {
-  proved require is_true_packet(@past, packet)
-  proved require @transit.now == now
-  proved require @transit.is_harmless(@past, @controllers, @released, packet.message, now)
+fn Cluster.run_arbiter(edit self, packet: Packet) -> Outcome {
+  proved require packet.to is :arbiter and is_true_packet(@past, packet)
 
-  claim @released == old @released + result.commands() and @asked == old @asked
-  claim @transit == old @transit
-  claim if @transit.is_timely { keeps_tank_clean(@asked, old @released, result.released) }
-  claim @past.safe().includes((old @past).safe())
-  claim every command: Command {
-    @holders(command) + result.endings(command) == (old self).holders(command)
-  }
-
-  claim every other, node in @controllers { node.at_once == (old @controllers)[other].at_once }
-  claim result.has_all_that_waited(old self, packet, now)
-
-  if packet.to is :controller(machine) {
-    return @run(machine, :message(packet.from, packet.message), now)
-  }
+  claim @has_stepped(old self, result) and @has_run_no_controller(old self, result)
+  claim @asked == old @asked and @transit == old @transit
 
   :controller(from) = packet.from else panic("the arbiter sends nothing to itself")
   answer = @arbiter.receive(from, packet.message)
@@ -287,6 +211,7 @@ fn Cluster.deliver(edit self, packet: Packet, now: Moment) -> Outcome {
   if answer is some(reply) { Outcome { sent: @send([reply]) } } else { Outcome {} }
 }
 
+// Gives one controller an input, and sends its packets.
 fn Cluster.run(edit self, machine: Machine, input: Input, now: Moment) -> Outcome {
   proved require fit.is_true_input(@past, @controllers[machine], input)
   proved require if input is :request(request) { @asked.has(request) }
@@ -295,26 +220,8 @@ fn Cluster.run(edit self, machine: Machine, input: Input, now: Moment) -> Outcom
     @transit.is_harmless(@past, @controllers, @released, message, now)
   }
 
-  claim @released == old @released + result.commands() and @asked == old @asked
-  claim @transit == old @transit
-  claim if @transit.is_timely { keeps_tank_clean(@asked, old @released, result.released) }
-  claim @past.safe().includes((old @past).safe())
-  claim every command: Command {
-    is_new = (old @controllers[machine]).begins_to_hold(input, now, command)
-    is_at_once = (old @controllers[machine]).answer_at_once(input, now) == command
-    @holders(command) + result.endings(command)
-      == (old self).holders(command) + Int(is_new) + Int(is_at_once)
-  }
-
-  claim every other, node in @controllers { node.at_once == (old @controllers)[other].at_once }
-  claim if input is :request(request) {
-    result.answers_rightly(old @controllers[machine], @controllers[machine], request, now)
-  }
-
-  claim if input is :wake { @controllers[machine].has_woken(old @controllers[machine]) }
-  claim if input is :message(from, message) {
-    result.has_all_that_waited(old self, Packet { from, to: :controller(machine), message }, now)
-  }
+  claim @has_stepped(old self, result) and @has_run(old self, machine, input, now, result)
+  claim @asked == old @asked and @transit == old @transit
 
   // Once an order has reached a primary, it releases none of that milk into the tank in that term,
   // unless a lift frees it.
@@ -350,7 +257,7 @@ fn Cluster.run(edit self, machine: Machine, input: Input, now: Moment) -> Outcom
 
   output = @controllers[machine].handle(input, now, @timing)
 
-  // All but the last line of the rest is for the proof. First it brings its records up to date.
+  // From here to the last line, it's all for the proof, whose records come first.
   spec past = @past
   spec nodes = old @controllers
   spec earlier = @released
@@ -414,4 +321,96 @@ fn Cluster.send(edit self, packets: [Packet]) -> List<Ticket> {
   }
 
   tickets
+}
+
+// What holds after any step. It has recorded what it released, and has kept all that's
+// acknowledged.
+spec fn Cluster.has_stepped(self, before: Cluster, outcome: Outcome) -> Bool {
+  @released == before.released + outcome.commands()
+    and @past.safe().includes(before.past.safe())
+    and every machine, node in @controllers { node.at_once == before.controllers[machine].at_once }
+    // Once an order's confirmation is released, no controller releases milk that it covers into the
+    // tank, unless a lift frees it. This alone needs each packet to arrive within the longest trip.
+    and if @transit.is_timely { keeps_tank_clean(@asked, before.released, outcome.released) }
+}
+
+// Whether the controller has held, released and discarded what this input called for.
+spec fn Cluster.has_run(
+  self,
+  before: Cluster,
+  machine: Machine,
+  input: Input,
+  now: Moment,
+  outcome: Outcome,
+) -> Bool {
+  node = before.controllers[machine]
+
+  // Unless it's given at once, a command is held from its decision until it's released or reported
+  // as discarded, once.
+  is_accounted_for = every command: Command {
+    @holders(command) + controller.endings(outcome.released, outcome.events, command)
+      == before.holders(command)
+        + Int(node.begins_to_hold(input, now, command))
+        + Int(node.answer_at_once(input, now) == command)
+  }
+
+  // Releasing nothing won't do. The next checkpoint covers all that a primary holds, and when its
+  // acknowledgment is delivered, those commands leave.
+  is_accounted_for and match input {
+    :request(request) => outcome.answers_rightly(node, @controllers[machine], request, now)
+    :wake => @controllers[machine].has_woken(node)
+    :message(_, message) => every command: Command {
+      if node.lets_go(message, now, command) { outcome.commands().has(command) }
+    }
+    :crash | :boot => true
+  }
+}
+
+spec fn Cluster.has_run_no_controller(self, before: Cluster, outcome: Outcome) -> Bool {
+  identical(@controllers, before.controllers)
+    and outcome.released.is_empty()
+    and outcome.events.is_empty()
+}
+
+// The controller that the step is for, if any, and what it's given.
+spec fn Cluster.input_from(self, step: Step) -> (Machine, Input)? {
+  match step {
+    :request(machine, request) => (machine, :request(request))
+    :wake(machine) => (machine, :wake)
+    :crash(machine) => (machine, :crash)
+    :boot(machine) => (machine, :boot)
+    :deliver(ticket) => {
+      packet = try @in_flight.get(ticket)
+      :controller(machine) = packet.to else return none
+      (machine, :message(packet.from, packet.message))
+    }
+    :forget(_) => none
+  }
+}
+
+spec fn Outcome.commands(self) -> [Command] { @released.map(release => release.command) }
+
+// Whether a request released just what it should. Without the switch that's nothing, and it's never
+// a milking, a lift or an order that adds something. With the switch, an answer that the
+// acknowledged memory has leaves with no delay, and changes no page and nothing that's held.
+spec fn Outcome.answers_rightly(
+  self,
+  before: Controller,
+  after: Controller,
+  request: Request,
+  now: Moment,
+) -> Bool {
+  answer = before.answer_at_once(:request(request), now) else return @released.is_empty()
+  before.at_once
+    and answer.request() == request
+    and before.has_nothing_to_record(answer)
+    and @released == [Release { command: answer, held_for: 0s }]
+    and identical(after, before)
+}
+
+// An ousted primary may hold the same command as its successor.
+spec fn Cluster.holders(self, command: Command) -> Int {
+  Int(@controllers[0].holds(command))
+    + Int(@controllers[1].holds(command))
+    + Int(@controllers[2].holds(command))
 }

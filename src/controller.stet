@@ -294,11 +294,13 @@ fn Controller.packet_to(self, to: Node, message: Message) -> Packet {
   Packet { from: :controller(@me), to, message }
 }
 
-// How many times this says that the command was released or discarded.
-spec fn Output.endings(self, command: Command) -> Int {
-  @released.count(release => release.command == command)
-    + @events.count(event => event == :discarded_command(command))
+// How many times the command is released or reported as discarded.
+pub spec fn endings(released: [Release], events: [Event], command: Command) -> Int {
+  released.count(release => release.command == command)
+    + events.count(event => event == :discarded_command(command))
 }
+
+spec fn Output.endings(self, command: Command) -> Int { endings(@released, @events, command) }
 
 pub spec fn Controller.holds(self, command: Command) -> Bool {
   @role is :leading(leader) and leader.held.has(command)
