@@ -56,3 +56,8 @@ test "an option that's out of range is refused" {
     expect ran.exit_code == 2 and ran.stdout == "" and ran.stderr.starts_with("barn: --")
   }
 }
+
+test "a refusal of too many days for the herd names the limit" {
+  ran = run("--cows 1000 --for 2001d")
+  expect ran.exit_code == 2 and ran.stdout == "" and ran.stderr.contains("2,000,000")
+}

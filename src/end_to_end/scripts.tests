@@ -50,3 +50,8 @@ test "a huge time is called too long" {
     each("300000y visit 7", "99999999999999999999d visit 7", "1s divert 7 99999999999999999999d")
   expect run_script("{line}\n") == refusal("line 1: expected a time of at most 100y")
 }
+
+test "mid-copy is only for a crash, so a cut with it is refused" {
+  expect run_script("1s visit 7\n2s cut mid-copy 5s\n")
+    == refusal("line 2: expected primary, standby, A, B, C or arbiter, or for a crash, mid-copy")
+}
