@@ -5,18 +5,30 @@ import ./plan { Incident }
 
 const instant = Conditions { latency: 0s, loss: 0, repeats: 0 }
 
+// Returns all that the run tells. The network draws its losses and delays from rng.
+pub fn play_plan(
+  the_plan: Plan,
+  conditions: Conditions,
+  rng: random.Rng,
+  interval: Duration,
+  at_once: Bool,
+) -> List<Entry> {
+  var entries = List<Entry>()
+  wires = Network(conditions, rng)
+  run(the_plan, wires, conditions.timing(interval), at_once, entry => entries.push(entry))
+  entries
+}
+
 fn play(actions: [(Duration, Action)], conditions: Conditions = instant) -> List<Entry> {
   incidents = actions.map(((time, action)) => Incident { at: at(time), action })
   ends_at = incidents.map(incident => incident.at).max() else at(0s)
-  var entries = List<Entry>()
-  run(
+  play_plan(
     Plan { herd_size: 20, incidents, ends_at },
-    Network(conditions, random.new(1)),
-    conditions.timing(2s),
-    false,
-    entry => entries.push(entry),
+    conditions,
+    random.new(1),
+    2s,
+    at_once: false,
   )
-  entries
 }
 
 fn answers(entries: [Entry]) -> List<(Command, Duration)> {
