@@ -25,12 +25,11 @@ pub data Delays { mean: Duration, median: Duration, longest: Duration, p99: Dura
 // Returns the summary, with no line end after its last line.
 pub fn laid_out(figures: Figures) -> Text {
   Figures { requests, checkpoints, faults, released, discarded, treated, .. } = figures
-  total = released.tank + released.drain + released.away + released.divert + released.lift
   lifts = if requests.lifts == 0 { "" } else { ", lifts {requests.lifts}" }
   lift_row = if requests.lifts == 0 { "" } else { "\n  lift                 {released.lift}" }
   asked = "visits {requests.visits}, orders {requests.orders}{lifts}"
   saved = "saved {checkpoints.saved}, of them full {checkpoints.full}"
-  lost_pages = if discarded.pages == 1 { "1 page" } else { "{discarded.pages} pages" }
+  lost_pages = discarded.pages.with_noun("page", "pages")
   warning = if treated == 0 { "" } else { "\nTreated milkings in the tank: {treated}" }
 
   """
@@ -38,7 +37,7 @@ pub fn laid_out(figures: Figures) -> Text {
       requests     {asked}, unanswered {requests.unanswered}
       checkpoints  {saved}, pages {checkpoints.pages}
       faults       crashes {faults.crashes}, cuts {faults.cuts}, takeovers {faults.takeovers}
-    Released commands: {total}
+    Released commands: {total(released)}
       milk into the tank   {released.tank}
       milk into the drain  {released.drain}
       turn away            {released.away}
@@ -50,6 +49,10 @@ pub fn laid_out(figures: Figures) -> Text {
       command held  {delay_row(figures.held)}
       barn waited   {delay_row(figures.waited)}{warning}
     """
+}
+
+pub fn total(released: Released) -> Int {
+  released.tank + released.drain + released.away + released.divert + released.lift
 }
 
 fn delay_row(delays: Delays?) -> Text {

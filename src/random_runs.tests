@@ -1,12 +1,11 @@
-// Plays random plans, and judges each run only by what the barn asked and was told.
+// Plays random plans, and audits each run. The counts show that the runs reach what they're for.
 import random
-import ./helpers { is_under }
-import ./herd { Cow, Lift, Order, Request, Visit }
+import ./audits { audit_refusals, audit_report, audit_run, audit_tears }
+import ./herd { Cow }
 import ./network { Conditions, Network }
 import ./plan { Action, Incident, Plan, Target }
 import ./protocol { Machine }
 import ./random_plan { Recipe }
-import ./report_audit { audit_report, treated_milkings }
 import ./simulation { Entry, play_plan }
 
 fn play_recipe(
@@ -20,77 +19,6 @@ fn play_recipe(
   play_plan(the_plan, conditions, random.stream(seed, 1), interval, at_once)
 }
 
-// Every command answers something that was asked. Milk is drained only under an order that no lift
-// had ended, of those acknowledged when she arrived. A cow is turned away only if the barn really
-// did milk her. Here and below, an order goes by when it was sent, and not by the barn's date.
-fn audit_refusals(entries: [Entry]) {
-  var asked = Map<Request, Size>()  // how many lifts had been acknowledged by then
-  var orders = List<Order>(), lifts = List<Lift>(), last_milked = Map<Cow, Moment>()
-  for entry in entries {
-    match entry.fact {
-      :asked(request) => {
-        asked[request] = lifts.size
-        if request is :divert(order) { orders.push(Order { ..order, dated: entry.at }) }
-      }
-      :released(_, release) => {
-        expect asked.has(release.command.request())
-        if release.command is :confirm_lift(lift) { lifts.push(lift) }
-        if release.command is :milk(visit, :drain) {
-          expect orders.any(order => is_under(visit, order, lifts[..asked[:visit(visit)]]))
-        }
-      }
-      :answered(:milk(visit, _), _) => last_milked[visit.cow] = visit.at
-      :answered(:turn_away(visit), _) => {
-        expect last_milked.get(visit.cow) is some(last) and last < visit.at < last + 6h
-      }
-      else => {}
-    }
-  }
-}
-
-// Returns how many times a cow was milked under an order that was older than the latest takeover.
-fn audit(entries: [Entry]) -> Int {
-  audit_refusals(entries)
-  audit_report(entries)
-
-  var acknowledged = List<(Moment, Order)>(), milked = List<Visit>()
-  var sent_at = Map<Request, Moment>(), lifts = List<Lift>()
-  var unanswered = 0, takeover_at = plan.start, survivals = 0
-  for entry in entries {
-    match entry.fact {
-      :asked(request) => {
-        unanswered += 1
-        sent_at[request] = entry.at
-        if request is :lift(lift) { lifts.push(lift) }
-      }
-      :answered(_, _) => unanswered -= 1
-      :controller(_, :took_over(_, _, _)) => takeover_at = entry.at
-      :released(_, release) => match release.command {
-        :confirm(order) =>
-          acknowledged.push((entry.at, Order { ..order, dated: sent_at[:divert(order)] }))
-        :milk(visit, destination) => {
-          for (since, order) in acknowledged {
-            if is_under(visit, order, lifts) {
-              expect destination == :drain
-              if since <= visit.at and since < takeover_at { survivals += 1 }
-            }
-          }
-
-          expect milked.all(
-            other => other.cow != visit.cow or other == visit or (other.at - visit.at).abs() >= 6h
-          )
-          milked.push(visit)
-        }
-        :turn_away(_) | :confirm_lift(_) => {}
-      }
-      else => {}
-    }
-  }
-
-  expect unanswered == 0
-  survivals
-}
-
 test "through many faults, no treated milk is kept, no cow is overmilked, and all are answered" {
   set_time_limit(120s)
   recipe = Recipe { herd_size: 30, length: 14h, orders: 20, crashes: 60, cuts: 60 }
@@ -98,7 +26,9 @@ test "through many faults, no treated milk is kept, no cow is overmilked, and al
   var survivals = 0
   for seed in 0..12 {
     conditions = Conditions { latency: 40ms * (seed % 4), loss: 15 * (seed % 3), repeats: 20 }
-    survivals += audit(play_recipe(recipe, conditions, seed, 5s, at_once))
+    entries = play_recipe(recipe, conditions, seed, 5s, at_once)
+    audit_run(entries)
+    survivals += audits.count_survivals(entries)
   }
 
   expect survivals >= 100
@@ -107,7 +37,7 @@ test "through many faults, no treated milk is kept, no cow is overmilked, and al
 test "a short run that's crowded with faults keeps the rules too" (seed: Int, faults: u8) {
   recipe = Recipe { herd_size: 200, length: 5m, orders: 20, crashes: faults % 8, cuts: faults / 8 }
   conditions = Conditions { latency: 20ms, loss: 10, repeats: 10 }
-  _ = audit(play_recipe(recipe, conditions, seed, 2s, each(false, true)))
+  audit_run(play_recipe(recipe, conditions, seed, 2s, each(false, true)))
 }
 
 // What a script can say and a made-up plan doesn't: ties, faults that take no time or overlap, any
@@ -141,7 +71,7 @@ test "a script that's crowded with ties and odd faults keeps the rules too" {
     incidents = List.filled_by(rng.below(30), _ => scripted_incident(edit rng))
     conditions = Conditions { latency: 500ms * (seed % 2), loss: 10 * (seed % 3), repeats: 20 }
     the_plan = Plan { herd_size: 9, incidents, ends_at: plan.start + 40s }
-    _ = audit(play_plan(the_plan, conditions, random.stream(seed, 1), 2s, at_once))
+    audit_run(play_plan(the_plan, conditions, random.stream(seed, 1), 2s, at_once))
   }
 }
 
@@ -151,21 +81,8 @@ test "a made-up day with lifts keeps the rules too" {
   at_once = each(false, true)
   for seed in 0..4 {
     conditions = Conditions { latency: 40ms * seed, loss: 15, repeats: 20 }
-    _ = audit(play_recipe(recipe, conditions, seed, 5s, at_once))
+    audit_run(play_recipe(recipe, conditions, seed, 5s, at_once))
   }
-}
-
-// Counts the milk that went into the tank, though an order that was sent before it ran past it.
-fn count_freed(entries: [Entry]) -> Int {
-  var orders = List<Order>(), freed = 0
-  for entry in entries {
-    if entry.fact is :asked(:divert(order)) { orders.push(order) }
-    if entry.fact is :answered(:milk(visit, :tank), _) {
-      freed += Int(orders.any(order => is_under(visit, order, [])))
-    }
-  }
-
-  freed
 }
 
 test "lifts keep the rules when they tie with orders and visits, or overtake them" {
@@ -185,8 +102,8 @@ test "lifts keep the rules when they tie with orders and visits, or overtake the
     conditions = Conditions { latency: 500ms * (seed % 2), loss: 10 * (seed % 3), repeats: 20 }
     the_plan = Plan { herd_size: 9, incidents, ends_at: plan.start + 40s }
     entries = play_plan(the_plan, conditions, random.stream(seed, 1), 2s, at_once)
-    _ = audit(entries)
-    freed += count_freed(entries)
+    audit_run(entries)
+    freed += audits.count_freed(entries)
   }
 
   expect freed >= 300
@@ -214,36 +131,13 @@ test "each treated milking is reported once, and no other, as orders and lifts r
     conditions = Conditions { latency: 200ms * (seed % 2), loss: 15 * (seed % 3), repeats: 30 }
     the_plan = Plan { herd_size: 4, incidents, ends_at: plan.start + 10s }
     entries = play_plan(the_plan, conditions, random.stream(seed, 1), 2s, at_once)
-    _ = audit(entries)
-    count = treated_milkings(entries).size
+    audit_run(entries)
+    count = audits.treated_milkings(entries).size
     treated += count
-    freed += count_freed(entries) - count
+    freed += audits.count_freed(entries) - count
   }
 
   expect treated >= 100 and freed >= 100
-}
-
-// For a run whose crashes are all mid-copy. Returns how many there were.
-fn audit_tears(entries: [Entry]) -> Int {
-  var term = 0, leader: Machine? = 0, tears = 0
-  for index, entry in entries {
-    :controller(machine, event) = entry.fact else continue
-    if event is :took_over(next_term, _, _) {
-      term = next_term
-      leader = machine
-    }
-
-    if event is not :crashed { continue }
-    expect leader == machine
-    leader = none
-    tears += 1
-
-    later = entries[index..].map(other => other.fact)
-    expect later.any(fact => fact is :controller(_, :discarded_partial(id, _)) and id.term == term)
-    expect not later.any(fact => fact is :controller(_, :saved(header)) and header.id.term == term)
-  }
-
-  tears
 }
 
 test "each mid-copy crash strikes the primary, and tears its checkpoint" {
@@ -262,7 +156,8 @@ test "each mid-copy crash strikes the primary, and tears its checkpoint" {
 
     the_plan = Plan { herd_size: 9, incidents, ends_at: plan.start + 40s }
     entries = play_plan(the_plan, conditions, random.stream(seed, 1), 2s, at_once: false)
-    tears += audit_tears(entries)
+    audit_tears(entries)
+    tears += entries.count(entry => entry.fact is :controller(_, :crashed))
   }
 
   expect tears >= 1000
