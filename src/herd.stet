@@ -114,29 +114,40 @@ fn Record.answer(edit self, request: Request) -> Command {
   }
 }
 
-// Whether the record has what the command was decided from, or something later.
-spec fn Record.backs(self, command: Command) -> Bool {
-  match command {
-    :confirm(order) => @diversion.has_order(order)
-    :confirm_lift(lift) => @diversion.has_lift(lift.at)
-    :turn_away(visit) => @last_milked is some(last) and last != visit.at and visit.at - last < 6h
-    :milk(visit, destination) => @last_milked is some(last)
-      and (last == visit.at or last - visit.at >= 6h)
-      and (destination is :tank
-        or @diversion.covers(visit.at)
-        or any lift: Moment { @diversion.has_lift(lift) and lift <= visit.at })
-  }
+// Whether her last milking was at this visit, or at one that came a full rest after it.
+spec fn Record.was_milked_at_or_after(self, visit: Visit) -> Bool {
+  @last_milked is some(last) and (last == visit.at or last - visit.at >= 6h)
 }
 
+// Whether an order covers the visit, or she has a lift that could have ended one that did.
+spec fn Record.may_have_covered(self, visit: Visit) -> Bool {
+  @diversion.covers(visit.at) or any lift: Moment { @diversion.has_lift(lift) and lift <= visit.at }
+}
+
+fn Memory.look_up(self, cow: Cow) -> read Record {
+  require page_of(cow) < @pages.size
+
+  @pages[page_of(cow)].value[slot_of(cow)]
+}
+
+// The claims' own lookup, apart from the code's. It takes any cow, even one outside the herd.
 pub spec fn Memory.record(self, cow: Cow) -> Record {
   if page_of(cow) < @pages.size { @pages[page_of(cow)].value[slot_of(cow)] } else { Record {} }
 }
 
-// Whether this memory holds the state that caused the command. For a confirmation, that means that
-// it has the lift, or that the order is in force until it ends. After a lift, one memory can't show
-// which order drained a visit, so safety/drains adds that.
+// Whether this memory has the order, the lift or the milking behind the command. That's all of its
+// cause, except for a drain. A lift may since have ended the order that drained her, so any lift
+// from before the visit will do here, and safety/drains shows that the order itself is kept.
 pub spec fn Memory.backs(self, command: Command) -> Bool {
-  @record(command.request().cow()).backs(command)
+  record = @record(command.request().cow())
+  match command {
+    :confirm(order) => record.diversion.has_order(order)
+    :confirm_lift(lift) => record.diversion.has_lift(lift.at)
+    :turn_away(visit) =>
+      record.last_milked is some(last) and last != visit.at and visit.at - last < 6h
+    :milk(visit, :tank) => record.was_milked_at_or_after(visit)
+    :milk(visit, :drain) => record.was_milked_at_or_after(visit) and record.may_have_covered(visit)
+  }
 }
 
 // Whether the command puts milk into the tank that's under the order, despite this memory's lifts.
@@ -147,12 +158,12 @@ pub spec fn Memory.forbids(self, order: Order, command: Command) -> Bool {
 }
 
 // Whether the command keeps all milk that's under this memory's orders out of the tank.
-pub spec fn Memory.spares_tank(self, command: Command) -> Bool {
+pub spec fn Memory.keeps_covered_milk_from_tank(self, command: Command) -> Bool {
   if command is :milk(visit, :tank) { not @record(visit.cow).diversion.covers(visit.at) }
 }
 
 // Whether the command drains only milk that's under this memory's orders.
-pub spec fn Memory.spares_drain(self, command: Command) -> Bool {
+pub spec fn Memory.drains_only_covered_milk(self, command: Command) -> Bool {
   if command is :milk(visit, :drain) { @record(visit.cow).diversion.covers(visit.at) }
 }
 
@@ -235,7 +246,7 @@ pub fn Memory.answer_at_once(self, request: Request) -> Command? {
   claim result == if @may_answer_at_once(request) { @decision(request) } else { none }
   claim if result is some(command) { @backs(command) }
 
-  record = @pages[page_of(request.cow())].value[slot_of(request.cow())]
+  record = @look_up(request.cow())
   match request {
     :visit(visit) if record.turns_away(visit) => :turn_away(visit)
     :divert(order) if record.diversion.outlasts(order) => :confirm(order)
@@ -247,7 +258,7 @@ pub fn Memory.answer_at_once(self, request: Request) -> Command? {
 pub fn Memory.end_of(self, order: Order) -> End {
   require page_of(order.cow) < @pages.size
 
-  @pages[page_of(order.cow)].value[slot_of(order.cow)].diversion.end_of(order)
+  @look_up(order.cow).diversion.end_of(order)
 }
 
 // Counts the cows whose milk would be diverted if they arrived at this time.

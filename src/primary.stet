@@ -64,7 +64,7 @@ pub type Primary {
 
   // That's all that the memory had at the decision, which for a drain has an order that covers it.
   claim every command, hold in @held {
-    hold.cause.spares_drain(command)
+    hold.cause.drains_only_covered_milk(command)
       and hold.has_cause_in(@memory)
       and (hold.checkpoint > @latest.number or hold.has_cause_in(@checkpointed))
   }
@@ -73,12 +73,12 @@ pub type Primary {
   claim every _, hold in @held { hold.checkpoint <= @latest.number + 1 }
 
   // It holds no milk for the tank that's under any order in its memory.
-  claim every command, _ in @held { @memory.spares_tank(command) }
+  claim every command, _ in @held { @memory.keeps_covered_milk_from_tank(command) }
 
   // Nor is that milk under an order in the checkpoint that it waits for. So if a lift let it go
   // into the tank, that checkpoint has the lift.
   claim every command, hold in @held {
-    hold.checkpoint > @latest.number or @checkpointed.spares_tank(command)
+    hold.checkpoint > @latest.number or @checkpointed.keeps_covered_milk_from_tank(command)
   }
 
   // It never holds two destinations for one visit's milk.
@@ -231,7 +231,7 @@ fn Primary.recall(edit self, order: Order) -> List<Visit> {
 fn Primary.hold_drains(edit self, visits: [Visit], now: Moment) {
   proved require every visit in visits {
     @memory.backs(:milk(visit, :drain))
-      and @memory.spares_drain(:milk(visit, :drain))
+      and @memory.drains_only_covered_milk(:milk(visit, :drain))
       and not @held.has(:milk(visit, :tank))
   }
 
@@ -245,7 +245,8 @@ fn Primary.hold_drains(edit self, visits: [Visit], now: Moment) {
 
 fn Primary.hold(edit self, command: Command, now: Moment) {
   proved require @memory.backs(command)
-  proved require @memory.spares_tank(command) and @memory.spares_drain(command)
+  proved require @memory.keeps_covered_milk_from_tank(command)
+    and @memory.drains_only_covered_milk(command)
   proved require if command is :milk(visit, destination) {
     not @held.has(:milk(visit, if destination is :tank { :drain } else { :tank }))
   }

@@ -48,7 +48,8 @@ pub spec fn holds_ordered_drains(asked: Requests, node: Controller) -> Bool {
 }
 
 proof fn covered_drain_has_an_order(asked: Requests, drain: Drain) {
-  require asked.explains(drain.cause) and drain.cause.spares_drain(:milk(drain.visit, :drain))
+  require asked.explains(drain.cause)
+    and drain.cause.drains_only_covered_milk(:milk(drain.visit, :drain))
 
   claim drain.has_an_order(asked)
 }

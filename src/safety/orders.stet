@@ -38,7 +38,7 @@ pub proof fn remembered_orders_are_obeyed(asked: Requests, node: Controller) {
     }
   } by {
     if node.role is :leading(leader) {
-      requests.spared_tank_is_clean(asked, leader.memory, arrival.order, command)
+      requests.uncovered_milk_is_clean(asked, leader.memory, arrival.order, command)
     }
   }
 }

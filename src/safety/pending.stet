@@ -67,7 +67,7 @@ pub spec fn has_safe_cause(past: History, node: Controller, command: Command) ->
   node.role is :leading(leader)
     and past.safe().includes(leader.checkpointed)
     and leader.checkpointed.backs(command)
-    and leader.checkpointed.spares_tank(command)
+    and leader.checkpointed.keeps_covered_milk_from_tank(command)
 }
 
 pub proof fn releases_wait_for_their_cause(past: History, turn: Turn) {

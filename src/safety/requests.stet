@@ -111,10 +111,15 @@ pub spec fn Requests.explains_primary(self, node: Controller) -> Bool {
 }
 
 // Milk that a memory lets into the tank, though it has an order for it, is freed by a real lift.
-pub proof fn spared_tank_is_clean(asked: Requests, memory: Memory, order: Order, command: Command) {
+pub proof fn uncovered_milk_is_clean(
+  asked: Requests,
+  memory: Memory,
+  order: Order,
+  command: Command,
+) {
   require asked.explains(memory)
 
-  claim if memory.backs(:confirm(order)) and memory.spares_tank(command) {
+  claim if memory.backs(:confirm(order)) and memory.keeps_covered_milk_from_tank(command) {
     not asked.taints_tank(order, command)
   }
 
@@ -143,7 +148,10 @@ proof fn primary_obeys_its_memory(
 
   claim asked.obeys(earlier, command)
 
-  if earlier is :confirm(order) { spared_tank_is_clean(asked, leader.memory, order, command) }
+  if earlier is :confirm(order) {
+    uncovered_milk_is_clean(asked, leader.memory, order, command)
+  }
+
   if earlier is :confirm_lift(lift) and command is :milk(visit, :drain) and request is :visit(_) {
     covered_visit_has_an_order(asked, leader.memory, visit, lift)
   }

@@ -207,7 +207,7 @@ pub proof fn harmless_input_keeps_tank_clean(
         not (leader.memory.backs(:confirm(order)) and asked.taints_tank(order, release.command))
       }
     } by {
-      requests.spared_tank_is_clean(asked, leader.memory, order, release.command)
+      requests.uncovered_milk_is_clean(asked, leader.memory, order, release.command)
     }
   }
 }
