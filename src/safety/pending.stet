@@ -221,6 +221,8 @@ pub proof fn turn_keeps_the_rules(
   claim keeps_the_rules(asked, next, moved, earlier + turn.commands())
 
   decisions_keep_the_rules(asked, past, nodes, earlier, turn.before, turn.input, turn.now)
+
+  // Nothing else is newly able to leave, whether from another controller or from this one.
   others_gain_nothing(past, next, :controller(turn.after.me))
   mover_gains_only_a_decision(past, next, turn)
   prove every command: Command {
