@@ -4,9 +4,9 @@ import ./barn { Barn }
 import ./cluster { Cluster, Step, Ticket }
 import ./controller { Event }
 import ./faults { Faults }
-import ./herd { Command, Cow, End, Lift, Request, Order, Visit }
+import ./herd { Command, Lift, Request, Visit }
 import ./network { Network }
-import ./plan { Action, Incident, Plan, Target }
+import ./plan { Action, Plan, Target }
 import ./primary { Release }
 import ./protocol { Machine, Node, Timing, machine_count }
 
@@ -30,9 +30,8 @@ type Simulation {
   barn: Barn,
   cluster: Cluster,
   network: Network,
-  faults: Faults = Faults(),
+  faults: Faults,
   timing: Timing,
-  plan_ends_at: Moment,
   facts: List<Fact> = [],  // those that haven't been told yet
 }
 
@@ -63,8 +62,8 @@ fn Simulation.new(the_plan: Plan, network: Network, timing: Timing, at_once: Boo
     barn: Barn(the_plan.incidents),
     cluster: Cluster(the_plan.herd_size, plan.start, timing, at_once),
     network,
+    faults: Faults(the_plan.ends_at),
     timing,
-    plan_ends_at: the_plan.ends_at,
   }
 }
 
@@ -72,8 +71,7 @@ fn Simulation.new(the_plan: Plan, network: Network, timing: Timing, at_once: Boo
 fn Simulation.advance(edit self) -> Task? {
   // The last takeover gets time to finish. Unfinished work gets much longer, but not forever, since
   // the network may lose everything.
-  calm_from = max(@plan_ends_at, @faults.over_at)
-  stop_at = calm_from + @timing.patience * (if @has_unfinished_work() { 100 } else { 2 })
+  stop_at = @faults.calm_from + @timing.patience * (if @has_unfinished_work() { 100 } else { 2 })
 
   var next_at = stop_at, sleeper: Machine? = none
   for machine, each_controller in @cluster.controllers {
@@ -177,7 +175,7 @@ fn Simulation.step(edit self, node: Node, step: Step) {
 }
 
 fn Simulation.can_arrive(self, ticket: Ticket, at: Moment) -> Bool {
-  not @faults.lose(ticket, @cluster.packet(ticket), at)
+  @faults.can_arrive(ticket, @cluster.packet(ticket), at)
 }
 
 fn Simulation.bring_packet(edit self, ticket: Ticket) {

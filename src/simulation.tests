@@ -1,5 +1,6 @@
 import random
 import ./helpers { at, lift, order, visit }
+import ./herd { Cow }
 import ./network { Conditions }
 import ./plan { Incident }
 
