@@ -5,7 +5,7 @@ import ./arbiter { Arbiter }
 import ./controller { Controller, Event, Input }
 import ./herd { Command, Cow, Memory, Request, overmilks }
 import ./primary { Release }
-import ./protocol { Machine, Node, Packet, Timing, machine_count }
+import ./protocol { Machine, Packet, Timing, machine_count }
 import ./safety/drains { Drain }
 import ./safety/fit { arbiter_fits, controller_fits, is_true_packet }
 import ./safety/history { History }

@@ -1,7 +1,7 @@
 // An adversary takes the steps, with no regard for timers, and keeps old packets to deliver later.
 import random
 import ./helpers { at, is_under, lift, order, timing, visit }
-import ./herd { Command, Lift, Order, Record, Visit }
+import ./herd { Command, Lift, Order, Record }
 import ./protocol { CheckpointId, Term }
 
 const herd_size = 12

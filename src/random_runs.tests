@@ -2,7 +2,7 @@
 import random
 import ./audits { audit_refusals, audit_report, audit_run, audit_tears }
 import ./herd { Cow }
-import ./network { Conditions, Network }
+import ./network { Conditions }
 import ./plan { Action, Incident, Plan, Target }
 import ./protocol { Machine }
 import ./random_plan { Recipe }

@@ -1,10 +1,10 @@
 // Which orders each released drain was decided under, for the proof alone. A lift may end those
 // orders before the drain leaves, so this goes by the memory that the primary had at the decision.
-import ../controller { Controller, Input }
+import ../controller { Controller }
 import ../herd { Command, Memory, Order, Visit }
 import ../primary { Release }
 import ../protocol { CheckpointId }
-import ./fit { controller_fits, is_true_input }
+import ./fit { controller_fits }
 import ./history { History }
 import ./requests { Requests }
 import ./steps { Turn }

@@ -4,10 +4,10 @@
 import ../controller { Controller, Input }
 import ../herd { Command, overmilks }
 import ../protocol { Node }
-import ./fit { controller_fits, is_move, is_true_input }
+import ./fit { controller_fits }
 import ./history { History }
 import ./requests { Requests }
-import ./steps { Turn, after_controller }
+import ./steps { Turn }
 
 // Whether the controller holds the command, and an acknowledgment could still let it go.
 pub spec fn may_release(past: History, node: Controller, command: Command) -> Bool {

@@ -1,7 +1,7 @@
 // What the barn has asked, for the proof alone.
-import ../controller { Controller, Input }
+import ../controller { Controller }
 import ../herd { Command, Cow, Lift, Memory, Order, Record, Request, Visit }
-import ../primary { Primary, Release }
+import ../primary { Primary }
 import ../protocol { CheckpointId }
 import ./fit { controller_fits, is_move }
 import ./history { History }

@@ -3,8 +3,8 @@ import ../arbiter { Arbiter }
 import ../controller { Controller, Input }
 import ../herd { Command, Memory }
 import ../primary { Release }
-import ../protocol { CheckpointId, Machine, Node, Packet, first_checkpoint }
-import ./fit { arbiter_fits, controller_fits, disk_of, is_move, is_true_packet, may_send }
+import ../protocol { CheckpointId, Node, Packet, first_checkpoint }
+import ./fit { controller_fits, disk_of, is_move, is_true_packet, may_send }
 import ./history { Disk, History, Snapshot }
 import ./transit { is_fresh }
 

@@ -1,10 +1,10 @@
 // How long packets take, for the proof alone. An ousted primary releases milk only on its term's
 // last acknowledgment, and while that may still arrive, nobody confirms an order that it lacks.
-import ../controller { Controller, Input }
+import ../controller { Controller }
 import ../herd { Command, Order }
 import ../primary { Release }
-import ../protocol { CheckpointId, Machine, Node, Message }
-import ./fit { controller_fits, is_true_input, may_send }
+import ../protocol { CheckpointId, Node, Message }
+import ./fit { controller_fits }
 import ./history { History }
 import ./requests { Requests }
 import ./steps { Turn }
