@@ -83,10 +83,11 @@ It prints a timeline and a summary:
       barn waited   mean 4.400s, median 4.000s, 99% 8.000s, longest 8.000s
 
 ## Reading the report
-A confirms cow 7's order, and then crashes while it's sending checkpoint 0.3, the third of term 0.
-It discards the two commands that it still held. B takes over from the last whole checkpoint, which
-has cow 7's order, so her milk is still drained. The barn repeats its other two requests, and B
-answers them. Later B is cut off and replaced by C, so B's answer for cow 20 never leaves.
+Controller A confirms cow 7's order, and then crashes while it's sending checkpoint 0.3, the third
+of term 0. It discards the two commands that it still held. B takes over from the last whole
+checkpoint, which has cow 7's order, so her milk is still drained. The barn repeats its other two
+requests, and B answers them. Later B is cut off and replaced by C, so B's answer for cow 20 never
+leaves.
 
 The summary counts what the barn asked, what the standbys saved and what went wrong. The rest shows
 what holding costs.
